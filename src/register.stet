@@ -1,0 +1,32 @@
+// The arithmetic of a counter that rolls over.
+
+// A reading of 19 digits may not fit in 64 bits.
+pub type Digits = Int where 1 <= it <= 18
+pub type MaxUsage = Int where it >= 1
+type DialSize = Int where 10 <= it <= 1_000_000_000_000_000_000
+
+// A counter that shows 0 up to dial_size - 1, and gains at most max_usage in a half hour.
+pub data Register { dial_size: DialSize, max_usage: MaxUsage }
+
+pub fn Register.new(digits: Digits, max_usage: MaxUsage) -> Register {
+  Register { dial_size: 10.pow(digits), max_usage }
+}
+
+pub fn Register.can_show(self, reading: Int) -> Bool { 0 <= reading < @dial_size }
+
+// Returns how far the dial turns to get from one reading to another.
+pub fn Register.distance(self, from: Int, to: Int) -> Int {
+  require @can_show(from), @can_show(to)
+  claim 0 <= result < @dial_size
+  claim from + result == if to < from { to + @dial_size } else { to }
+
+  if to < from { @dial_size - from + to } else { to - from }
+}
+
+// Says whether the meter could carry the load that these two readings imply.
+pub fn Register.can_reach(self, from: Int, to: Int, half_hours: Int) -> Bool {
+  require @can_show(from), @can_show(to)
+  claim result == (@distance(from, to) <= half_hours * @max_usage)
+
+  i128(@distance(from, to)) <= i128(half_hours) * i128(@max_usage)
+}
