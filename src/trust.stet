@@ -1,0 +1,149 @@
+// Decides which of a meter's readings to trust.
+//
+// An explanation of a row is a chain of the readings that it trusts. It earns credit for each one,
+// and pays for each fault that it has to assume between them. The best chain wins, so a reading is
+// judged by what follows it as well as by what came before.
+
+import ./register { Register }
+
+const reading_credit = 10
+
+// This is as high as it can be while skipping two spikes still costs less than a reset.
+const cost_per_skipped_run = 4
+
+// It takes two readings to outweigh a catch-up, three to outweigh a reset, and five to outweigh a
+// long burst of nonsense.
+const catch_up_cost = reading_credit + 1
+const reset_cost = 3 * reading_credit - 1
+const max_skip_cost = 5 * reading_credit - 1
+
+// Only this many chains are kept open, so that a long burst of nonsense takes linear time. The
+// newest are always among them, or a series that resumes could be dropped before it earned
+// anything.
+const max_open_chains = 32
+const newest_chains = 16
+
+// Successive readings of one value, from the column first to the column last. They're weighed
+// together, since a faulty meter can repeat itself any number of times.
+data Run { value: Int, first: Int, last: Int, count: Int }
+
+// Says for each reading whether it's trusted.
+pub fn choose(register: Register, readings: [Int]) -> List<Bool> {
+  claim result.size == readings.size
+  claim if is_clean(register, readings) {
+    every is_trusted in result { is_trusted }
+  }
+
+  if is_clean(register, readings) { return List.filled(readings.size, true) }
+
+  chain = best_chain(register, find_runs(register, readings))
+  var trusted = List.filled(readings.size, false)
+  for at, run in chain {
+    is_stuck = chain.get(at + 1) is some(next) and was_stuck(register, run, next)
+    last = if is_stuck { run.first } else { run.last }
+    for column in run.first..=last { trusted[column] = readings[column] == run.value }
+  }
+
+  trusted
+}
+
+// Says whether every reading is there, and could follow the one before.
+pub fn is_clean(register: Register, readings: [Int]) -> Bool {
+  readings.all(reading => register.can_show(reading))
+    and every at in 1..readings.size { register.can_reach(readings[at - 1], readings[at], 1) }
+}
+
+fn find_runs(register: Register, readings: [Int]) -> List<Run> {
+  var runs = List<Run>()
+  for column, value in readings {
+    if not register.can_show(value) { continue }
+    if edit runs.last() is some(run) and run.value == value {
+      run.last = column
+      run.count += 1
+    } else {
+      runs.push(Run { value, first: column, last: column, count: 1 })
+    }
+  }
+
+  runs
+}
+
+// An idle meter's repeats can pay for one reset, but never for a jump away and another back. Zero
+// is what a dead meter sends, so repeating that earns nothing.
+fn Run.credit(self) -> Int {
+  reading_credit * if @value == 0 { 1 } else { min(@count, 3) }
+}
+
+fn can_follow(register: Register, from: Run, to: Run) -> Bool {
+  register.can_reach(from.value, to.value, to.first - from.last)
+}
+
+// Says whether there's time for a rise, counting from when the earlier value first appeared.
+fn can_rise(register: Register, from: Run, to: Run) -> Bool {
+  to.value >= from.value and register.can_reach(from.value, to.value, to.first - from.first)
+}
+
+fn was_stuck(register: Register, from: Run, to: Run) -> Bool {
+  not can_follow(register, from, to) and can_rise(register, from, to)
+}
+
+// Returns the cost of trusting two runs and none of those between them.
+fn link_cost(register: Register, from: Run, skipped: [Run], to: Run) -> Int {
+  // Nonsense goes off the register's path. Skipping a reading that's on it just makes time for a
+  // jump, which may explain a rise, but mustn't turn an impossible drop into a rollover.
+  makes_time = not skipped.is_empty()
+    and (is_between(register, from, skipped[0], to)
+      or is_between(register, from, skipped[skipped.size - 1], to))
+
+  // The more is skipped, the likelier it is that two values only agree by chance.
+  skip_cost = min(skipped.size * cost_per_skipped_run, max_skip_cost)
+  if can_follow(register, from, to) and not makes_time { return skip_cost }
+  skip_cost + if can_rise(register, from, to) { catch_up_cost } else { reset_cost }
+}
+
+fn is_between(register: Register, from: Run, middle: Run, to: Run) -> Bool {
+  0 < register.distance(from.value, middle.value) <= register.distance(from.value, to.value)
+}
+
+// The best chain that ends at the run with this index.
+data OpenChain { end: Int, score: Int }
+
+fn best_chain(register: Register, runs: [Run]) -> List<Run> {
+  var predecessors = List<Int?>()
+  var open = List<OpenChain>()  // The best is last.
+  for at, run in runs {
+    var score = 0, predecessor: Int? = none
+    for chain in reverse open {
+      if chain.score <= score { break }
+      linked = chain.score - link_cost(register, runs[chain.end], runs[chain.end + 1..at], run)
+      if linked > score { (score, predecessor) = (linked, chain.end) }
+    }
+
+    predecessors.push(predecessor)
+    keep_open(edit open, OpenChain { end: at, score: score + run.credit() })
+  }
+
+  var best = List<Run>(), next = open.last()?.end
+  while next is some(at) {
+    best.push(runs[at])
+    next = predecessors[at]
+  }
+
+  best.reverse()
+  best
+}
+
+fn keep_open(edit open: List<OpenChain>, chain: OpenChain) {
+  open.insert(open.count(other => other.score <= chain.score), chain)
+
+  // The best chain can go on to any run by a reset, so one that's that far behind can't overtake
+  // it.
+  hopeless = open[open.size - 1].score - reset_cost - max_skip_cost
+  while open[0].score <= hopeless { _ = open.remove(0) }
+
+  if open.size > max_open_chains {
+    worst_old = open.find_where(other => other.end <= chain.end - newest_chains)
+      else panic("each open chain ends at a different run")
+    _ = open.remove(worst_old)
+  }
+}

@@ -1,0 +1,100 @@
+import random
+
+const four_digits = Register(4, 100)
+
+// Draws a T for each trusted reading, and a dot for each other.
+fn drawn(readings: [Int]) -> Text {
+  choose(four_digits, readings).map(is_trusted => if is_trusted { "T" } else { "." }).join("")
+}
+
+test "readings that the dial can't show are passed over" {
+  expect drawn([100, -1, 100, 10_000, 130]) == "T.T.T"
+  expect drawn([-1, -1]) == ".."
+  expect drawn([]) == ""
+}
+
+test "a spike or a dip is rejected wherever it is" {
+  expect drawn([7000, 110, 120, 130]) == ".TTT"
+  expect drawn([100, 7000, 120, 130]) == "T.TT"
+  expect drawn([100, 110, 3, 130]) == "TT.T"
+  expect drawn([100, 110, 120, 115]) == "TTT."
+  expect drawn([100, 7000, 120, 3000, 140]) == "T.T.T"
+}
+
+test "a spike that's possible on the way up is found out by what follows" {
+  expect drawn([100, 110, 190, 130, 140]) == "TT.TT"
+}
+
+test "a rollover is kept through a gap or a spike" {
+  expect drawn([9990, -1, 10]) == "T.T"
+  expect drawn([9980, 9990, 5555, 10]) == "TT.T"
+}
+
+test "a reset needs three readings on each side" {
+  expect drawn([5000, 5010, 5020, 0, 10, 20]) == "TTTTTT"
+  expect drawn([5000, 5010, 5020, 8000, 8010, 8020]) == "TTTTTT"
+  expect drawn([5000, 5010, 5020, 0, 10]) == "TTT.."
+  expect drawn([5010, 5020, 0, 10, 20]) == "..TTT"
+}
+
+test "no reading is rejected to make time for a rollover" {
+  expect drawn([9830, 9840, 9850, 5, 15, 25, 35]) == "TTTTTTT"
+  expect drawn([9800, 9800, 9800, 9800, 5, 15, 25]) == "TTTTTTT"
+}
+
+test "a rise that's a little too steep costs a reading, and isn't a reset" {
+  expect drawn([90, 100, 110, 260, 270, 280]) == "TTT.TT"
+}
+
+test "a value that's repeated for days is nonsense if the register comes back" {
+  outage = List.filled(500, each(0, 9999, 1234))
+  expect drawn([5000, 5010, 5020] + outage + [6000, 6010, 6020]) == "TTT{".".repeat(500)}TTT"
+}
+
+test "zeros at either end are a dead meter" {
+  expect drawn([0, 0, 0, 0, 300, 310, 320, 0, 0, 0, 0]) == "....TTT...."
+}
+
+test "repeats are stale only if the register then has to catch up" {
+  expect drawn([100, 110, 110, 110, 110, 400, 410]) == "TT...TT"
+  expect drawn([100, 110, 110, 110, 110, 200, -1]) == "TTTTTT."
+  expect drawn([100, 110, 110, 110, 110, 400]) == "TTTTT."
+}
+
+// Noise that happens to lie on the register's path may be trusted, but that leaves the total alone.
+test "a week of noise adds neither a reset nor a turn of the dial" {
+  var rng = random.new(each(0..100))
+  noise = List.filled_by(336, _ => rng.below(10_000))
+  readings = List.filled_by(10, at => 5000 + at) + noise + List.filled_by(10, at => 6000 + at)
+  marks = drawn(readings)
+  expect marks.starts_with("T".repeat(10)) and marks.ends_with("T".repeat(10))
+
+  var from = 0
+  for to in 1..readings.size {
+    if marks[to] != 'T' { continue }
+    expect 0 <= readings[to] - readings[from] <= 100 * (to - from)
+    from = to
+  }
+}
+
+fn score_of(runs: [Run], chosen: [Int]) -> Int {
+  var score = chosen.sum(at => runs[at].credit())
+  for at in 1..chosen.size {
+    (from, to) = (chosen[at - 1], chosen[at])
+    score -= link_cost(four_digits, runs[from], runs[from + 1..to], runs[to])
+  }
+
+  score
+}
+
+test "the search does as well as trying every chain" (seed: u32) {
+  var rng = random.new(seed)
+  runs = find_runs(four_digits, List.filled_by(9, _ => (9700 + 50 * rng.below(12)) % 10_000))
+  indexes = List.filled_by(runs.size, at => at)
+  scores = List.filled_by(1 << runs.size, mask => {
+    score_of(runs, indexes.filter(at => ((mask >> at) & 1) == 1))
+  })
+
+  found = best_chain(four_digits, runs)
+  expect scores.max() == score_of(runs, indexes.filter(at => found.has(runs[at])))
+}
