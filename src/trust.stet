@@ -4,6 +4,7 @@
 // and pays for each fault that it has to assume between them. The best chain wins, so a reading is
 // judged by what follows it as well as by what came before.
 
+import ./calendar { half_hours_per_day }
 import ./register { Register }
 
 const reading_credit = 10
@@ -23,6 +24,9 @@ const max_skip_cost = 5 * reading_credit - 1
 const max_open_chains = 32
 const newest_chains = 16
 
+// After longer than this, a second replacement could too easily pass for the first meter's return.
+const max_detour = 7 * half_hours_per_day
+
 // Successive readings of one value, from the column first to the column last. They're weighed
 // together, since a faulty meter can repeat itself any number of times.
 data Run { value: Int, first: Int, last: Int, count: Int }
@@ -36,7 +40,7 @@ pub fn choose(register: Register, readings: [Int]) -> List<Bool> {
 
   if is_clean(register, readings) { return List.filled(readings.size, true) }
 
-  chain = best_chain(register, find_runs(register, readings))
+  chain = without_detours(register, best_chain(register, find_runs(register, readings)))
   var trusted = List.filled(readings.size, false)
   for at, run in chain {
     is_stuck = chain.get(at + 1) is some(next) and was_stuck(register, run, next)
@@ -146,4 +150,29 @@ fn keep_open(edit open: List<OpenChain>, chain: OpenChain) {
       else panic("each open chain ends at a different run")
     _ = open.remove(worst_old)
   }
+}
+
+// A register that jumps away and then resumes its old count was never reset. What came between is
+// nonsense, however well it agrees with itself, as when a channel carries another meter's readings.
+fn without_detours(register: Register, chain: [Run]) -> List<Run> {
+  var kept = List<Run>()
+  var departures = List<Int>()  // The index in kept of the run before each reset.
+  for run in chain {
+    if kept.last() is some(last) and is_reset(register, last, run) {
+      departures.push(kept.size - 1)
+      departures.retain(at => run.first - kept[at].last <= max_detour)
+      if departures.find_last_where(at => can_rise(register, kept[at], run)) is some(resumed) {
+        kept.truncate(departures[resumed] + 1)
+        departures.truncate(resumed)
+      }
+    }
+
+    kept.push(run)
+  }
+
+  kept
+}
+
+fn is_reset(register: Register, from: Run, to: Run) -> Bool {
+  not can_follow(register, from, to) and not can_rise(register, from, to)
 }

@@ -77,6 +77,23 @@ test "a week of noise adds neither a reset nor a turn of the dial" {
   }
 }
 
+fn rising(from: Int, count: Size) -> List<Int> { List.filled_by(count, at => from + at) }
+
+test "other meters' readings are rejected once the register comes back" {
+  strays = rising(each(200, 9000), 10) + rising(each(100, 3000), 10)
+  expect drawn(rising(5000, 10) + strays + rising(5030, 10))
+    == "TTTTTTTTTT....................TTTTTTTTTT"
+}
+
+test "two replacements aren't a detour" {
+  expect drawn(rising(9000, 10) + rising(0, 20) + rising(0, 10)) == "T".repeat(40)
+}
+
+test "a detour lasts at most a week" {
+  expect drawn(rising(5000, 10) + rising(0, 335) + rising(6000, 10)).count("T") == 20
+  expect drawn(rising(5000, 10) + rising(0, 336) + rising(6000, 10)).count("T") == 356
+}
+
 fn score_of(runs: [Run], chosen: [Int]) -> Int {
   var score = chosen.sum(at => runs[at].credit())
   for at in 1..chosen.size {
