@@ -1,0 +1,16 @@
+const four_digits = Register(4, 100)
+
+test "a drop is a rollover up to the maximum load, and a reset beyond it" {
+  expect judge(four_digits, [9950, 50], [true; 2]) == [:normal, :rollover]
+  expect judge(four_digits, [9950, 51], [true; 2]) == [:normal, :reset]
+  expect judge(four_digits, [9950, -1, 150], [true; 3]) == [:normal, :missing, :rollover]
+}
+
+test "an impossible rise is a reset too" {
+  expect judge(four_digits, [0, 0, 100, 201], [true; 4]) == [:normal, :normal, :normal, :reset]
+}
+
+test "only a reading that didn't arrive is missing" {
+  expect judge(four_digits, [-1, -2, 10_000, 7, 8], [true, true, true, false, true])
+    == [:missing, :rejected, :rejected, :rejected, :normal]
+}
