@@ -1,0 +1,209 @@
+// Turns one meter's readings into usage, in place.
+
+import ./calendar { Slot }
+import ./pattern { Pattern }
+import ./register { Register }
+import ./spread { spread }
+import ./trust
+import ./verdict { Verdict, difference, explains_jumps, is_span, judge }
+
+// Where a half hour's usage came from.
+pub type Flag =
+  // It's the difference of trusted readings at its two ends.
+  | measured
+  // An estimate: its share of a gap whose total is known exactly.
+  | spread
+  // An estimate from the usual day alone, across a reset or outside the trusted readings.
+  | projected
+  // The row has nothing to estimate it from, so it's left at 0.
+  | unknown
+  // The last column, whose reading only closes the half hour before. It's left at 0.
+  | closing
+
+// Says that the usage between two trusted readings is their difference, unless there's a reset.
+pub spec fn adds_up(
+  register: Register,
+  readings: [Int],
+  verdicts: [Verdict],
+  usage: [Int],
+) -> Bool {
+  every to in 0..=usage.size {
+    every from in 0..to {
+      if is_span(verdicts, from, to) and verdicts[to] is not :reset {
+        to < readings.size
+          and usage[from..to].sum() == difference(register, readings[from], readings[to])
+      }
+    }
+  }
+}
+
+// Says that a half hour is called measured just when one register gave trusted readings at its
+// ends.
+pub spec fn marks_estimates(verdicts: [Verdict], flags: [Flag]) -> Bool {
+  every at, flag in flags {
+    (flag is :measured) == (is_span(verdicts, at, at + 1) and verdicts[at + 1] is not :reset)
+      and (flag is :closing) == (at == verdicts.size - 1)
+  }
+}
+
+// All that NOTES.md promises of one row.
+pub spec fn is_repaired(
+  register: Register,
+  readings: [Int],
+  usage: [Int],
+  verdicts: [Verdict],
+  flags: [Flag],
+) -> Bool {
+  usage.size == readings.size
+    and flags.size == readings.size
+    and explains_jumps(register, readings, verdicts)
+    and adds_up(register, readings, verdicts, usage)
+    and every amount in usage { 0 <= amount <= register.max_usage }
+    and marks_estimates(verdicts, flags)
+    and if trust.is_clean(register, readings) {
+      every each in verdicts { each.is_trusted() }
+    }
+}
+
+// Replaces each reading with the usage in the half hour that it begins.
+pub fn repair(register: Register, slots: [Slot], edit cells: [Int]) -> (List<Verdict>, List<Flag>) {
+  require cells.size == slots.size
+  claim is_repaired(register, old cells, cells, result.0, result.1)
+
+  verdicts = judge(register, cells, trust.choose(register, cells))
+  pattern = learn(register, slots, cells, verdicts)
+  flags = convert(register, slots, verdicts, pattern, edit cells)
+  (verdicts, flags)
+}
+
+// A row is cut into stretches at its trusted readings.
+fn ends_stretch(verdicts: [Verdict], column: Int) -> Bool {
+  verdicts[column].is_trusted() or column == verdicts.size - 1
+}
+
+fn has_known_total(verdicts: [Verdict], from: Int, to: Int) -> Bool {
+  verdicts[from].is_trusted() and verdicts[to] is :normal | :rollover
+}
+
+fn learn(register: Register, slots: [Slot], readings: [Int], verdicts: [Verdict]) -> Pattern {
+  proved require explains_jumps(register, readings, verdicts)
+  claim result.max_usage == register.max_usage
+
+  var pattern = Pattern(register.max_usage), from = 0
+  for to in 1..readings.size {
+    invariant pattern.max_usage == register.max_usage
+    invariant 0 <= from < to and every at in from + 1..to { not verdicts[at].is_trusted() }
+
+    if not ends_stretch(verdicts, to) { continue }
+    if has_known_total(verdicts, from, to) {
+      prove is_span(verdicts, from, to)
+      pattern.observe(slots[from..to], register.distance(readings[from], readings[to]))
+    }
+
+    from = to
+  }
+
+  pattern
+}
+
+fn convert(
+  register: Register,
+  slots: [Slot],
+  verdicts: [Verdict],
+  pattern: Pattern,
+  edit cells: [Int],
+) -> List<Flag> {
+  proved require explains_jumps(register, cells, verdicts), pattern.max_usage == register.max_usage
+  claim adds_up(register, old cells, verdicts, cells)
+  claim every amount in cells { 0 <= amount <= register.max_usage }
+  claim result.size == cells.size and marks_estimates(verdicts, result)
+
+  if cells.is_empty() { return [] }
+
+  var flags = List<Flag>(), from = 0
+  for to in 1..cells.size {
+    invariant 0 <= from < to and every at in from + 1..to { not ends_stretch(verdicts, at) }
+
+    invariant from == 0 or ends_stretch(verdicts, from)
+
+    // The cells before from hold usage, and the rest still hold readings.
+    invariant every at in from..cells.size { cells[at] == (old cells)[at] }
+    invariant adds_up(register, old cells, verdicts, cells[..from])
+    invariant every amount in cells[..from] { 0 <= amount <= register.max_usage }
+    invariant flags.size == from and marks_estimates(verdicts, flags)
+
+    if not ends_stretch(verdicts, to) { continue }
+    total = if has_known_total(verdicts, from, to) {
+      prove is_span(verdicts, from, to)
+      some(register.distance(cells[from], cells[to]))
+    } else {
+      none
+    }
+
+    spec done = cells[..from]
+    flags.grow_to(to, fill(total, pattern, slots[from..to], edit cells[from..to]))
+    prove cells[..to] == done + cells[from..to]
+    proof next_stretch_adds_up(register, old cells, verdicts, done, cells[from..to])
+    from = to
+  }
+
+  cells[from] = 0
+  flags.push(:closing)
+  flags
+}
+
+// Writes the usage for one stretch, and returns where it came from.
+fn fill(total: Int?, pattern: Pattern, slots: [Slot], edit usage: [Int]) -> Flag {
+  require usage.size == slots.size
+  proved require if total is some(energy) { 0 <= energy <= usage.size * pattern.max_usage }
+  claim if total is some(energy) { usage.sum() == energy }
+  claim every amount in usage { 0 <= amount <= pattern.max_usage }
+  claim (result is :measured) == (total is not none and usage.size == 1)
+  claim result is not :closing
+
+  match total {
+    some(energy) if usage.size == 1 => {
+      usage[0] = energy
+      :measured
+    }
+    some(energy) => {
+      spread(energy, pattern.weights(slots), pattern.max_usage, edit usage)
+      :spread
+    }
+    none if pattern.is_empty() => {
+      usage.fill(0)
+      :unknown
+    }
+    none => {
+      pattern.project(slots, edit usage)
+      :projected
+    }
+  }
+}
+
+proof fn next_stretch_adds_up(
+  register: Register,
+  readings: [Int],
+  verdicts: [Verdict],
+  done: [Int],
+  stretch: [Int],
+) {
+  spec end = done.size + stretch.size
+
+  require adds_up(register, readings, verdicts, done),
+    end < readings.size,
+    verdicts.size == readings.size
+  require done.size == 0 or verdicts[done.size].is_trusted()
+  require every at in done.size + 1..end { not verdicts[at].is_trusted() }
+  require if is_span(verdicts, done.size, end) and verdicts[end] is not :reset {
+    stretch.sum() == difference(register, readings[done.size], readings[end])
+  }
+
+  claim adds_up(register, readings, verdicts, done + stretch)
+
+  prove every to in 0..=done.size {
+    every from in 0..to { (done + stretch)[from..to] == done[from..to] }
+  }
+
+  prove (done + stretch)[done.size..end] == stretch
+}

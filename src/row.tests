@@ -1,0 +1,69 @@
+data Repaired { usage: List<Int>, verdicts: List<Verdict>, flags: List<Flag> }
+
+// The first column is midnight on a Monday.
+fn slot_at(column: Int) -> Slot {
+  day = column / 48 % 7
+  Slot {
+    day: if day == 5 { :saturday } else if day == 6 { :sunday } else { :weekday },
+    half_hour: column % 48,
+  }
+}
+
+fn repaired(readings: [Int]) -> Repaired {
+  var usage = copy readings
+  slots = List.filled_by(readings.size, column => slot_at(column))
+  (verdicts, flags) = repair(Register(4, 100), slots, edit usage)
+  Repaired { usage, verdicts, flags }
+}
+
+test "clean readings become their differences, across a rollover" {
+  expect repaired([9970, 9990, 15, 15]) == Repaired {
+    usage: [20, 25, 0, 0],
+    verdicts: [:normal, :normal, :rollover, :normal],
+    flags: [:measured, :measured, :measured, :closing],
+  }
+}
+
+test "nonsense is bridged like a missed reading" {
+  expect repaired([100, 110, 7777, -1, 170, 180]) == Repaired {
+    usage: [10, 20, 20, 20, 10, 0],
+    verdicts: [:normal, :normal, :rejected, :missing, :normal, :normal],
+    flags: [:measured, :spread, :spread, :spread, :measured, :closing],
+  }
+}
+
+test "a reset is charged the usual amount, and not its jump" {
+  expect repaired([5000, 5010, 5020, 3, 33, 63]) == Repaired {
+    usage: [10, 10, 20, 30, 30, 0],
+    verdicts: [:normal, :normal, :normal, :reset, :normal, :normal],
+    flags: [:measured, :measured, :projected, :measured, :measured, :closing],
+  }
+}
+
+test "the ends are projected, even from a gap alone" {
+  row = repaired([-1, 100, -1, 140, -1])
+  expect row.usage == [20, 20, 20, 20, 0]
+  expect row.flags == [:projected, :spread, :spread, :projected, :closing]
+}
+
+test "with fewer than two readings, nothing is known" {
+  row = repaired([-1, each(-1, 500), -1])
+  expect row.usage == [0, 0, 0] and row.flags == [:unknown, :unknown, :closing]
+  expect repaired([500]).flags == [:closing]
+  expect repaired([]).flags == []
+}
+
+test "a lost Friday to Sunday is rebuilt exactly from a household that keeps its habits" {
+  habits = List.filled_by(3 * 7 * 48, column => {
+    slot = slot_at(column)
+    (slot.half_hour * (Int(slot.day) + 1) * 7) % 40
+  })
+
+  var readings: List<Int> = [1234]
+  for at, amount in habits { readings.push((readings[at] + amount) % 10_000) }
+  readings[11 * 48 + 1..14 * 48].fill(-1)
+
+  row = repaired(readings)
+  expect row.usage == habits + [0]
+  expect row.flags.count(flag => flag is :spread) == 3 * 48
+}
