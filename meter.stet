@@ -1,1 +1,90 @@
 // Turns cumulative meter readings into half-hourly usage, for a batch job in C.
+
+import ./src/calendar { Slot }
+import ./src/register { Digits, MaxUsage, Register }
+import ./src/row { Flag }
+import ./src/verdict { Verdict }
+
+pub data Meter {
+  // How many digits its register has, from 1 to 18, counting any after the decimal point.
+  digits: Int,
+  // Its maximum load, as the most that the register can gain in half an hour. It's at least 1.
+  max_usage: Int,
+}
+
+// Two matrices with the same shape as the readings.
+pub data Report {
+  // What was decided about the reading that was in each cell.
+  verdicts: List<Verdict>,
+  // Where the usage that's now in each cell came from.
+  flags: List<Flag>,
+}
+
+pub type Problem =
+  // The matrix doesn't have a row for each meter and a column for each slot.
+  | wrong_size
+  // The meter in this row has digits or max_usage out of range.
+  | bad_meter(Int)
+  // The slot in this column has a half_hour out of range.
+  | bad_slot(Int)
+
+// Replaces each reading with the usage in the half hour that it begins. cells has one row after
+// another, a row for each meter and a column for each slot. The last column only closes the half
+// hour before it, so it becomes 0.
+export fn repair(meters: [Meter], slots: [Slot], edit cells: [Int]) -> Report fails Problem {
+  claim succeeds
+    == (cells.size == meters.size * slots.size
+      and meters.all(meter => 1 <= meter.digits <= 18 and meter.max_usage >= 1)
+      and slots.all(slot => 0 <= slot.half_hour < 48))
+  claim if fails { cells == old cells }
+  claim if succeeds {
+    rows_are_repaired(meters, slots.size, old cells, cells, result)
+  }
+
+  width = slots.size
+  if meters.size.checked_mul(width) != cells.size { fail :wrong_size }
+  if meters.find_where(meter => not meter.is_valid()) is some(at) { fail :bad_meter(at) }
+  if slots.find_where(slot => not slot.is_valid()) is some(at) { fail :bad_slot(at) }
+
+  var report = Report { verdicts: [], flags: [] }
+  for at, meter in meters {
+    invariant rows_are_repaired(meters[..at], width, old cells, cells, report)
+    invariant cells[at * width..] == (old cells)[at * width..]
+
+    start = at * width
+    (verdicts, flags) = row.repair(meter.register(), slots, edit cells[start..start + width])
+    report.verdicts.append(verdicts)
+    report.flags.append(flags)
+  }
+
+  report
+}
+
+fn Meter.is_valid(self) -> Bool {
+  Digits.of(@digits) is not none and MaxUsage.of(@max_usage) is not none
+}
+
+fn Meter.register(self) -> Register { Register(@digits, @max_usage) }
+
+spec fn rows_are_repaired(
+  meters: [Meter],
+  width: Int,
+  readings: [Int],
+  usage: [Int],
+  report: Report,
+) -> Bool {
+  report.verdicts.size == meters.size * width
+    and report.flags.size == meters.size * width
+    and every at, meter in meters {
+      (start, end) = (at * width, at * width + width)
+      meter.is_valid()
+        and 0 <= start <= end <= min(readings.size, usage.size)
+        and row.is_repaired(
+          meter.register(),
+          readings[start..end],
+          usage[start..end],
+          report.verdicts[start..end],
+          report.flags[start..end],
+        )
+    }
+}

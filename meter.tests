@@ -1,0 +1,107 @@
+import random
+
+const house = Meter { digits: 4, max_usage: 100 }
+
+fn weekdays(count: Size) -> List<Slot> {
+  List.filled_by(count, column => Slot { day: :weekday, half_hour: column % 48 })
+}
+
+test "each row is judged by its own meter" {
+  drop = [9980, 9985, 9990, 40, 45, 50]
+  var cells = drop[..] + drop + drop
+  meters = [house, Meter { ..house, max_usage: 10 }, Meter { ..house, digits: 5 }]
+  report = repair(meters, weekdays(6), edit cells)
+  expect cells == [5, 5, 50, 5, 5, 0, 5, 5, 5, 5, 5, 0, 5, 5, 5, 5, 5, 0]
+  expect [3, 9, 15].map(at => report.verdicts[at]) == [:rollover, :reset, :reset]
+  expect [2, 8, 14].map(at => report.flags[at]) == [:measured, :projected, :projected]
+}
+
+test "a bad batch is refused untouched, and the problem says where" {
+  var cells = [1, 2, 3, 4]
+  expect repair([house], weekdays(2), edit cells) fails :wrong_size
+
+  bad = each(
+    Meter { ..house, digits: 0 },
+    Meter { ..house, digits: 19 },
+    Meter { ..house, max_usage: 0 },
+  )
+  expect repair([house, bad], weekdays(2), edit cells) fails :bad_meter(1)
+
+  slots = weekdays(1) + [Slot { day: :sunday, half_hour: each(-1, 48) }]
+  expect repair([house, house], slots, edit cells) fails :bad_slot(1)
+  expect cells == [1, 2, 3, 4]
+}
+
+test "a batch may be empty" {
+  var cells = List<Int>()
+  expect repair([], weekdays(3), edit cells).flags == []
+  expect repair([house], [], edit cells).flags == []
+}
+
+test "the largest register can turn almost fully in a gap" {
+  top = 999_999_999_999_999_999
+  var cells = [-1, 0, top, -1, -1, top - 1]
+  _ = repair([Meter { digits: 18, max_usage: Int.max_value() }], weekdays(6), edit cells)
+  expect cells == [top / 2 + 1, top, top / 3, top / 3, top / 3, 0]
+}
+
+type Episode = working | flat_out | idle | silent | stuck | noisy | sending(Int) | replaced
+
+// Returns what a meter sends as it goes through the episodes, each of a random length.
+fn readings_from(meter: Meter, episodes: [Episode], edit rng: random.Rng) -> List<Int> {
+  dial_size = 10.pow(meter.digits)
+  most = min(meter.max_usage, dial_size - 1)
+  var total = rng.below(dial_size), readings = List<Int>()
+  for episode in episodes {
+    if episode is :replaced { total = rng.below(dial_size) }
+    opening = total
+    for _ in 0..=rng.below(30) {
+      total += match episode {
+        :idle => 0
+        :flat_out => most
+        else => rng.below(most + 1)
+      }
+
+      total %= dial_size
+      readings.push(match episode {
+        :silent => -1
+        :stuck => opening
+        :noisy => rng.below(dial_size)
+        :sending(value) => value
+        else => total
+      })
+    }
+  }
+
+  readings
+}
+
+test "the spec's rules hold whatever a meter sends" (
+  digits: Digits,
+  max_usage: MaxUsage,
+  episodes: List<Episode>,
+  seed: u32,
+) {
+  meter = Meter { digits, max_usage }
+  var rng = random.new(seed)
+  readings = readings_from(meter, episodes, edit rng)
+  var usage = copy readings
+  report = repair([meter], weekdays(usage.size), edit usage)
+  expect usage.all(amount => 0 <= amount <= max_usage)
+
+  // Adding the usage back onto the dial has to arrive at each trusted reading.
+  var dial: Int? = none
+  for at, verdict in report.verdicts {
+    match verdict {
+      :normal => { expect dial is none or dial == readings[at] }
+      :rollover => { expect dial == readings[at] + 10.pow(digits) }
+      :reset => { expect report.flags[at - 1] is :projected | :unknown }
+      :missing | :rejected => {
+        expect not report.flags[max(at - 1, 0)..at + 1].has(:measured)
+      }
+    }
+
+    if verdict.is_trusted() { dial = readings[at] }
+    if report.flags[at] is :measured | :spread { dial = dial.map(total => total + usage[at]) }
+  }
+}
