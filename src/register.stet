@@ -9,6 +9,8 @@ type DialSize = Int where 10 <= it <= 1_000_000_000_000_000_000
 pub data Register { dial_size: DialSize, max_usage: MaxUsage }
 
 pub fn Register.new(digits: Digits, max_usage: MaxUsage) -> Register {
+  claim result.dial_size == 10.power(digits) and result.max_usage == max_usage
+
   Register { dial_size: 10.pow(digits), max_usage }
 }
 

@@ -46,6 +46,12 @@ pub spec fn marks_estimates(verdicts: [Verdict], flags: [Flag]) -> Bool {
   }
 }
 
+pub spec fn is_faultless(register: Register, readings: [Int]) -> Bool {
+  every reading in readings { 0 <= reading < register.dial_size } and every at in 1..readings.size {
+    difference(register, readings[at - 1], readings[at]) <= register.max_usage
+  }
+}
+
 // All that NOTES.md promises of one row.
 pub spec fn is_repaired(
   register: Register,
@@ -60,7 +66,7 @@ pub spec fn is_repaired(
     and adds_up(register, readings, verdicts, usage)
     and every amount in usage { 0 <= amount <= register.max_usage }
     and marks_estimates(verdicts, flags)
-    and if trust.is_clean(register, readings) {
+    and if is_faultless(register, readings) {
       every each in verdicts { each.is_trusted() }
     }
 }
@@ -206,4 +212,45 @@ proof fn next_stretch_adds_up(
   }
 
   prove (done + stretch)[done.size..end] == stretch
+}
+
+// A bill between any two trusted readings of one register, however far apart, is what the dial
+// says: their difference, and one turn for each rollover.
+pub proof fn bill_matches_dial(
+  register: Register,
+  readings: [Int],
+  usage: [Int],
+  verdicts: [Verdict],
+  flags: [Flag],
+  from: Int,
+  to: Int,
+) {
+  require is_repaired(register, readings, usage, verdicts, flags)
+  require 0 <= from <= to < readings.size, verdicts[from].is_trusted(), verdicts[to].is_trusted()
+  require every at in from + 1..=to { verdicts[at] is not :reset }
+  claim usage[from..to].sum()
+    == readings[to]
+      - readings[from]
+      + verdicts[from + 1..to + 1].count_of(:rollover) * register.dial_size
+  decreases to - from
+
+  if from < to {
+    previous = previous_trusted(verdicts, from, to)
+    bill_matches_dial(register, readings, usage, verdicts, flags, from, previous)
+    prove is_span(verdicts, previous, to)
+    prove usage[previous..to].sum() == difference(register, readings[previous], readings[to])
+    prove (verdicts[to] is :rollover) == (readings[to] < readings[previous])
+    prove verdicts[previous + 1..to].count_of(:rollover) == 0
+    prove verdicts[from + 1..to + 1].count_of(:rollover)
+      == verdicts[from + 1..previous + 1].count_of(:rollover) + Int(verdicts[to] is :rollover)
+    prove usage[from..to].sum() == usage[from..previous].sum() + usage[previous..to].sum()
+  }
+}
+
+spec fn previous_trusted(verdicts: [Verdict], from: Int, to: Int) -> Int {
+  require 0 <= from < to < verdicts.size, verdicts[from].is_trusted()
+  claim from <= result < to and verdicts[result].is_trusted()
+  claim every at in result + 1..to { not verdicts[at].is_trusted() }
+
+  if verdicts[to - 1].is_trusted() { to - 1 } else { previous_trusted(verdicts, from, to - 1) }
 }

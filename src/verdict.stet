@@ -45,6 +45,11 @@ pub spec fn explains_jumps(register: Register, readings: [Int], verdicts: [Verdi
     and every at, verdict in verdicts {
       if verdict.is_trusted() { 0 <= readings[at] < register.dial_size }
     }
+    and every at, verdict in verdicts {
+      if verdict is :rollover | :reset {
+        any before in 0..at { verdicts[before].is_trusted() }
+      }
+    }
     and every to in 0..readings.size {
       every from in 0..to {
         if is_span(verdicts, from, to) {
