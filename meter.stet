@@ -48,6 +48,7 @@ export fn repair(meters: [Meter], slots: [Slot], edit cells: [Int]) -> Report fa
 
   var report = Report { verdicts: [], flags: [] }
   for at, meter in meters {
+    // The rows above are repaired, and the rest are untouched.
     invariant rows_are_repaired(meters[..at], width, old cells, cells, report)
     invariant cells[at * width..] == (old cells)[at * width..]
 

@@ -57,8 +57,6 @@ fn Pattern.evidence(self, slot: Slot) -> Tally {
 
   var similar_days = Tally {}, all_days = Tally {}
   for day in Day.all {
-    invariant similar_days.is_within(@max_usage) and all_days.is_within(@max_usage)
-
     tally = @by_slot[index_of(day, slot.half_hour)]
     all_days = all_days.plus(tally)
     if day.is_off() == slot.day.is_off() { similar_days = similar_days.plus(tally) }
@@ -98,7 +96,6 @@ pub fn Pattern.project(self, slots: [Slot], edit usage: [Int]) {
   var carry: i128 = parts_per_unit / 2
   for at, slot in slots {
     invariant 0 <= carry < parts_per_unit
-    invariant every amount in usage[..at] { 0 <= amount <= @max_usage }
 
     due = @usual(slot) + carry
     usage[at] = Int(due / parts_per_unit)

@@ -97,12 +97,10 @@ fn learn(register: Register, slots: [Slot], readings: [Int], verdicts: [Verdict]
 
   var pattern = Pattern(register.max_usage), from = 0
   for to in 1..readings.size {
-    invariant pattern.max_usage == register.max_usage
     invariant 0 <= from < to and every at in from + 1..to { not verdicts[at].is_trusted() }
 
     if not ends_stretch(verdicts, to) { continue }
     if has_known_total(verdicts, from, to) {
-      prove is_span(verdicts, from, to)
       pattern.observe(slots[from..to], register.distance(readings[from], readings[to]))
     }
 
@@ -133,14 +131,13 @@ fn convert(
     invariant from == 0 or ends_stretch(verdicts, from)
 
     // The cells before from hold usage, and the rest still hold readings.
-    invariant every at in from..cells.size { cells[at] == (old cells)[at] }
     invariant adds_up(register, old cells, verdicts, cells[..from])
+    invariant every at in from..cells.size { cells[at] == (old cells)[at] }
     invariant every amount in cells[..from] { 0 <= amount <= register.max_usage }
     invariant flags.size == from and marks_estimates(verdicts, flags)
 
     if not ends_stretch(verdicts, to) { continue }
     total = if has_known_total(verdicts, from, to) {
-      prove is_span(verdicts, from, to)
       some(register.distance(cells[from], cells[to]))
     } else {
       none
@@ -148,7 +145,6 @@ fn convert(
 
     spec done = cells[..from]
     flags.grow_to(to, fill(total, pattern, slots[from..to], edit cells[from..to]))
-    prove cells[..to] == done + cells[from..to]
     proof next_stretch_adds_up(register, old cells, verdicts, done, cells[from..to])
     from = to
   }
@@ -206,12 +202,6 @@ proof fn next_stretch_adds_up(
   }
 
   claim adds_up(register, readings, verdicts, done + stretch)
-
-  prove every to in 0..=done.size {
-    every from in 0..to { (done + stretch)[from..to] == done[from..to] }
-  }
-
-  prove (done + stretch)[done.size..end] == stretch
 }
 
 // A bill between any two trusted readings of one register, however far apart, is what the dial
@@ -239,11 +229,7 @@ pub proof fn bill_matches_dial(
     bill_matches_dial(register, readings, usage, verdicts, flags, from, previous)
     prove is_span(verdicts, previous, to)
     prove usage[previous..to].sum() == difference(register, readings[previous], readings[to])
-    prove (verdicts[to] is :rollover) == (readings[to] < readings[previous])
     prove verdicts[previous + 1..to].count_of(:rollover) == 0
-    prove verdicts[from + 1..to + 1].count_of(:rollover)
-      == verdicts[from + 1..previous + 1].count_of(:rollover) + Int(verdicts[to] is :rollover)
-    prove usage[from..to].sum() == usage[from..previous].sum() + usage[previous..to].sum()
   }
 }
 
