@@ -2,8 +2,9 @@
 
 ## Open questions
 - **What unit is "maximum load" in?** It's taken as the most that the register can advance in half an hour, in the register's own units. The library then needs no multipliers, and never rounds a reading.
-- **Is every possible rollover a real one?** The spec says "only if". A drop between trusted readings is taken as one rollover whenever the load is possible. So a meter that's replaced near the top of its dial, or during a very long gap, can pass for one that rolled over, and a second turn of the dial within one gap is never counted.
+- **Is every possible rollover a real one?** The spec says "only if". A drop between trusted readings is taken as one rollover whenever the load is possible. So a meter that's replaced near the top of its dial can pass for one that rolled over. So can a replacement or a lone bad reading in a gap that's long enough for most of a turn at full load. A second turn within one gap is never counted. A `rollover` after `spread` usage is worth checking against the exchange records, which the library isn't given.
 - **What was used across a reset, or beyond the first or last trusted reading?** No two readings say. It's estimated from the usual day, under a flag of its own, so that billing can choose whether to charge it.
+- **Is a long standstill and then a leap a stuck register, or a replacement that reads higher?** If the load since the standstill began is possible, it's taken as stuck, and the rise is spread. If the leap is a drop, it's taken as a reset, since stopped meters get replaced.
 
 ## Rules that always hold
 1. My usage between two trusted readings of one register adds up to exactly their difference, allowing for rollover.
@@ -12,3 +13,14 @@
 4. Every estimate is marked. A half hour is called measured only if it's the difference of trusted readings at its two ends.
 5. If nothing is wrong with my readings, nothing is estimated.
 6. A batch that's refused is left as it was.
+
+## Other rules
+- A reset needs about three agreeing readings on each side, and more if there's nonsense between them. Fewer are rejected, so a replacement at the very end of a batch only shows in the next one.
+- A few readings that a burst of nonsense cuts off at either end of a row are rejected with it. Five are always enough to be kept, if they continue the count.
+- Repeated zeros count as one reading, since a dead meter sends them. A new meter that stays at 0 to the end of the batch is therefore projected, and not measured.
+- Other repeats are measured as no usage, unless the register then has to catch up.
+- One rise of up to twice the maximum costs a reading, and is spread over two half hours. A steeper one that lasts is a reset.
+- A reading that lies on the way isn't rejected to make time for a rollover. So a meter that sticks or sends zeros just as it rolls over may be taken as reset.
+- If a register jumps away and resumes its old count within a week, all that it sent in between is rejected.
+- The usual usage is the mean of what's measured at that half hour on that kind of day, in the same row. Failing that, it's from other days off (for a day off), then any day, and then the row's overall mean.
+- A share of a gap that would be over the maximum goes to the gap's other half hours, in proportion.
