@@ -16,7 +16,7 @@
 
 ## Other rules
 - A reset needs about three agreeing readings on each side, and more if there's nonsense between them. Fewer are rejected, so a replacement at the very end of a batch only shows in the next one.
-- A few readings that a burst of nonsense cuts off at either end of a row are rejected with it. Five are always enough to be kept, if they continue the count.
+- A few readings that a burst of nonsense cuts off at either end of a row are rejected with it. Five rising readings that continue the count are enough to be kept.
 - Repeated zeros count as one reading, since a dead meter sends them. A new meter that stays at 0 to the end of the batch is therefore projected, and not measured.
 - Other repeats are measured as no usage, unless the register then has to catch up.
 - One rise of up to twice the maximum costs a reading, and is spread over two half hours. A steeper one that lasts is a reset.
