@@ -21,7 +21,7 @@ A library for C that turns cumulative electricity meter readings into half-hourl
 `meter_repair(meters, slots, cells)` takes:
 
 - **meters**, one for each row: its `digits` (1 to 18), and `max_usage`, the most that its register can gain in half an hour. A 24 kW supply that counts watt-hours has 12000.
-- **slots**, one for each column: the kind of day (weekday, Saturday, Sunday or holiday) and the local half hour (0 to 47) when the reading was due. Columns are always 30 minutes apart, so when the clocks change, skip or repeat half hours.
+- **slots**, one for each column: the kind of day (`meter_Day_weekday`, `_saturday`, `_sunday` or `_holiday`) and the local half hour (0 to 47) when the reading was due. Columns are always 30 minutes apart, so when the clocks change, skip or repeat half hours.
 - **cells**, the `int64_t` readings, row after row, with `meter_no_reading` where one is missing.
 
 Each cell becomes the usage from its reading to the next, so a day takes 49 columns, and the last becomes 0. Keep the raw readings elsewhere. The result is a problem, or else a report with two matrices of the same shape, which you free with `meter_drop_Report`. `verdicts` says whether each reading was trusted (`normal`, `rollover`, `reset`) or not (`missing`, `rejected`). `flags` says where each usage came from:

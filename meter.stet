@@ -1,6 +1,6 @@
 // Turns cumulative meter readings into half-hourly usage, for a batch job in C.
 
-import ./src/calendar { Slot }
+import ./src/calendar { Day, HalfHour, last_day }
 import ./src/register { Digits, MaxUsage, Register }
 import ./src/row { Flag }
 import ./src/verdict { Verdict }
@@ -10,6 +10,14 @@ pub data Meter {
   digits: Int,
   // Its maximum load, as the most that the register can gain in half an hour. It's at least 1.
   max_usage: Int,
+}
+
+// A half hour in local time.
+pub data Slot {
+  // One of the Day constants. It's a plain byte, so that a wrong one is refused and doesn't abort.
+  day: u8,
+  // It's 0 for the one that starts at midnight, and at most 47.
+  half_hour: Int,
 }
 
 // Two matrices with the same shape as the readings.
@@ -25,7 +33,7 @@ pub type Problem =
   | wrong_size
   // The meter in this row has digits or max_usage out of range.
   | bad_meter(Int)
-  // The slot in this column has a half_hour out of range.
+  // The slot in this column has a day or a half_hour out of range.
   | bad_slot(Int)
 
 // Replaces each reading with the usage in the half hour that it begins. cells has one row after
@@ -35,7 +43,7 @@ export fn repair(meters: [Meter], slots: [Slot], edit cells: [Int]) -> Report fa
   claim succeeds
     == (cells.size == meters.size * slots.size
       and meters.all(meter => 1 <= meter.digits <= 18 and meter.max_usage >= 1)
-      and slots.all(slot => 0 <= slot.half_hour < 48))
+      and slots.all(slot => slot.day < 4 and 0 <= slot.half_hour < 48))
   claim if fails { cells == old cells }
   claim if succeeds {
     rows_are_repaired(meters, slots.size, old cells, cells, result)
@@ -46,6 +54,7 @@ export fn repair(meters: [Meter], slots: [Slot], edit cells: [Int]) -> Report fa
   if meters.find_where(meter => not meter.is_valid()) is some(at) { fail :bad_meter(at) }
   if slots.find_where(slot => not slot.is_valid()) is some(at) { fail :bad_slot(at) }
 
+  checked_slots = slots.map(slot => slot.checked())
   var report = Report { verdicts: [], flags: [] }
   for at, meter in meters {
     // The rows above are repaired, and the rest are untouched.
@@ -53,7 +62,8 @@ export fn repair(meters: [Meter], slots: [Slot], edit cells: [Int]) -> Report fa
     invariant cells[at * width..] == (old cells)[at * width..]
 
     start = at * width
-    (verdicts, flags) = row.repair(meter.register(), slots, edit cells[start..start + width])
+    (verdicts, flags) =
+      row.repair(meter.register(), checked_slots, edit cells[start..start + width])
     report.verdicts.append(verdicts)
     report.flags.append(flags)
   }
@@ -66,6 +76,14 @@ fn Meter.is_valid(self) -> Bool {
 }
 
 fn Meter.register(self) -> Register { Register(@digits, @max_usage) }
+
+fn Slot.is_valid(self) -> Bool {
+  @day <= Int(last_day) and HalfHour.of(@half_hour) is not none
+}
+
+fn Slot.checked(self) -> calendar.Slot {
+  calendar.Slot { day: Day.all[@day], half_hour: @half_hour }
+}
 
 spec fn rows_are_repaired(
   meters: [Meter],

@@ -2,8 +2,10 @@ import random
 
 const house = Meter { digits: 4, max_usage: 100 }
 
+fn slot(day: Day, half_hour: Int) -> Slot { Slot { day: u8(Int(day)), half_hour } }
+
 fn weekdays(count: Size) -> List<Slot> {
-  List.filled_by(count, column => Slot { day: :weekday, half_hour: column % 48 })
+  List.filled_by(count, column => slot(:weekday, column % 48))
 }
 
 test "each row is judged by its own meter" {
@@ -27,9 +29,17 @@ test "a bad batch is refused untouched, and the problem says where" {
   )
   expect repair([house, bad], weekdays(2), edit cells) fails :bad_meter(1)
 
-  slots = weekdays(1) + [Slot { day: :sunday, half_hour: each(-1, 48) }]
+  slots = weekdays(1) + [each(slot(:sunday, -1), slot(:sunday, 48), Slot { day: 4, half_hour: 0 })]
   expect repair([house, house], slots, edit cells) fails :bad_slot(1)
   expect cells == [1, 2, 3, 4]
+}
+
+test "an estimate follows the day and the half hour that the caller gave" {
+  day = each(Day.all)
+  slots = Day.all.map(each => slot(each, 47)) + [slot(day, 0), slot(day, 47), slot(day, 0)]
+  var cells = [0, 10, 30, 60, 100, 199, -1]
+  _ = repair([house], slots, edit cells)
+  expect cells == [10, 20, 30, 40, 99, 10 * (Int(day) + 1), 0]
 }
 
 test "a batch may be empty" {

@@ -5,10 +5,13 @@ export const half_hours_per_day = 48
 
 pub type Day = weekday | saturday | sunday | holiday
 
-// A half hour in local time. half_hour is 0 for the one that starts at midnight, and at most 47.
-pub data Slot { day: Day, half_hour: Int }
+// The highest day that a slot may have.
+export const last_day = Day.holiday  // Exporting this also gives C the names of the days.
 
-pub fn Slot.is_valid(self) -> Bool { 0 <= @half_hour < half_hours_per_day }
+pub type HalfHour = Int where 0 <= it < half_hours_per_day
+
+// A caller's slot, once it's known to be in range.
+pub data Slot { day: Day, half_hour: HalfHour }
 
 pub fn Day.is_off(self) -> Bool {
   match self {

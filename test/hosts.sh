@@ -17,6 +17,9 @@ gap       10   33s  34s  33s  10   24p  total 144
 stuck     40   40s  40s  40s  40   40   total 240
 END
 
+compile refusal_test
+dist/refusal_test
+
 compile batch_test
 dist/batch_test 20000 31
 dist/batch_test 400 366

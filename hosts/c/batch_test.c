@@ -118,19 +118,7 @@ static void test_batch(size_t rows, size_t days) {
   free(meters), free(slots), free(cells), free(truth), free(scratch);
 }
 
-static void test_refusal(void) {
-  meter_Meter meters[] = {{.digits = 5, .max_usage = 9}, {.digits = 19, .max_usage = 9}};
-  meter_Slot slot = {.day = meter_Day_holiday, .half_hour = 0};
-  int64_t cells[] = {7, 8};
-  meter_ReportOrProblem result = meter_repair(
-    (meter_MeterSlice){meters, 2}, (meter_SlotSlice){&slot, 1}, (meter_MutableIntSlice){cells, 2});
-  assert(result.kind == meter_ReportOrProblem_failed);
-  assert(result.failed.kind == meter_Problem_bad_meter && result.failed.bad_meter == 1);
-  assert(cells[0] == 7 && cells[1] == 8);
-}
-
 int main(int argc, char **argv) {
   assert(argc == 3);
-  test_refusal();
   test_batch(strtoul(argv[1], NULL, 10), strtoul(argv[2], NULL, 10));
 }

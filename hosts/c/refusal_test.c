@@ -1,0 +1,53 @@
+// Checks that a bad batch from C is refused untouched, and doesn't abort the process.
+#include "meter.h"
+#include <assert.h>
+
+static const meter_Meter good_meter = {.digits = 5, .max_usage = 9};
+static const meter_Slot good_slot = {.day = meter_Day_holiday, .half_hour = 47};
+
+static const int ACCEPTED = -1;
+
+// Repairs two rows of three columns, with the given last meter and last slot. Returns the kind of
+// problem, or ACCEPTED.
+static int outcome(meter_Meter last_meter, meter_Slot last_slot, size_t cell_count) {
+  meter_Meter meters[] = {good_meter, last_meter};
+  meter_Slot slots[] = {good_slot, good_slot, last_slot};
+  int64_t cells[] = {10, 11, 12, 13, 14, 15, 16};
+  meter_ReportOrProblem result = meter_repair((meter_MeterSlice){meters, 2},
+                                              (meter_SlotSlice){slots, 3},
+                                              (meter_MutableIntSlice){cells, cell_count});
+  if (result.kind == meter_ReportOrProblem_ok) {
+    meter_drop_Report(&result.ok);
+    return ACCEPTED;
+  }
+
+  for (int at = 0; at < 7; at++) assert(cells[at] == 10 + at);
+  if (result.failed.kind == meter_Problem_bad_meter) assert(result.failed.bad_meter == 1);
+  if (result.failed.kind == meter_Problem_bad_slot) assert(result.failed.bad_slot == 2);
+  return result.failed.kind;
+}
+
+static int meter_outcome(int64_t digits, int64_t max_usage) {
+  return outcome((meter_Meter){.digits = digits, .max_usage = max_usage}, good_slot, 6);
+}
+
+static int slot_outcome(meter_Day day, int64_t half_hour) {
+  return outcome(good_meter, (meter_Slot){.day = day, .half_hour = half_hour}, 6);
+}
+
+int main(void) {
+  for (size_t size = 0; size <= 7; size++) {
+    assert(outcome(good_meter, good_slot, size) == (size == 6 ? ACCEPTED : meter_Problem_wrong_size));
+  }
+
+  assert(meter_outcome(1, 1) == ACCEPTED && meter_outcome(18, INT64_MAX) == ACCEPTED);
+  assert(meter_outcome(0, 9) == meter_Problem_bad_meter);
+  assert(meter_outcome(19, 9) == meter_Problem_bad_meter);
+  assert(meter_outcome(5, 0) == meter_Problem_bad_meter);
+
+  assert(slot_outcome(meter_Day_weekday, -1) == meter_Problem_bad_slot);
+  assert(slot_outcome(meter_Day_weekday, 48) == meter_Problem_bad_slot);
+  for (int day = 0; day <= UINT8_MAX; day++) {
+    assert(slot_outcome(day, 0) == (day < 4 ? ACCEPTED : meter_Problem_bad_slot));
+  }
+}
