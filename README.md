@@ -45,7 +45,7 @@ For every call of `meter_repair` that returns:
 - No half hour is negative or above its meter's maximum.
 - A half hour is flagged `measured` just when it lies between two trusted readings with no reset, so no estimate passes for a measurement.
 - If a row has every reading, and each step is possible, all of its half hours are measured.
-- A batch is refused only for a wrong size or a meter or slot that's out of range, and it's then left unchanged.
+- A batch is refused only for a wrong size or a meter or slot that's out of range, and it's then left unchanged. The problem names the first of those, in that order, with the first bad row or column.
 
 ## What's only tested
 

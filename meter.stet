@@ -28,6 +28,7 @@ pub data Report {
   flags: List<Flag>,
 }
 
+// Why a batch was refused. Of several problems it's the first below, at its first row or column.
 pub type Problem =
   // The matrix doesn't have a row for each meter and a column for each slot.
   | wrong_size
@@ -40,10 +41,18 @@ pub type Problem =
 // another, a row for each meter and a column for each slot. The last column only closes the half
 // hour before it, so it becomes 0.
 export fn repair(meters: [Meter], slots: [Slot], edit cells: [Int]) -> Report fails Problem {
-  claim succeeds
-    == (cells.size == meters.size * slots.size
-      and meters.all(meter => 1 <= meter.digits <= 18 and meter.max_usage >= 1)
-      and slots.all(slot => slot.day < 4 and 0 <= slot.half_hour < 48))
+  spec size_fits = cells.size == meters.size * slots.size
+  spec first_bad_meter =
+    meters.find_where(meter => not (1 <= meter.digits <= 18 and meter.max_usage >= 1))
+  spec first_bad_slot = slots.find_where(slot => not (slot.day < 4 and 0 <= slot.half_hour < 48))
+
+  claim succeeds == (size_fits and first_bad_meter is none and first_bad_slot is none)
+  claim if fails :wrong_size { not size_fits }
+  claim if fails :bad_meter(at) { size_fits and first_bad_meter == at }
+  claim if fails :bad_slot(at) {
+    size_fits and first_bad_meter is none and first_bad_slot == at
+  }
+
   claim if fails { cells == old cells }
   claim if succeeds {
     rows_are_repaired(meters, slots.size, old cells, cells, result)

@@ -34,6 +34,15 @@ test "a bad batch is refused untouched, and the problem says where" {
   expect cells == [1, 2, 3, 4]
 }
 
+test "of several problems, the first is named" {
+  (no_digits, late) = (Meter { ..house, digits: 0 }, slot(:weekday, 48))
+  slots = weekdays(2) + [late, late]
+  var cells = List.filled(12, 0)
+  expect repair([house, no_digits], slots, edit cells) fails :wrong_size
+  expect repair([house, no_digits, no_digits], slots, edit cells) fails :bad_meter(1)
+  expect repair([house; 3], slots, edit cells) fails :bad_slot(2)
+}
+
 test "an estimate follows the day and the half hour that the caller gave" {
   day = each(Day.all)
   slots = Day.all.map(each => slot(each, 47)) + [slot(day, 0), slot(day, 47), slot(day, 0)]
