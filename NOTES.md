@@ -12,7 +12,9 @@
 3. No half hour is negative, or above my meter's maximum.
 4. Every estimate is marked. A half hour is called measured only if it's the difference of trusted readings at its two ends.
 5. If nothing is wrong with my readings, nothing is estimated.
-6. A batch that's refused is left as it was.
+6. A batch that's refused is left as it was, and the refusal names its first problem.
+7. An estimate is called spread just when it's a share of an exact total. Nothing is charged for a half hour that's unknown, or for the closing column.
+8. A reading is called missing just when it didn't arrive.
 
 ## Other rules
 - A reset needs about three agreeing readings on each side, and more if there's nonsense between them. Fewer are rejected, so a replacement at the very end of a batch only shows in the next one.

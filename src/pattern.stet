@@ -38,6 +38,7 @@ pub fn Pattern.is_empty(self) -> Bool { @overall.half_hours == 0 }
 pub fn Pattern.observe(edit self, slots: [Slot], energy: Int) {
   proved require 0 <= energy <= slots.size * @max_usage
   claim @max_usage == old @max_usage
+  claim slots.is_empty() or not @is_empty()
 
   seen = Tally { energy, half_hours: slots.size }
   @overall = @overall.plus(seen)

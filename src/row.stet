@@ -5,7 +5,7 @@ import ./pattern { Pattern }
 import ./register { Register }
 import ./spread { spread }
 import ./trust
-import ./verdict { Verdict, difference, explains_jumps, is_span, judge }
+import ./verdict { Verdict, difference, explains_jumps, is_span, judge, marks_missing }
 
 // Where a half hour's usage came from.
 pub type Flag =
@@ -46,6 +46,41 @@ pub spec fn marks_estimates(verdicts: [Verdict], flags: [Flag]) -> Bool {
   }
 }
 
+// Says that one register gave the readings at from and to, which are successive trusted ones.
+spec fn is_exact_span(verdicts: [Verdict], from: Int, to: Int) -> Bool {
+  is_span(verdicts, from, to) and verdicts[to] is not :reset
+}
+
+spec fn is_in_exact_span(verdicts: [Verdict], at: Int) -> Bool {
+  any to in at + 1..verdicts.size {
+    any from in 0..=at { is_exact_span(verdicts, from, to) }
+  }
+}
+
+// Says that some usage before the column end is known, so there's something to estimate from.
+spec fn has_evidence(verdicts: [Verdict], end: Int) -> Bool {
+  any to in 0..end {
+    any from in 0..to { is_exact_span(verdicts, from, to) }
+  }
+}
+
+// Says that an estimate is called spread just when it's part of an exact total. Any other is
+// projected, or unknown just when the row has no exact total at all.
+pub spec fn names_estimates(verdicts: [Verdict], flags: [Flag]) -> Bool {
+  every at, flag in flags {
+    (flag is :measured | :spread) == is_in_exact_span(verdicts, at)
+      and if flag is :projected | :unknown {
+        (flag is :projected) == has_evidence(verdicts, verdicts.size)
+      }
+  }
+}
+
+pub spec fn blanks_are_zero(usage: [Int], flags: [Flag]) -> Bool {
+  flags.size <= usage.size and every at, flag in flags {
+    if flag is :unknown | :closing { usage[at] == 0 }
+  }
+}
+
 pub spec fn is_faultless(register: Register, readings: [Int]) -> Bool {
   every reading in readings { 0 <= reading < register.dial_size } and every at in 1..readings.size {
     difference(register, readings[at - 1], readings[at]) <= register.max_usage
@@ -65,7 +100,10 @@ pub spec fn is_repaired(
     and explains_jumps(register, readings, verdicts)
     and adds_up(register, readings, verdicts, usage)
     and every amount in usage { 0 <= amount <= register.max_usage }
+    and marks_missing(readings, verdicts)
     and marks_estimates(verdicts, flags)
+    and names_estimates(verdicts, flags)
+    and blanks_are_zero(usage, flags)
     and if is_faultless(register, readings) {
       every each in verdicts { each.is_trusted() }
     }
@@ -94,10 +132,13 @@ fn has_known_total(verdicts: [Verdict], from: Int, to: Int) -> Bool {
 fn learn(register: Register, slots: [Slot], readings: [Int], verdicts: [Verdict]) -> Pattern {
   proved require explains_jumps(register, readings, verdicts)
   claim result.max_usage == register.max_usage
+  claim result.is_empty() == not has_evidence(verdicts, verdicts.size)
 
   var pattern = Pattern(register.max_usage), from = 0
   for to in 1..readings.size {
     invariant 0 <= from < to and every at in from + 1..to { not verdicts[at].is_trusted() }
+    invariant from == 0 or ends_stretch(verdicts, from)
+    invariant pattern.is_empty() == not has_evidence(verdicts, to)
 
     if not ends_stretch(verdicts, to) { continue }
     if has_known_total(verdicts, from, to) {
@@ -118,9 +159,11 @@ fn convert(
   edit cells: [Int],
 ) -> List<Flag> {
   proved require explains_jumps(register, cells, verdicts), pattern.max_usage == register.max_usage
+  proved require pattern.is_empty() == not has_evidence(verdicts, verdicts.size)
   claim adds_up(register, old cells, verdicts, cells)
   claim every amount in cells { 0 <= amount <= register.max_usage }
   claim result.size == cells.size and marks_estimates(verdicts, result)
+  claim names_estimates(verdicts, result) and blanks_are_zero(cells, result)
 
   if cells.is_empty() { return [] }
 
@@ -135,6 +178,7 @@ fn convert(
     invariant every at in from..cells.size { cells[at] == (old cells)[at] }
     invariant every amount in cells[..from] { 0 <= amount <= register.max_usage }
     invariant flags.size == from and marks_estimates(verdicts, flags)
+    invariant names_estimates(verdicts, flags) and blanks_are_zero(cells, flags)
 
     if not ends_stretch(verdicts, to) { continue }
     total = if has_known_total(verdicts, from, to) {
@@ -143,6 +187,7 @@ fn convert(
       none
     }
 
+    prove every at in from..to { is_in_exact_span(verdicts, at) == (total is not none) }
     spec done = cells[..from]
     flags.grow_to(to, fill(total, pattern, slots[from..to], edit cells[from..to]))
     proof next_stretch_adds_up(register, old cells, verdicts, done, cells[from..to])
@@ -160,8 +205,13 @@ fn fill(total: Int?, pattern: Pattern, slots: [Slot], edit usage: [Int]) -> Flag
   proved require if total is some(energy) { 0 <= energy <= usage.size * pattern.max_usage }
   claim if total is some(energy) { usage.sum() == energy }
   claim every amount in usage { 0 <= amount <= pattern.max_usage }
-  claim (result is :measured) == (total is not none and usage.size == 1)
-  claim result is not :closing
+  claim match result {
+    :measured => total is not none and usage.size == 1
+    :spread => total is not none and usage.size != 1
+    :projected => total is none and not pattern.is_empty()
+    :unknown => total is none and pattern.is_empty() and every amount in usage { amount == 0 }
+    :closing => false
+  }
 
   match total {
     some(energy) if usage.size == 1 => {

@@ -62,9 +62,16 @@ pub spec fn explains_jumps(register: Register, readings: [Int], verdicts: [Verdi
     }
 }
 
+// Says that a reading is called missing just when it didn't arrive.
+pub spec fn marks_missing(readings: [Int], verdicts: [Verdict]) -> Bool {
+  verdicts.size == readings.size
+    and every at, verdict in verdicts { (verdict is :missing) == (readings[at] == no_reading) }
+}
+
 pub fn judge(register: Register, readings: [Int], trusted: [Bool]) -> List<Verdict> {
   require trusted.size == readings.size
   claim explains_jumps(register, readings, result)
+  claim marks_missing(readings, result)
   claim every at, verdict in result {
     verdict.is_trusted() == (trusted[at] and register.can_show(readings[at]))
   }
@@ -72,6 +79,7 @@ pub fn judge(register: Register, readings: [Int], trusted: [Bool]) -> List<Verdi
   var verdicts = List<Verdict>(), last_trusted: Int? = none
   for to, reading in readings {
     invariant explains_jumps(register, readings[..to], verdicts)
+    invariant marks_missing(readings[..to], verdicts)
     invariant is_last_trusted(verdicts, last_trusted)
     invariant every at, verdict in verdicts {
       verdict.is_trusted() == (trusted[at] and register.can_show(readings[at]))
