@@ -11,7 +11,7 @@
 2. A drop is billed as a rollover only if my meter could have carried that load.
 3. No half hour is negative, or above my meter's maximum.
 4. Every estimate is marked. A half hour is called measured only if it's the difference of trusted readings at its two ends.
-5. If nothing is wrong with my readings, nothing is estimated.
+5. If nothing is wrong with my readings, nothing is estimated. If some are just missed, all the others are trusted, and no reset is found.
 6. A batch that's refused is left as it was, and the refusal names its first problem.
 7. An estimate is called spread just when it's a share of an exact total. Nothing is charged for a half hour that's unknown, or for the closing column.
 8. A reading is called missing just when it didn't arrive.

@@ -48,10 +48,11 @@ For every call of `meter_repair` that returns:
 - An `unknown` cell is 0. So is the last of each row, which alone is `closing`.
 - A reading is called `missing` just when it was `meter_no_reading`.
 - If a row has every reading, and each step is possible, all of its half hours are measured.
+- If a row's only fault is readings that are missing, or that the dial can't show, then all its others are trusted, and none is a reset. So the first rule holds from its first good reading to its last.
 - A batch is refused only for a wrong size or a meter or slot that's out of range, and it's then left unchanged. The problem names the first of those, in that order, with the first bad row or column.
 
 ## What's only tested
 
-Which readings of a faulty row get trusted is a judgment, and is only tested. So are how closely estimates follow the usual day, and that a call always returns. Some indexes and sums are checked at run time, and a failed check or a lack of memory aborts the process unless the call is inside `meter_TRY`.
+Which readings of a row with an impossible jump get trusted is a judgment, and is only tested. So are how closely estimates follow the usual day, and that a call always returns. Some indexes and sums are checked at run time, and a failed check or a lack of memory aborts the process unless the call is inside `meter_TRY`.
 
 `test/hosts.sh` runs the callers in C. One damages the readings of 20,000 simulated households, and compares the result with their true usage. Nothing has been tried on real meters' data. [NOTES.md](NOTES.md) has the open questions and the finer rules.

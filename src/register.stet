@@ -14,7 +14,11 @@ pub fn Register.new(digits: Digits, max_usage: MaxUsage) -> Register {
   Register { dial_size: 10.pow(digits), max_usage }
 }
 
-pub fn Register.can_show(self, reading: Int) -> Bool { 0 <= reading < @dial_size }
+pub fn Register.can_show(self, reading: Int) -> Bool {
+  claim result == (0 <= reading <= @dial_size - 1)  // Other claims rely on this meaning.
+
+  0 <= reading < @dial_size
+}
 
 // Returns how far the dial turns to get from one reading to another.
 pub fn Register.distance(self, from: Int, to: Int) -> Int {

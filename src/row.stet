@@ -87,6 +87,13 @@ pub spec fn is_faultless(register: Register, readings: [Int]) -> Bool {
   }
 }
 
+// Says that each reading that the dial can show is trusted, and that none is a reset.
+pub spec fn counts_all_shown(register: Register, readings: [Int], verdicts: [Verdict]) -> Bool {
+  verdicts.size == readings.size and every at, each in verdicts {
+    (each is :normal | :rollover) == register.can_show(readings[at])
+  }
+}
+
 // All that NOTES.md promises of one row.
 pub spec fn is_repaired(
   register: Register,
@@ -107,6 +114,9 @@ pub spec fn is_repaired(
     and if is_faultless(register, readings) {
       every each in verdicts { each.is_trusted() }
     }
+    and if trust.only_has_gaps(register, readings) {
+      counts_all_shown(register, readings, verdicts)
+    }
 }
 
 // Replaces each reading with the usage in the half hour that it begins.
@@ -115,6 +125,7 @@ pub fn repair(register: Register, slots: [Slot], edit cells: [Int]) -> (List<Ver
   claim is_repaired(register, old cells, cells, result.0, result.1)
 
   verdicts = judge(register, cells, trust.choose(register, cells))
+  proof gaps_are_not_resets(register, cells, verdicts)
   pattern = learn(register, slots, cells, verdicts)
   flags = convert(register, slots, verdicts, pattern, edit cells)
   (verdicts, flags)
@@ -230,6 +241,23 @@ fn fill(total: Int?, pattern: Pattern, slots: [Slot], edit usage: [Int]) -> Flag
       pattern.project(slots, edit usage)
       :projected
     }
+  }
+}
+
+proof fn gaps_are_not_resets(register: Register, readings: [Int], verdicts: [Verdict]) {
+  require explains_jumps(register, readings, verdicts)
+
+  spec all_trusted = every at, each in verdicts {
+    each.is_trusted() == register.can_show(readings[at])
+  }
+
+  claim if trust.only_has_gaps(register, readings) and all_trusted {
+    counts_all_shown(register, readings, verdicts)
+  }
+
+  if verdicts.find(:reset) is some(to)
+      and verdicts[..to].find_last_where(each => each.is_trusted()) is some(from) {
+    prove is_span(verdicts, from, to)
   }
 }
 

@@ -6,6 +6,7 @@
 
 import ./calendar { half_hours_per_day }
 import ./register { Register }
+import ./verdict { difference }
 
 const reading_credit = 10
 
@@ -31,14 +32,32 @@ const max_detour = 7 * half_hours_per_day
 // together, since a faulty meter can repeat itself any number of times.
 data Run { value: Int, first: Int, last: Int, count: Int }
 
+// Says that each reading that the dial can show could follow the last one that it can.
+pub spec fn only_has_gaps(register: Register, readings: [Int]) -> Bool {
+  every to in 0..readings.size {
+    every from in 0..to {
+      if register.can_show(readings[from])
+          and register.can_show(readings[to])
+          and every at in from + 1..to { not register.can_show(readings[at]) } {
+        difference(register, readings[from], readings[to]) <= (to - from) * register.max_usage
+      }
+    }
+  }
+}
+
 // Says for each reading whether it's trusted.
 pub fn choose(register: Register, readings: [Int]) -> List<Bool> {
   claim result.size == readings.size
-  claim if is_clean(register, readings) {
-    every is_trusted in result { is_trusted }
+  claim if only_has_gaps(register, readings) {
+    every at, is_trusted in result { is_trusted == register.can_show(readings[at]) }
   }
 
-  if is_clean(register, readings) { return List.filled(readings.size, true) }
+  if is_clean(register, readings) { return readings.map(reading => register.can_show(reading)) }
+  search(register, readings)
+}
+
+fn search(register: Register, readings: [Int]) -> List<Bool> {
+  claim result.size == readings.size
 
   chain = without_detours(register, best_chain(register, find_runs(register, readings)))
   var trusted = List.filled(readings.size, false)
@@ -51,10 +70,24 @@ pub fn choose(register: Register, readings: [Int]) -> List<Bool> {
   trusted
 }
 
-// Says whether every reading is there, and could follow the one before.
-pub fn is_clean(register: Register, readings: [Int]) -> Bool {
-  readings.all(reading => register.can_show(reading))
-    and every at in 1..readings.size { register.can_reach(readings[at - 1], readings[at], 1) }
+fn is_clean(register: Register, readings: [Int]) -> Bool {
+  claim result == only_has_gaps(register, readings)
+
+  var last_shown: Int? = none
+  for to, reading in readings {
+    invariant only_has_gaps(register, readings[..to])
+    invariant if last_shown is some(from) { 0 <= from < to and register.can_show(readings[from]) }
+    invariant every at in (last_shown else -1) + 1..to { not register.can_show(readings[at]) }
+
+    if not register.can_show(reading) { continue }
+    if last_shown is some(from) and not register.can_reach(readings[from], reading, to - from) {
+      return false
+    }
+
+    last_shown = to
+  }
+
+  true
 }
 
 fn find_runs(register: Register, readings: [Int]) -> List<Run> {

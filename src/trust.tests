@@ -94,6 +94,23 @@ test "a detour lasts at most a week" {
   expect drawn(rising(5000, 10) + rising(0, 336) + rising(6000, 10)).count("T") == 356
 }
 
+type Usage = Int where 0 <= it <= 12
+
+test "the search agrees with the shortcut for a row that only has gaps" (
+  start: u8,
+  steps: List<(Usage, Bool)>,
+) {
+  register = Register(2, 12)
+  var total = Int(start), readings = List<Int>()
+  for (usage, has_arrived) in steps {
+    total = (total + usage) % 100
+    readings.push(if has_arrived { total } else { -1 })
+  }
+
+  expect is_clean(register, readings)
+  expect search(register, readings) == steps.map(step => step.1)
+}
+
 fn score_of(runs: [Run], chosen: [Int]) -> Int {
   var score = chosen.sum(at => runs[at].credit())
   for at in 1..chosen.size {
