@@ -23,6 +23,7 @@
 - Other repeats are measured as no usage, unless the register then has to catch up.
 - One rise of up to twice the maximum costs a reading, and is spread over two half hours. A steeper one that lasts is a reset.
 - A reading that lies on the way isn't rejected to make time for a rollover. So a meter that sticks or sends zeros just as it rolls over may be taken as reset.
+- A standstill that a reset begins or ends is measured as no usage, so some of what was really used in it may go unbilled.
 - If a register jumps away and resumes its old count within a week, all that it sent in between is rejected.
 - The usual usage is the mean of what's measured at that half hour on that kind of day, in the same row. Failing that, it's from other days off (for a day off), then any day, and then the row's overall mean.
 - A share of a gap that would be over the maximum goes to the gap's other half hours, in proportion.

@@ -23,3 +23,6 @@ dist/refusal_test
 compile batch_test
 dist/batch_test 20000 31
 dist/batch_test 400 366
+
+compile faults_test
+dist/faults_test 300

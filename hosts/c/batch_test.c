@@ -1,25 +1,14 @@
 // Makes up households whose true usage is known, damages their readings, and checks what the library
 // recovers. Its arguments are the number of meters, and of days, which is at least 28.
-#include "meter.h"
+#include "household.h"
 #include <assert.h>
 #include <stdio.h>
 #include <stdlib.h>
 #include <time.h>
 
-enum { DAY = meter_half_hours_per_day, DIGITS = 8, DIAL = 100000000, MAX_USAGE = 12000 };
+enum { DIGITS = 8, DIAL = 100000000, MAX_USAGE = 12000 };
 
 typedef enum { HEALTHY, ROLLS_OVER, SILENT, SPIKES, NOISE, ZEROS, STUCK, REPLACED, FAULTS } Fault;
-
-static int64_t random_below(uint64_t *state, int64_t limit) {
-  *state = *state * 6364136223846793005u + 1442695040888963407u;
-  return (int64_t)(*state >> 33) % limit;
-}
-
-static int64_t habit(meter_Slot slot) {
-  if (slot.half_hour < 14) return 100;
-  if (slot.half_hour >= 34) return 1200;
-  return slot.day == meter_Day_weekday ? 200 : 900;
-}
 
 // Writes a row's readings and its true usage, in watt-hours. The same row always gets the same ones.
 static void simulate(size_t row, meter_SlotSlice slots, int64_t *readings, int64_t *truth) {
@@ -41,7 +30,7 @@ static void simulate(size_t row, meter_SlotSlice slots, int64_t *readings, int64
       if (fault == STUCK) readings[column] = readings[start];
     }
 
-    truth[column] = habit(slots.data[column]) * (80 + random_below(&state, 41)) / 100;
+    truth[column] = random_usage(&state, slots.data[column]);
     total = (total + truth[column]) % DIAL;
   }
 }
@@ -82,11 +71,7 @@ static void test_batch(size_t rows, size_t days) {
   int64_t *truth = calloc(columns, sizeof *truth), *scratch = calloc(columns, sizeof *scratch);
   assert(meters && slots && cells && truth && scratch);
 
-  for (size_t column = 0; column < columns; column++) {
-    size_t day = column / DAY % 7;
-    slots[column].day = day < 5 ? meter_Day_weekday : day == 5 ? meter_Day_saturday : meter_Day_sunday;
-    slots[column].half_hour = column % DAY;
-  }
+  for (size_t column = 0; column < columns; column++) slots[column] = slot_at(column);
 
   meter_SlotSlice calendar = {slots, columns};
   for (size_t row = 0; row < rows; row++) {
