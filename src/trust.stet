@@ -59,7 +59,8 @@ pub fn choose(register: Register, readings: [Int]) -> List<Bool> {
 fn search(register: Register, readings: [Int]) -> List<Bool> {
   claim result.size == readings.size
 
-  chain = without_detours(register, best_chain(register, find_runs(register, readings)))
+  best = best_chain(register, find_runs(register, readings))
+  chain = without_detours(register, without_strays(register, readings, best))
   var trusted = List.filled(readings.size, false)
   for at, run in chain {
     is_stuck = chain.get(at + 1) is some(next) and was_stuck(register, run, next)
@@ -185,6 +186,40 @@ fn keep_open(edit open: List<OpenChain>, chain: OpenChain) {
   }
 }
 
+// A reset costs the same wherever it lands, so the best chain can earn a reading by landing in a
+// burst of nonsense. The rest of the burst would then be billed at anything up to full load.
+fn without_strays(register: Register, readings: [Int], chain: [Run]) -> List<Run> {
+  var kept = List<Run>()
+  for at, run in chain {
+    if kept.last() is some(last)
+        and chain.get(at + 1) is some(next)
+        and is_stray(register, readings, last, run, next) {
+      continue
+    }
+
+    kept.push(run)
+  }
+
+  kept
+}
+
+// Says whether a run is a lone reading, with a reset on one side and a burst of nonsense on the
+// other.
+fn is_stray(register: Register, readings: [Int], last: Run, run: Run, next: Run) -> Bool {
+  if run.count > 1 { return false }
+  is_cut_off = (has_burst(register, readings, run, next) and is_reset(register, last, run))
+    or (has_burst(register, readings, last, run) and is_reset(register, run, next))
+
+  // As in link_cost, a reading that's on the way mustn't be skipped to make time for a rollover.
+  is_cut_off and not (is_between(register, last, run, next) and can_follow(register, last, next))
+}
+
+// Says whether more nonsense lies between two runs than one reading's credit pays for.
+fn has_burst(register: Register, readings: [Int], from: Run, to: Run) -> Bool {
+  skipped = readings[from.last + 1..to.first].count(reading => register.can_show(reading))
+  skipped * cost_per_skipped_run > reading_credit
+}
+
 // A register that jumps away and then resumes its old count was never reset. What came between is
 // nonsense, however well it agrees with itself, as when a channel carries another meter's readings.
 fn without_detours(register: Register, chain: [Run]) -> List<Run> {
@@ -192,11 +227,13 @@ fn without_detours(register: Register, chain: [Run]) -> List<Run> {
   var departures = List<Int>()  // The index in kept of the run before each reset.
   for run in chain {
     if kept.last() is some(last) and is_reset(register, last, run) {
-      departures.push(kept.size - 1)
       departures.retain(at => run.first - kept[at].last <= max_detour)
-      if departures.find_last_where(at => can_rise(register, kept[at], run)) is some(resumed) {
+      found = departures.find_last_where(at => resumes(register, kept[at], kept[at + 1], run))
+      if found is some(resumed) {
         kept.truncate(departures[resumed] + 1)
         departures.truncate(resumed)
+      } else {
+        departures.push(kept.size - 1)
       }
     }
 
@@ -204,6 +241,15 @@ fn without_detours(register: Register, chain: [Run]) -> List<Run> {
   }
 
   kept
+}
+
+// Says whether a run continues the count that the register left when it jumped away. It may have
+// rolled over meanwhile. But if a rollover would reach the value that it jumped to as well, those
+// are likelier to be two new meters, which both start low.
+fn resumes(register: Register, left: Run, jumped_to: Run, run: Run) -> Bool {
+  can_rise(register, left, run)
+    or (can_follow(register, left, run)
+      and not register.can_reach(left.value, jumped_to.value, run.first - left.last))
 }
 
 fn is_reset(register: Register, from: Run, to: Run) -> Bool {

@@ -79,9 +79,32 @@ test "a week of noise adds neither a reset nor a turn of the dial" {
 
 fn rising(from: Int, count: Size) -> List<Int> { List.filled_by(count, at => from + at) }
 
+test "noise around a replacement isn't billed, though a value is within reach of one meter" {
+  (before, noise, after) = (rising(5000, 10), List.filled_by(20, at => 3000 - at), rising(0, 10))
+  expect drawn(before + [8500] + noise + after) == "TTTTTTTTTT.....................TTTTTTTTTT"
+  expect drawn(before + noise + [6500] + after) == "TTTTTTTTTT.....................TTTTTTTTTT"
+}
+
+test "a lone reading beside a reset is kept through a gap or a spike" {
+  (before, after) = (rising(5000, 5), rising(50, 5))
+  expect drawn(before + [1, -1, -1, -1] + after) == "TTTTTT...TTTTT"
+  expect drawn(before + [1, 3000, 2000] + after) == "TTTTTT..TTTTT"
+}
+
+test "a lone reading beside a reset isn't rejected to make time for a rollover" {
+  noise = List.filled_by(20, at => 3000 - at)
+  expect drawn(rising(9800, 10) + [5] + noise + rising(50, 10))
+    == "TTTTTTTTTTT....................TTTTTTTTTT"
+}
+
 test "other meters' readings are rejected once the register comes back" {
   strays = rising(each(200, 9000), 10) + rising(each(100, 3000), 10)
   expect drawn(rising(5000, 10) + strays + rising(5030, 10))
+    == "TTTTTTTTTT....................TTTTTTTTTT"
+}
+
+test "a register may roll over during a detour" {
+  expect drawn(rising(9980, 10) + rising(each(5000, 9000), 20) + rising(10, 10))
     == "TTTTTTTTTT....................TTTTTTTTTT"
 }
 

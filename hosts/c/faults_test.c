@@ -19,7 +19,7 @@ static const Kind kinds[] = {
 
 // An event happens to the register, and a fault to what it sends.
 typedef enum { STEADY, ROLLS_OVER, REPLACED, EVENTS } Event;
-typedef enum { HEALTHY, SILENT, PATCHY, SPIKES, ZEROS, STUCK, FAULTS } Fault;
+typedef enum { HEALTHY, SILENT, PATCHY, SPIKES, ZEROS, STUCK, CROSSED, NOISE, FAULTS } Fault;
 
 enum { KINDS = sizeof kinds / sizeof *kinds, ROWS = KINDS * EVENTS * FAULTS * 2 };
 
@@ -82,13 +82,50 @@ static void simulate(int seed, Case *c) {
     if (c->event == REPLACED && column == c->event_at) total = random_below(&state, 3);
   }
 
+  int64_t neighbor = dial / 10 * 7;  // The meter that a crossed channel reads.
   for (int column = c->start; column < c->end; column++) {
     if (c->fault == SILENT) readings[column] = meter_no_reading;
     if (c->fault == PATCHY && random_below(&state, 2)) readings[column] = meter_no_reading;
     if (c->fault == SPIKES && column % 5 == 0) readings[column] = (readings[column] + dial / 9) % dial;
+    if (c->fault == NOISE) readings[column] = random_below(&state, dial);
     if (c->fault == ZEROS) readings[column] = 0;
     if (c->fault == STUCK) readings[column] = readings[c->start];
+    if (c->fault == CROSSED) readings[column] = neighbor;
+    neighbor += 2 * c->truth[column];
   }
+}
+
+// Repeats that lead up to a fault may be taken for part of it. So may one more reading, if the
+// first value of noise is a rise that's a little too steep.
+static int first_in_doubt(const Case *c) {
+  int column = c->start - (c->fault == NOISE ? 2 : 1);
+  while (c->truth[column - 1] == 0) column--;
+  return column;
+}
+
+// Returns how far the dial turns between the readings in two columns.
+static int64_t distance(const Case *c, int from, int to) {
+  return (c->readings[to] - c->readings[from] + c->kind.dial) % c->kind.dial;
+}
+
+static bool is_in_reach(const Case *c, int from, int to) {
+  return distance(c, from, to) <= (to - from) * c->kind.meter.max_usage;
+}
+
+enum { EDGE = 3 };
+
+// Says whether noise at an edge of the fault happens to be what the meter could really have sent.
+static bool has_plausible_edge(const Case *c) {
+  int before = first_in_doubt(c);
+  for (int step = 0; step < EDGE; step++) {
+    if (is_in_reach(c, before, c->start + step)) return true;
+    if (is_in_reach(c, c->end - 1 - step, c->end)) return true;
+  }
+
+  // A value on the way isn't rejected to make time for a rollover.
+  int64_t way = distance(c, before, c->end);
+  return c->event == ROLLS_OVER
+         && (distance(c, before, c->start) <= way || distance(c, before, c->end - 1) <= way);
 }
 
 typedef struct {
@@ -101,14 +138,11 @@ typedef struct {
 // Checks each half hour of a row, and adds them up.
 static Outcome check_cells(const Case *c, const int64_t *usage, const meter_Verdict *verdicts,
                            const meter_Flag *flags) {
-  // Repeats that lead up to a fault may be taken for part of it.
-  int first_in_doubt = c->start - 1;
-  while (c->truth[first_in_doubt - 1] == 0) first_in_doubt--;
-
+  int doubt_begins = first_in_doubt(c);
   Outcome outcome = {0};
   for (int column = 0; column < COLUMNS - 1; column++) {
     CHECK(c, 0 <= usage[column] && usage[column] <= c->kind.meter.max_usage);
-    bool is_in_doubt = (c->fault != HEALTHY && first_in_doubt <= column && column < c->end)
+    bool is_in_doubt = (c->fault != HEALTHY && doubt_begins <= column && column < c->end)
                        || (c->event == REPLACED && column == c->event_at);
     if (!is_in_doubt) {
       CHECK(c, flags[column] == meter_Flag_measured && usage[column] == c->truth[column]);
@@ -145,6 +179,20 @@ static void check_bill(const Case *c, Outcome outcome) {
     int64_t billed = c->fault == ZEROS ? c->readings[c->end] : c->truth[c->end - 1];
     CHECK(c, outcome.surplus == billed - sum(c->truth, c->start, c->end));
     CHECK(c, outcome.rollovers == 0 && outcome.projections == 1);
+    return;
+  }
+
+  // If the old count never comes back, nothing tells another meter's readings from a replacement's.
+  if (hides_event && c->fault == CROSSED && c->event == REPLACED) {
+    CHECK(c, outcome.rollovers == 0 && outcome.resets == 2 && outcome.projections == 2);
+    CHECK(c, outcome.surplus == sum(c->truth, c->start, c->end - 1));
+    return;
+  }
+
+  // Noise that passes for a reading can change the event, but the burst is never billed at full load.
+  if (hides_event && c->fault == NOISE && has_plausible_edge(c)) {
+    int half_hours = c->start - first_in_doubt(c) + 2 * EDGE;
+    CHECK(c, outcome.surplus <= half_hours * c->kind.meter.max_usage);
     return;
   }
 
