@@ -1,6 +1,8 @@
 // Learns one meter's usual day, and makes estimates from it.
 
-import ./calendar { Day, Slot, half_hours_per_day }
+must not panic
+
+import ./calendar { Day, HalfHour, Slot, half_hours_per_day }
 import ./register { MaxUsage }
 
 // A mean is kept in millionths of a unit, since a coarse register gains less than one unit in a
@@ -16,20 +18,27 @@ spec fn Tally.is_within(self, max_usage: Int) -> Bool {
 }
 
 fn Tally.plus(self, other: Tally) -> Tally {
+  proved require @is_within(Int.max_value()), other.is_within(Int.max_value())
+  proved require @half_hours + other.half_hours <= Int.max_value()
+
   Tally { energy: @energy + other.energy, half_hours: @half_hours + other.half_hours }
 }
 
 pub type Pattern { pub readonly max_usage: MaxUsage, by_slot: [Tally; slot_count], overall: Tally }
   claim every tally in @by_slot { tally.is_within(@max_usage) }
   claim @overall.is_within(@max_usage)
+  claim every tally in @by_slot { tally.half_hours <= @overall.half_hours }
+  claim @overall.half_hours <= Size.largest()
 
 const slot_count = Day.all.size * half_hours_per_day
 
-fn index_of(day: Day, half_hour: Int) -> Int { Int(day) * half_hours_per_day + half_hour }
+fn index_of(day: Day, half_hour: HalfHour) -> Int { Int(day) * half_hours_per_day + half_hour }
 
 pub fn Pattern.new(max_usage: MaxUsage) -> Pattern {
   Pattern { max_usage, by_slot: [Tally {}; slot_count], overall: Tally {} }
 }
+
+pub spec fn Pattern.half_hours_seen(self) -> Int { @overall.half_hours }
 
 pub fn Pattern.is_empty(self) -> Bool { @overall.half_hours == 0 }
 
@@ -37,8 +46,9 @@ pub fn Pattern.is_empty(self) -> Bool { @overall.half_hours == 0 }
 // about any one of them, and only counts toward the overall mean.
 pub fn Pattern.observe(edit self, slots: [Slot], energy: Int) {
   proved require 0 <= energy <= slots.size * @max_usage
+  proved require @half_hours_seen() + slots.size <= Size.largest()
   claim @max_usage == old @max_usage
-  claim slots.is_empty() or not @is_empty()
+  claim @half_hours_seen() == (old self).half_hours_seen() + slots.size
 
   seen = Tally { energy, half_hours: slots.size }
   @overall = @overall.plus(seen)
@@ -73,7 +83,11 @@ fn Pattern.usual(self, slot: Slot) -> i128 {
   claim 0 <= result <= @max_usage * parts_per_unit
 
   tally = @evidence(slot)
-  tally.energy * parts_per_unit / i128(tally.half_hours)
+  count = i128(tally.half_hours)
+
+  // The whole units are divided first, so that no row is long enough to overflow.
+  whole = tally.energy / count
+  whole * parts_per_unit + (tally.energy - whole * count) * parts_per_unit / count
 }
 
 // Weighs each half hour by its usual usage. None gets 0, since a gap's energy has to go somewhere
@@ -85,7 +99,12 @@ pub fn Pattern.weights(self, slots: [Slot]) -> List<u32> {
 
   means = slots.map(slot => @usual(slot))
   var peak: i128 = 1
-  for mean in means { peak = max(peak, mean) }
+  for at, mean in means {
+    invariant every earlier in means[..at] { earlier <= peak }
+
+    peak = max(peak, mean)
+  }
+
   means.map(mean => max(u32(mean * peak_weight / peak), 1))
 }
 

@@ -149,6 +149,7 @@ fn learn(register: Register, slots: [Slot], readings: [Int], verdicts: [Verdict]
   for to in 1..readings.size {
     invariant 0 <= from < to and every at in from + 1..to { not verdicts[at].is_trusted() }
     invariant from == 0 or ends_stretch(verdicts, from)
+    invariant pattern.half_hours_seen() <= from
     invariant pattern.is_empty() == not has_evidence(verdicts, to)
 
     if not ends_stretch(verdicts, to) { continue }

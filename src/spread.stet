@@ -1,5 +1,7 @@
 // Shares a known amount of energy among the half hours of a gap.
 
+must not panic
+
 // Fills usage in proportion to the weights. What doesn't fit under max_usage in one half hour goes
 // to the others, again in proportion.
 pub fn spread(energy: Int, take weights: List<u32>, max_usage: Int, edit usage: [Int]) {
@@ -51,17 +53,21 @@ fn set_aside_full(energy: Int, edit weights: [u32], max_usage: Int) -> (Int, i12
   loop {
     invariant rest >= 0 and rest + full_energy(weights, max_usage) == energy
     invariant total_weight > 0 and total_weight == weights.sum()
+    decreases rest
 
+    spec rest_before = rest
     var all_fit = true
     for at in 0..weights.size {
       invariant rest >= 0 and rest + full_energy(weights, max_usage) == energy
       invariant total_weight > 0 and total_weight == weights.sum()
+      invariant rest <= rest_before and (all_fit or rest < rest_before)
       invariant if all_fit {
         every weight in weights[..at] { rest * weight <= max_usage * total_weight }
       }
 
       weight = i128(weights[at])
-      if i128(rest) * weight > i128(max_usage) * total_weight {
+      limit = i128(max_usage).checked_mul(total_weight) else continue  // No share is that large.
+      if i128(rest) * weight > limit {
         weights[at] = 0
         rest -= max_usage
         total_weight -= weight
