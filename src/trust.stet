@@ -4,11 +4,15 @@
 // and pays for each fault that it has to assume between them. The best chain wins, so a reading is
 // judged by what follows it as well as by what came before.
 
+must not panic
+
 import ./calendar { half_hours_per_day }
 import ./register { Register }
 import ./verdict { difference }
 
 const reading_credit = 10
+const max_credited_repeats = 3
+const max_credit = max_credited_repeats * reading_credit
 
 // This is as high as it can be while skipping two spikes still costs less than a reset.
 const cost_per_skipped_run = 4
@@ -30,7 +34,21 @@ const max_detour = 7 * half_hours_per_day
 
 // Successive readings of one value, from the column first to the column last. They're weighed
 // together, since a faulty meter can repeat itself any number of times.
-data Run { value: Int, first: Int, last: Int, count: Int }
+data Run { value: Int, first: Size, last: Size, count: Size } where first <= last
+
+spec fn Run.is_on(self, register: Register) -> Bool { register.can_show(@value) }
+
+spec fn are_within(register: Register, runs: [Run], width: Int) -> Bool {
+  every run in runs {
+    run.is_on(register) and run.last < width and run.count <= width
+  }
+}
+
+spec fn are_in_order(runs: [Run]) -> Bool {
+  every later in 0..runs.size {
+    every at in 0..later { runs[at].last < runs[later].first }
+  }
+}
 
 // Says that each reading that the dial can show could follow the last one that it can.
 pub spec fn only_has_gaps(register: Register, readings: [Int]) -> Bool {
@@ -92,8 +110,12 @@ fn is_clean(register: Register, readings: [Int]) -> Bool {
 }
 
 fn find_runs(register: Register, readings: [Int]) -> List<Run> {
+  claim are_within(register, result, readings.size) and are_in_order(result)
+
   var runs = List<Run>()
   for column, value in readings {
+    invariant are_within(register, runs, column) and are_in_order(runs)
+
     if not register.can_show(value) { continue }
     if edit runs.last() is some(run) and run.value == value {
       run.last = column
@@ -109,24 +131,34 @@ fn find_runs(register: Register, readings: [Int]) -> List<Run> {
 // An idle meter's repeats can pay for one reset, but never for a jump away and another back. Zero
 // is what a dead meter sends, so repeating that earns nothing.
 fn Run.credit(self) -> Int {
-  reading_credit * if @value == 0 { 1 } else { min(@count, 3) }
+  reading_credit * if @value == 0 { 1 } else { min(@count, max_credited_repeats) }
 }
 
 fn can_follow(register: Register, from: Run, to: Run) -> Bool {
+  proved require from.is_on(register), to.is_on(register)
+
   register.can_reach(from.value, to.value, to.first - from.last)
 }
 
 // Says whether there's time for a rise, counting from when the earlier value first appeared.
 fn can_rise(register: Register, from: Run, to: Run) -> Bool {
+  proved require from.is_on(register), to.is_on(register)
+
   to.value >= from.value and register.can_reach(from.value, to.value, to.first - from.first)
 }
 
 fn was_stuck(register: Register, from: Run, to: Run) -> Bool {
+  proved require from.is_on(register), to.is_on(register)
+
   not can_follow(register, from, to) and can_rise(register, from, to)
 }
 
 // Returns the cost of trusting two runs and none of those between them.
 fn link_cost(register: Register, from: Run, skipped: [Run], to: Run) -> Int {
+  proved require from.is_on(register), to.is_on(register)
+  proved require every run in skipped { run.is_on(register) }
+  claim 0 <= result <= max_skip_cost + reset_cost
+
   // Nonsense goes off the register's path. Skipping a reading that's on it just makes time for a
   // jump, which may explain a rise, but mustn't turn an impossible drop into a rollover.
   makes_time = not skipped.is_empty()
@@ -140,18 +172,39 @@ fn link_cost(register: Register, from: Run, skipped: [Run], to: Run) -> Int {
 }
 
 fn is_between(register: Register, from: Run, middle: Run, to: Run) -> Bool {
+  proved require from.is_on(register), middle.is_on(register), to.is_on(register)
+
   0 < register.distance(from.value, middle.value) <= register.distance(from.value, to.value)
 }
 
 // The best chain that ends at the run with this index.
-data OpenChain { end: Int, score: Int }
+data OpenChain { end: Size, score: Size }
+
+// Says that each chain ends at a different one of the first run_count runs.
+spec fn are_open(chains: [OpenChain], run_count: Int) -> Bool {
+  chains.all_distinct(chain => chain.end) and every chain in chains {
+    chain.end < run_count and chain.score <= max_credit * run_count
+  }
+}
 
 fn best_chain(register: Register, runs: [Run]) -> List<Run> {
+  proved require are_in_order(runs), every run in runs { run.is_on(register) }
+  claim are_in_order(result) and every run in result { runs.has(run) }
+
   var predecessors = List<Int?>()
   var open = List<OpenChain>()  // The best is last.
   for at, run in runs {
+    invariant are_open(open, at)
+    invariant predecessors.size == at
+    invariant every end, each in predecessors {
+      if each is some(before) { 0 <= before < end }
+    }
+
     var score = 0, predecessor: Int? = none
     for chain in reverse open {
+      invariant 0 <= score <= max_credit * at
+      invariant if predecessor is some(before) { 0 <= before < at }
+
       if chain.score <= score { break }
       linked = chain.score - link_cost(register, runs[chain.end], runs[chain.end + 1..at], run)
       if linked > score { (score, predecessor) = (linked, chain.end) }
@@ -161,8 +214,19 @@ fn best_chain(register: Register, runs: [Run]) -> List<Run> {
     keep_open(edit open, OpenChain { end: at, score: score + run.credit() })
   }
 
-  var best = List<Run>(), next = open.last()?.end
+  var best = List<Run>(), next: Int? = open.last()?.end
   while next is some(at) {
+    invariant if next is some(end) {
+      0 <= end < runs.size and every run in best { runs[end].last < run.first }
+    }
+
+    invariant every later in 0..best.size {
+      every each in 0..later { best[later].last < best[each].first }
+    }
+
+    invariant every run in best { runs.has(run) }
+    decreases (next else -1) + 1
+
     best.push(runs[at])
     next = predecessors[at]
   }
@@ -172,6 +236,9 @@ fn best_chain(register: Register, runs: [Run]) -> List<Run> {
 }
 
 fn keep_open(edit open: List<OpenChain>, chain: OpenChain) {
+  proved require are_open(open, chain.end), chain.score <= max_credit * (chain.end + 1)
+  claim are_open(open, chain.end + 1)
+
   open.insert(open.count(other => other.score <= chain.score), chain)
 
   // The best chain can go on to any run by a reset, so one that's that far behind can't overtake
@@ -180,6 +247,10 @@ fn keep_open(edit open: List<OpenChain>, chain: OpenChain) {
   while open[0].score <= hopeless { _ = open.remove(0) }
 
   if open.size > max_open_chains {
+    proof if open.all(other => other.end > chain.end - newest_chains) {
+      pigeonhole_in_range(open, other => other.end, chain.end - newest_chains + 1, chain.end + 1)
+    }
+
     worst_old = open.find_where(other => other.end <= chain.end - newest_chains)
       else panic("each open chain ends at a different run")
     _ = open.remove(worst_old)
@@ -189,8 +260,16 @@ fn keep_open(edit open: List<OpenChain>, chain: OpenChain) {
 // A reset costs the same wherever it lands, so the best chain can earn a reading by landing in a
 // burst of nonsense. The rest of the burst would then be billed at anything up to full load.
 fn without_strays(register: Register, readings: [Int], chain: [Run]) -> List<Run> {
+  proved require are_within(register, chain, readings.size), are_in_order(chain)
+  claim are_within(register, result, readings.size)
+
   var kept = List<Run>()
   for at, run in chain {
+    invariant are_within(register, kept, readings.size)
+    invariant every earlier in kept {
+      every later in chain[at..] { earlier.last < later.first }
+    }
+
     if kept.last() is some(last)
         and chain.get(at + 1) is some(next)
         and is_stray(register, readings, last, run, next) {
@@ -206,6 +285,9 @@ fn without_strays(register: Register, readings: [Int], chain: [Run]) -> List<Run
 // Says whether a run is a lone reading, with a reset on one side and a burst of nonsense on the
 // other.
 fn is_stray(register: Register, readings: [Int], last: Run, run: Run, next: Run) -> Bool {
+  proved require last.is_on(register), run.is_on(register), next.is_on(register)
+  proved require last.last < run.first <= run.last < next.first <= readings.size
+
   if run.count > 1 { return false }
   is_cut_off = (has_burst(register, readings, run, next) and is_reset(register, last, run))
     or (has_burst(register, readings, last, run) and is_reset(register, run, next))
@@ -216,6 +298,8 @@ fn is_stray(register: Register, readings: [Int], last: Run, run: Run, next: Run)
 
 // Says whether more nonsense lies between two runs than one reading's credit pays for.
 fn has_burst(register: Register, readings: [Int], from: Run, to: Run) -> Bool {
+  proved require from.last < to.first <= readings.size
+
   skipped = readings[from.last + 1..to.first].count(reading => register.can_show(reading))
   skipped * cost_per_skipped_run > reading_credit
 }
@@ -223,9 +307,18 @@ fn has_burst(register: Register, readings: [Int], from: Run, to: Run) -> Bool {
 // A register that jumps away and then resumes its old count was never reset. What came between is
 // nonsense, however well it agrees with itself, as when a channel carries another meter's readings.
 fn without_detours(register: Register, chain: [Run]) -> List<Run> {
+  proved require every run in chain { run.is_on(register) }
+  claim every run in result { chain.has(run) }
+
   var kept = List<Run>()
   var departures = List<Int>()  // The index in kept of the run before each reset.
   for run in chain {
+    invariant every each in kept { chain.has(each) }
+    invariant every at in departures { 0 <= at < kept.size - 1 }
+    invariant every later in 0..departures.size {
+      every at in 0..later { departures[at] < departures[later] }
+    }
+
     if kept.last() is some(last) and is_reset(register, last, run) {
       departures.retain(at => run.first - kept[at].last <= max_detour)
       found = departures.find_last_where(at => resumes(register, kept[at], kept[at + 1], run))
@@ -247,11 +340,15 @@ fn without_detours(register: Register, chain: [Run]) -> List<Run> {
 // rolled over meanwhile. But if a rollover would reach the value that it jumped to as well, those
 // are likelier to be two new meters, which both start low.
 fn resumes(register: Register, left: Run, jumped_to: Run, run: Run) -> Bool {
+  proved require left.is_on(register), jumped_to.is_on(register), run.is_on(register)
+
   can_rise(register, left, run)
     or (can_follow(register, left, run)
       and not register.can_reach(left.value, jumped_to.value, run.first - left.last))
 }
 
 fn is_reset(register: Register, from: Run, to: Run) -> Bool {
+  proved require from.is_on(register), to.is_on(register)
+
   not can_follow(register, from, to) and not can_rise(register, from, to)
 }
