@@ -15,6 +15,7 @@
 6. A batch that's refused is left as it was, and the refusal names its first problem.
 7. An estimate is called spread just when it's a share of an exact total. Nothing is charged for a half hour that's unknown, or for the closing column.
 8. A reading is called missing just when it didn't arrive.
+9. No reading, meter or slot can make a batch abort or hang.
 
 ## Other rules
 - A reset needs about three agreeing readings on each side, and more if there's nonsense between them. Fewer are rejected, so a replacement at the very end of a batch only shows in the next one.

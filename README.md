@@ -38,8 +38,9 @@ The library keeps nothing between calls, and learns the usual day from the row i
 
 ## What's proved
 
-For every call of `meter_repair` that returns:
+For every call of `meter_repair`:
 
+- It ends, and no reading, meter or slot can make it panic.
 - Usage between two trusted readings with no reset between them adds up to exactly their difference, plus one turn of the dial for each rollover.
 - A drop between trusted readings is a rollover if its load is possible, and otherwise a reset.
 - No half hour is negative or above its meter's maximum.
@@ -53,6 +54,6 @@ For every call of `meter_repair` that returns:
 
 ## What's only tested
 
-Which readings of a row with an impossible jump get trusted is a judgment, and is only tested. So are how closely estimates follow the usual day, and that a call always returns. Some indexes and sums are checked at run time, and a failed check or a lack of memory aborts the process unless the call is inside `meter_TRY`.
+Which readings of a row with an impossible jump get trusted is a judgment, and is only tested. So is how closely estimates follow the usual day. A lack of memory aborts the process unless the call is inside `meter_TRY`.
 
 `test/hosts.sh` runs the callers in C. One damages the readings of 20,000 simulated households, and compares the result with their true usage. Nothing has been tried on real meters' data. [NOTES.md](NOTES.md) has the open questions and the finer rules.

@@ -1,5 +1,9 @@
 // Turns cumulative meter readings into half-hourly usage, for a batch job in C.
 
+// A row that aborted or hung would lose the batch, with the rows above it already overwritten.
+must not panic
+must terminate
+
 import ./src/calendar { Day, HalfHour, last_day }
 import ./src/register { Digits, MaxUsage, Register }
 import ./src/row { Flag }
@@ -84,13 +88,21 @@ fn Meter.is_valid(self) -> Bool {
   Digits.of(@digits) is not none and MaxUsage.of(@max_usage) is not none
 }
 
-fn Meter.register(self) -> Register { Register(@digits, @max_usage) }
+fn Meter.register(self) -> Register {
+  require @is_valid()
+  claim result.dial_size == 10.power(@digits) and result.max_usage == @max_usage
+
+  Register(@digits, @max_usage)
+}
 
 fn Slot.is_valid(self) -> Bool {
   @day <= Int(last_day) and HalfHour.of(@half_hour) is not none
 }
 
 fn Slot.checked(self) -> calendar.Slot {
+  require @is_valid()
+  claim Int(result.day) == @day and result.half_hour == @half_hour
+
   calendar.Slot { day: Day.all[@day], half_hour: @half_hour }
 }
 

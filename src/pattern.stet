@@ -1,7 +1,5 @@
 // Learns one meter's usual day, and makes estimates from it.
 
-must not panic
-
 import ./calendar { Day, HalfHour, Slot, half_hours_per_day }
 import ./register { MaxUsage }
 

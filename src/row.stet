@@ -133,14 +133,19 @@ pub fn repair(register: Register, slots: [Slot], edit cells: [Int]) -> (List<Ver
 
 // A row is cut into stretches at its trusted readings.
 fn ends_stretch(verdicts: [Verdict], column: Int) -> Bool {
+  require 0 <= column < verdicts.size
+
   verdicts[column].is_trusted() or column == verdicts.size - 1
 }
 
 fn has_known_total(verdicts: [Verdict], from: Int, to: Int) -> Bool {
+  require 0 <= from < to < verdicts.size
+
   verdicts[from].is_trusted() and verdicts[to] is :normal | :rollover
 }
 
 fn learn(register: Register, slots: [Slot], readings: [Int], verdicts: [Verdict]) -> Pattern {
+  require readings.size == slots.size
   proved require explains_jumps(register, readings, verdicts)
   claim result.max_usage == register.max_usage
   claim result.is_empty() == not has_evidence(verdicts, verdicts.size)
@@ -170,6 +175,7 @@ fn convert(
   pattern: Pattern,
   edit cells: [Int],
 ) -> List<Flag> {
+  require cells.size == slots.size
   proved require explains_jumps(register, cells, verdicts), pattern.max_usage == register.max_usage
   proved require pattern.is_empty() == not has_evidence(verdicts, verdicts.size)
   claim adds_up(register, old cells, verdicts, cells)
@@ -213,7 +219,8 @@ fn convert(
 
 // Writes the usage for one stretch, and returns where it came from.
 fn fill(total: Int?, pattern: Pattern, slots: [Slot], edit usage: [Int]) -> Flag {
-  require usage.size == slots.size
+  require usage.size == slots.size, usage.size > 0
+  proved require total is none or not pattern.is_empty()
   proved require if total is some(energy) { 0 <= energy <= usage.size * pattern.max_usage }
   claim if total is some(energy) { usage.sum() == energy }
   claim every amount in usage { 0 <= amount <= pattern.max_usage }

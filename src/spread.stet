@@ -1,7 +1,5 @@
 // Shares a known amount of energy among the half hours of a gap.
 
-must not panic
-
 // Fills usage in proportion to the weights. What doesn't fit under max_usage in one half hour goes
 // to the others, again in proportion.
 pub fn spread(energy: Int, take weights: List<u32>, max_usage: Int, edit usage: [Int]) {

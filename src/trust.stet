@@ -4,8 +4,6 @@
 // and pays for each fault that it has to assume between them. The best chain wins, so a reading is
 // judged by what follows it as well as by what came before.
 
-must not panic
-
 import ./calendar { half_hours_per_day }
 import ./register { Register }
 import ./verdict { difference }
