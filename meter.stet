@@ -68,7 +68,12 @@ export fn repair(meters: [Meter], slots: [Slot], edit cells: [Int]) -> Report fa
   if slots.find_where(slot => not slot.is_valid()) is some(at) { fail :bad_slot(at) }
 
   checked_slots = slots.map(slot => slot.checked())
+
+  // If there's no memory for the report, that has to show before any row is overwritten.
   var report = Report { verdicts: [], flags: [] }
+  report.verdicts.reserve(cells.size)
+  report.flags.reserve(cells.size)
+
   for at, meter in meters {
     // The rows above are repaired, and the rest are untouched.
     invariant rows_are_repaired(meters[..at], width, old cells, cells, report)

@@ -35,7 +35,28 @@ static int slot_outcome(meter_Day day, int64_t half_hour) {
   return outcome(good_meter, (meter_Slot){.day = day, .half_hour = half_hour}, 6);
 }
 
+// The report is the only memory that grows with the number of rows.
+static void test_no_room_for_report(void) {
+  enum { ROWS = 10000, COLUMNS = 49 };
+  static meter_Meter meters[ROWS];
+  static meter_Slot slots[COLUMNS];
+  static int64_t cells[ROWS * COLUMNS];
+  for (int row = 0; row < ROWS; row++) meters[row] = good_meter;
+  for (int column = 0; column < COLUMNS; column++) slots[column] = good_slot;
+  for (int at = 0; at < ROWS * COLUMNS; at++) cells[at] = 7;
+
+  meter_Heap heap = {.limit = ROWS * COLUMNS * 3 / 2};
+  meter_MeterSlice all_meters = {meters, ROWS};
+  meter_SlotSlice all_slots = {slots, COLUMNS};
+  meter_MutableIntSlice all_cells = {cells, ROWS * COLUMNS};
+  meter_TryStatus status = meter_TRY(&heap, meter_repair(all_meters, all_slots, all_cells));
+  assert(status == meter_OUT_OF_MEMORY);
+  for (int at = 0; at < ROWS * COLUMNS; at++) assert(cells[at] == 7);
+}
+
 int main(void) {
+  test_no_room_for_report();
+
   for (size_t size = 0; size <= 7; size++) {
     assert(outcome(good_meter, good_slot, size) == (size == 6 ? ACCEPTED : meter_Problem_wrong_size));
   }
