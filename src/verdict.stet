@@ -19,6 +19,8 @@ pub type Verdict =
   | rejected
 
 export fn Verdict.is_trusted(self) -> Bool {
+  claim result == (self is not :missing | :rejected)  // Other claims rely on this meaning.
+
   match self {
     :normal | :rollover | :reset => true
     :missing | :rejected => false
