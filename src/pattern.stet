@@ -97,12 +97,7 @@ pub fn Pattern.weights(self, slots: [Slot]) -> List<u32> {
 
   means = slots.map(slot => @usual(slot))
   var peak: i128 = 1
-  for at, mean in means {
-    invariant every earlier in means[..at] { earlier <= peak }
-
-    peak = max(peak, mean)
-  }
-
+  for mean in means { peak = max(peak, mean) }
   means.map(mean => max(u32(mean * peak_weight / peak), 1))
 }
 

@@ -155,6 +155,8 @@ fn learn(register: Register, slots: [Slot], readings: [Int], verdicts: [Verdict]
     invariant 0 <= from < to and every at in from + 1..to { not verdicts[at].is_trusted() }
     invariant from == 0 or ends_stretch(verdicts, from)
     invariant pattern.half_hours_seen() <= from
+
+    // Every exact total is observed, which is what tells projected usage from unknown.
     invariant pattern.is_empty() == not has_evidence(verdicts, to)
 
     if not ends_stretch(verdicts, to) { continue }
@@ -205,7 +207,6 @@ fn convert(
       none
     }
 
-    prove every at in from..to { is_in_exact_span(verdicts, at) == (total is not none) }
     spec done = cells[..from]
     flags.grow_to(to, fill(total, pattern, slots[from..to], edit cells[from..to]))
     proof next_stretch_adds_up(register, old cells, verdicts, done, cells[from..to])

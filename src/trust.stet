@@ -92,7 +92,6 @@ fn is_clean(register: Register, readings: [Int]) -> Bool {
 
   var last_shown: Int? = none
   for to, reading in readings {
-    invariant only_has_gaps(register, readings[..to])
     invariant if last_shown is some(from) { 0 <= from < to and register.can_show(readings[from]) }
     invariant every at in (last_shown else -1) + 1..to { not register.can_show(readings[at]) }
 
@@ -112,8 +111,6 @@ fn find_runs(register: Register, readings: [Int]) -> List<Run> {
 
   var runs = List<Run>()
   for column, value in readings {
-    invariant are_within(register, runs, column) and are_in_order(runs)
-
     if not register.can_show(value) { continue }
     if edit runs.last() is some(run) and run.value == value {
       run.last = column
@@ -192,17 +189,13 @@ fn best_chain(register: Register, runs: [Run]) -> List<Run> {
   var predecessors = List<Int?>()
   var open = List<OpenChain>()  // The best is last.
   for at, run in runs {
-    invariant are_open(open, at)
-    invariant predecessors.size == at
+    // Each link leads to an earlier run, so following them comes to an end.
     invariant every end, each in predecessors {
       if each is some(before) { 0 <= before < end }
     }
 
     var score = 0, predecessor: Int? = none
     for chain in reverse open {
-      invariant 0 <= score <= max_credit * at
-      invariant if predecessor is some(before) { 0 <= before < at }
-
       if chain.score <= score { break }
       linked = chain.score - link_cost(register, runs[chain.end], runs[chain.end + 1..at], run)
       if linked > score { (score, predecessor) = (linked, chain.end) }
@@ -218,11 +211,6 @@ fn best_chain(register: Register, runs: [Run]) -> List<Run> {
       0 <= end < runs.size and every run in best { runs[end].last < run.first }
     }
 
-    invariant every later in 0..best.size {
-      every each in 0..later { best[later].last < best[each].first }
-    }
-
-    invariant every run in best { runs.has(run) }
     decreases (next else -1) + 1
 
     best.push(runs[at])
@@ -245,6 +233,7 @@ fn keep_open(edit open: List<OpenChain>, chain: OpenChain) {
   while open[0].score <= hopeless { _ = open.remove(0) }
 
   if open.size > max_open_chains {
+    // The chains end at different runs, so they can't all be among the newest.
     proof if open.all(other => other.end > chain.end - newest_chains) {
       pigeonhole_in_range(open, other => other.end, chain.end - newest_chains + 1, chain.end + 1)
     }
@@ -263,11 +252,6 @@ fn without_strays(register: Register, readings: [Int], chain: [Run]) -> List<Run
 
   var kept = List<Run>()
   for at, run in chain {
-    invariant are_within(register, kept, readings.size)
-    invariant every earlier in kept {
-      every later in chain[at..] { earlier.last < later.first }
-    }
-
     if kept.last() is some(last)
         and chain.get(at + 1) is some(next)
         and is_stray(register, readings, last, run, next) {

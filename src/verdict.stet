@@ -80,12 +80,7 @@ pub fn judge(register: Register, readings: [Int], trusted: [Bool]) -> List<Verdi
 
   var verdicts = List<Verdict>(), last_trusted: Int? = none
   for to, reading in readings {
-    invariant explains_jumps(register, readings[..to], verdicts)
-    invariant marks_missing(readings[..to], verdicts)
     invariant is_last_trusted(verdicts, last_trusted)
-    invariant every at, verdict in verdicts {
-      verdict.is_trusted() == (trusted[at] and register.can_show(readings[at]))
-    }
 
     if not (trusted[to] and register.can_show(reading)) {
       verdicts.push(if reading == no_reading { :missing } else { :rejected })
