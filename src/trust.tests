@@ -91,6 +91,10 @@ test "a lone reading beside a reset is kept through a gap or a spike" {
   expect drawn(before + [1, 3000, 2000] + after) == "TTTTTT..TTTTT"
 }
 
+test "a repeated reading beside a reset is kept through a burst of nonsense" {
+  expect drawn(rising(5000, 5) + [1, 1, 3000, 2000, 1000] + rising(50, 5)) == "TTTTTTT...TTTTT"
+}
+
 test "a lone reading beside a reset isn't rejected to make time for a rollover" {
   noise = List.filled_by(20, at => 3000 - at)
   expect drawn(rising(9800, 10) + [5] + noise + rising(50, 10))
