@@ -40,20 +40,32 @@ The library keeps nothing between calls, and learns the usual day from the row i
 
 For every call of `meter_repair`:
 
-- It ends, and no reading, meter or slot can make it panic.
 - Usage between two trusted readings with no reset between them adds up to exactly their difference, plus one turn of the dial for each rollover.
 - A drop between trusted readings is a rollover if its load is possible, and otherwise a reset.
 - No half hour is negative or above its meter's maximum.
-- A half hour is flagged `measured` just when it lies between two trusted readings with no reset, so no estimate passes for a measurement.
+- A half hour is flagged `measured` just when it has a trusted reading at each end and no reset, so no estimate passes for a measurement.
 - Any other half hour is flagged `spread` just when it's in a gap between trusted readings with no reset. The rest are `projected`, or `unknown` if the row has nothing that's measured or spread.
 - An `unknown` cell is 0. So is the last of each row, which alone is `closing`.
 - A reading is called `missing` just when it was `meter_no_reading`.
 - If a row has every reading, and each step is possible, all of its half hours are measured.
-- If a row's only fault is readings that are missing, or that the dial can't show, then all its others are trusted, and none is a reset. So the first rule holds from its first good reading to its last.
+- If a row's only fault is readings that are missing or that the dial can't show, and each step between the rest is possible, then all its others are trusted, and none is a reset. So the first rule holds from its first good reading to its last.
 - A batch is refused only for a wrong size or a meter or slot that's out of range, and it's then left unchanged. The problem names the first of those, in that order, with the first bad row or column.
+- The call ends, and no reading, meter or slot can make it panic.
+
+## Where the proofs stop
+
+- **Memory.** Running out aborts the process, unless the call is inside `meter_TRY`. The report (two bytes a cell) is allocated before any cell changes. But each row also needs working memory, so an abort can still leave the rows above it converted.
+- **The caller's C.** Pointers and sizes have to be true. Two things are checked at run time, and abort in the same way: cells that overlap another argument, and a byte given to `meter_Verdict_is_trusted` that isn't a verdict.
+- **What was really used.** A total is exact for the readings that were trusted. A second turn of the dial within one gap isn't counted.
 
 ## What's only tested
 
-Which readings of a row with an impossible jump get trusted is a judgment, and is only tested. So is how closely estimates follow the usual day. A lack of memory aborts the process unless the call is inside `meter_TRY`.
+Which readings get trusted in a row that has an impossible jump is a judgment, and is only tested. So is how closely estimates follow the usual day. Nothing is proved about how long a call takes.
 
-`test/hosts.sh` runs the callers in C. One damages the readings of 20,000 simulated households, and compares the result with their true usage. Nothing has been tried on real meters' data. [NOTES.md](NOTES.md) has the open questions and the finer rules.
+`test/hosts.sh` runs the callers in C:
+
+- `batch_test` damages the readings of 20,000 simulated households, and compares the result with their true usage.
+- `faults_test` does that for watt-hour registers and coarse ones (5 digits, at most 12 units a half hour). It puts a rollover or a replacement inside or beside a gap, spikes, noise, zeros, a stuck register or another meter's readings. Some of those pairs can't be told from something else, and it checks what's billed for them instead.
+- `refusal_test` passes bad sizes, meters and slots, and a batch whose report doesn't fit in memory.
+
+Nothing has been tried on real meters' data. [NOTES.md](NOTES.md) has the open questions and the finer rules.
