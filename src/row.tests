@@ -67,3 +67,10 @@ test "a lost Friday to Sunday is rebuilt exactly from a household that keeps its
   expect row.usage == habits + [0]
   expect row.flags.count(flag => flag is :spread) == 3 * 48
 }
+
+test "a spike doesn't hide that a register was stuck" {
+  standstill = List.filled(20, 5030) + [9999] + List.filled(3, 5030)
+  row = repaired([5000, 5010, 5020][..] + standstill + [5510, 5520, 5530])
+  expect row.usage == [10, 10, 10][..] + List.filled(24, 20) + [10, 10, 0]
+  expect row.flags[3..27].all(flag => flag is :spread)
+}
