@@ -1,3 +1,5 @@
+import random
+
 data Repaired { usage: List<Int>, verdicts: List<Verdict>, flags: List<Flag> }
 
 // The first column is midnight on a Monday.
@@ -9,10 +11,10 @@ fn slot_at(column: Int) -> Slot {
   }
 }
 
-fn repaired(readings: [Int]) -> Repaired {
+fn repaired(readings: [Int], digits: Int = 4) -> Repaired {
   var usage = copy readings
   slots = List.filled_by(readings.size, column => slot_at(column))
-  (verdicts, flags) = repair(Register(4, 100), slots, edit usage)
+  (verdicts, flags) = repair(Register(digits, 100), slots, edit usage)
   Repaired { usage, verdicts, flags }
 }
 
@@ -73,4 +75,45 @@ test "a spike doesn't hide that a register was stuck" {
   row = repaired([5000, 5010, 5020][..] + standstill + [5510, 5520, 5530])
   expect row.usage == [10, 10, 10][..] + List.filled(24, 20) + [10, 10, 0]
   expect row.flags[3..27].all(flag => flag is :spread)
+}
+
+// The tests below damage the readings of a meter whose usage is known. Its dial is too large to go
+// around in a gap, or for noise to pass for its count.
+const large_dial = 15
+
+// Returns the readings of a meter that runs at about half of its maximum load.
+fn counting(from: Int, count: Int, edit rng: random.Rng) -> List<Int> {
+  var readings: List<Int> = [from]
+  for at in 1..count { readings.push(readings[at - 1] + 40 + rng.below(21)) }
+  readings
+}
+
+type Outage = silence | zeros | noise
+
+fn Outage.reading(self, edit rng: random.Rng) -> Int {
+  match self {
+    :silence => -1
+    :zeros => 0
+    :noise => rng.below(10.pow(large_dial))
+  }
+}
+
+type Interruptions = List<Outage> where it.size <= 8
+
+test "a stuck register's usage is spread over its whole standstill, whatever interrupts that" (
+  interruptions: Interruptions,
+  seed: u32,
+) {
+  var rng = random.new(seed)
+  var readings = counting(1_000_000, 300, edit rng)
+  used = readings[299] - readings[0]
+  readings[10..290].fill(readings[10])
+  for outage in interruptions {
+    end = 289 - rng.below(1 + rng.below(250))
+    for at in end - 1 - rng.below(12)..end { readings[at] = outage.reading(edit rng) }
+  }
+
+  row = repaired(readings, large_dial)
+  expect row.usage.sum() == used
+  expect row.flags[10..290].all(flag => flag is :spread)
 }
