@@ -77,6 +77,13 @@ test "a spike doesn't hide that a register was stuck" {
   expect row.flags[3..27].all(flag => flag is :spread)
 }
 
+test "a repeat among nonsense shows that a register was still stuck" {
+  noise = List.filled_by(15, at => 3000 - at)
+  standstill = List.filled(10, 5000) + noise + [5000]
+  row = repaired([4970, 4980, 4990][..] + standstill + [5520, 5530, 5540, 5550, 5560])
+  expect row.flags[3..29].all(flag => flag is :spread)
+}
+
 // The tests below damage the readings of a meter whose usage is known. Its dial is too large to go
 // around in a gap, or for noise to pass for its count.
 const large_dial = 15

@@ -30,16 +30,14 @@ const newest_chains = 16
 // After longer than this, a second replacement could too easily pass for the first meter's return.
 const max_detour = 7 * half_hours_per_day
 
-// Successive readings of one value, from the column first to the column last. They're weighed
-// together, since a faulty meter can repeat itself any number of times.
-data Run { value: Int, first: Size, last: Size, count: Size } where first <= last
+// Readings of one value, from the column first to the column last. They're weighed together, since
+// a faulty meter can repeat itself any number of times.
+data Run { value: Int, first: Size, last: Size, count: Int } where 1 <= count <= last - first + 1
 
 spec fn Run.is_on(self, register: Register) -> Bool { register.can_show(@value) }
 
 spec fn are_within(register: Register, runs: [Run], width: Int) -> Bool {
-  every run in runs {
-    run.is_on(register) and run.last < width and run.count <= width
-  }
+  every run in runs { run.is_on(register) and run.last < width }
 }
 
 spec fn are_in_order(runs: [Run]) -> Bool {
@@ -79,7 +77,7 @@ fn search(register: Register, readings: [Int]) -> List<Bool> {
   chain = without_detours(register, without_strays(register, readings, best))
   var trusted = List.filled(readings.size, false)
   for at, run in chain {
-    is_stuck = chain.get(at + 1) is some(next) and was_stuck(register, run, next)
+    is_stuck = chain.get(at + 1) is some(next) and was_stuck(register, readings, run, next)
     last = if is_stuck { run.first } else { run.last }
     for column in run.first..=last { trusted[column] = readings[column] == run.value }
   }
@@ -112,15 +110,25 @@ fn find_runs(register: Register, readings: [Int]) -> List<Run> {
   var runs = List<Run>()
   for column, value in readings {
     if not register.can_show(value) { continue }
-    if edit runs.last() is some(run) and run.value == value {
-      run.last = column
-      run.count += 1
-    } else {
-      runs.push(Run { value, first: column, last: column, count: 1 })
-    }
+    add_run(edit runs, Run { value, first: column, last: column, count: 1 })
   }
 
   runs
+}
+
+// Repeats of one value are one standstill, whatever was passed over between them.
+fn add_run(edit runs: List<Run>, run: Run) {
+  proved require are_in_order(runs), every each in runs { each.last < run.first }
+  claim are_in_order(runs)
+  claim runs.last() is some(last) and last.value == run.value and last.last == run.last
+  claim runs.size == (old runs).size + if (old runs).last()?.value == run.value { 0 } else { 1 }
+  claim runs[..runs.size - 1] == (old runs)[..runs.size - 1]
+
+  if edit runs.last() is some(previous) and previous.value == run.value {
+    previous = Run { ..previous, last: run.last, count: previous.count + run.count }
+  } else {
+    runs.push(run)
+  }
 }
 
 // An idle meter's repeats can pay for one reset, but never for a jump away and another back. Zero
@@ -142,10 +150,14 @@ fn can_rise(register: Register, from: Run, to: Run) -> Bool {
   to.value >= from.value and register.can_reach(from.value, to.value, to.first - from.first)
 }
 
-fn was_stuck(register: Register, from: Run, to: Run) -> Bool {
-  proved require from.is_on(register), to.is_on(register)
+// Says whether the register had to catch up after it last showed a run's value. That may have been
+// among nonsense that the chain passed over.
+fn was_stuck(register: Register, readings: [Int], from: Run, to: Run) -> Bool {
+  proved require from.is_on(register), to.is_on(register), from.last < to.first <= readings.size
 
-  not can_follow(register, from, to) and can_rise(register, from, to)
+  last_shown = readings[..to.first].find_last_where(reading => reading == from.value) else from.last
+  can_rise(register, from, to)
+    and not register.can_reach(from.value, to.value, to.first - last_shown)
 }
 
 // Returns the cost of trusting two runs and none of those between them.
@@ -248,7 +260,7 @@ fn keep_open(edit open: List<OpenChain>, chain: OpenChain) {
 // burst of nonsense. The rest of the burst would then be billed at anything up to full load.
 fn without_strays(register: Register, readings: [Int], chain: [Run]) -> List<Run> {
   proved require are_within(register, chain, readings.size), are_in_order(chain)
-  claim are_within(register, result, readings.size)
+  claim are_within(register, result, readings.size) and are_in_order(result)
 
   var kept = List<Run>()
   for at, run in chain {
@@ -258,7 +270,7 @@ fn without_strays(register: Register, readings: [Int], chain: [Run]) -> List<Run
       continue
     }
 
-    kept.push(run)
+    add_run(edit kept, run)
   }
 
   kept
@@ -289,13 +301,14 @@ fn has_burst(register: Register, readings: [Int], from: Run, to: Run) -> Bool {
 // A register that jumps away and then resumes its old count was never reset. What came between is
 // nonsense, however well it agrees with itself, as when a channel carries another meter's readings.
 fn without_detours(register: Register, chain: [Run]) -> List<Run> {
-  proved require every run in chain { run.is_on(register) }
-  claim every run in result { chain.has(run) }
+  proved require are_in_order(chain), every run in chain { run.is_on(register) }
+  claim are_in_order(result) and every run in result {
+    run.is_on(register) and any each in chain { each.last == run.last }
+  }
 
   var kept = List<Run>()
   var departures = List<Int>()  // The index in kept of the run before each reset.
   for run in chain {
-    invariant every each in kept { chain.has(each) }
     invariant every at in departures { 0 <= at < kept.size - 1 }
     invariant every later in 0..departures.size {
       every at in 0..later { departures[at] < departures[later] }
@@ -312,7 +325,7 @@ fn without_detours(register: Register, chain: [Run]) -> List<Run> {
       }
     }
 
-    kept.push(run)
+    add_run(edit kept, run)
   }
 
   kept
