@@ -84,6 +84,17 @@ test "a repeat among nonsense shows that a register was still stuck" {
   expect row.flags[3..29].all(flag => flag is :spread)
 }
 
+test "a meter that sends zeros between its hourly readings is billed for those readings" {
+  row = repaired(List.filled_by(49, at => if at % 2 == 0 { 0 } else { 5000 + 10 * at }))
+  expect row.usage == List.filled(48, 10) + [0]
+}
+
+test "a spike among a dead meter's zeros doesn't get its whole count billed" {
+  zeros = List.filled(60, 0)
+  row = repaired(zeros + [7777] + zeros + [5000, 5010, 5020])
+  expect row.usage == List.filled(123, 10) + [0]
+}
+
 // The tests below damage the readings of a meter whose usage is known. Its dial is too large to go
 // around in a gap, or for noise to pass for its count.
 const large_dial = 15
