@@ -135,3 +135,32 @@ test "a stuck register's usage is spread over its whole standstill, whatever int
   expect row.usage.sum() == used
   expect row.flags[10..290].all(flag => flag is :spread)
 }
+
+// Columns in which a meter sends zeros, apart from one in each period.
+data DeadSpell { from: u8, length: u8, period: Period, is_noisy: Bool }
+type Period = Int where 2 <= it <= 48
+
+test "a dead meter's zeros are never trusted, whatever comes between them" (
+  spell: DeadSpell,
+  seed: u32,
+) {
+  var rng = random.new(seed)
+  truth = counting(1000 + rng.below(50_000), 600, edit rng)
+  from = if spell.from < 10 { 0 } else { Int(spell.from) }
+  end = if spell.length < 10 { 600 } else { min(from + 2 * Int(spell.length), 590) }
+  if spell.is_noisy and end - from == 600 { return }  // No reading would be left.
+
+  var readings = copy truth
+  for at in from..end {
+    if (at - from + 1) % spell.period != 0 {
+      readings[at] = 0
+    } else if spell.is_noisy {
+      readings[at] = Outage.noise.reading(edit rng)
+    }
+  }
+
+  row = repaired(readings, large_dial)
+  for at, verdict in row.verdicts {
+    expect verdict == if readings[at] == truth[at] { :normal } else { :rejected }
+  }
+}
