@@ -21,10 +21,10 @@
 - A reset needs about three agreeing readings on each side, and more if there's nonsense between them. Fewer are rejected, so a replacement at the very end of a batch only shows in the next one.
 - A few readings that a burst of nonsense cuts off at either end of a row are rejected with it. Five rising readings that continue the count are enough to be kept. Repeats of one value count as at most three, however long they last.
 - A lone reading with a reset on one side, and three or more nonsense readings on the other, is rejected with them. Nonsense nearer than that to a good reading is trusted if the meter could have sent it.
-- Repeated zeros count as one reading, since a dead meter sends them. A new meter that stays at 0 to the end of the batch is therefore projected, and not measured.
-- Other repeats are measured as no usage, unless the register then has to catch up.
+- Zeros are rejected as a dead meter's if the next trusted reading isn't a possible step from them, or if they follow a reset and end the row. A new meter that stays at 0 to the end of the batch is therefore projected, and not measured. Four true readings outweigh the zeros around them.
+- Other repeats are measured as no usage, unless the register then has to catch up. Nonsense among them doesn't end the standstill.
 - One rise of up to twice the maximum costs a reading, and is spread over two half hours. A steeper one that lasts is a reset.
-- A reading that lies on the way isn't rejected to make time for a rollover. So a meter that sticks or sends zeros just as it rolls over may be taken as reset.
+- A reading that lies on the way isn't rejected to make time for a rollover. So a meter that sticks just as it rolls over may be taken as reset, and so may one that sends zeros and then counts on from near 0.
 - A standstill that a reset begins or ends is measured as no usage, so some of what was really used in it may go unbilled.
 - If a register jumps away and resumes its old count within a week, all that it sent in between is rejected. It may have rolled over meanwhile, unless the value that it jumped to was within reach too, which is taken as two replacements. If it's replaced before it comes back, what it sent is billed, between two resets.
 - The usual usage is the mean of what's measured at that half hour on that kind of day, in the same row. Failing that, it's from other days off (for a day off), then any day, and then the row's overall mean.

@@ -15,6 +15,10 @@ const max_credit = max_credited_repeats * reading_credit
 // This is as high as it can be while skipping two spikes still costs less than a reset.
 const cost_per_skipped_run = 4
 
+// Zeros that come back earn less than the true readings between them would. They still earn more
+// than nothing, or any two spikes that agreed by chance would outweigh a dead meter, and be billed.
+const repeated_zero_cost = 2
+
 // It takes two readings to outweigh a catch-up, three to outweigh a reset, and five to outweigh a
 // long burst of nonsense.
 const catch_up_cost = reading_credit + 1
@@ -74,7 +78,8 @@ fn search(register: Register, readings: [Int]) -> List<Bool> {
   claim result.size == readings.size
 
   best = best_chain(register, find_runs(register, readings))
-  chain = without_detours(register, without_strays(register, readings, best))
+  live = without_dead_zeros(register, without_strays(register, readings, best))
+  chain = without_detours(register, live)
   var trusted = List.filled(readings.size, false)
   for at, run in chain {
     is_stuck = chain.get(at + 1) is some(next) and was_stuck(register, readings, run, next)
@@ -174,6 +179,7 @@ fn link_cost(register: Register, from: Run, skipped: [Run], to: Run) -> Int {
 
   // The more is skipped, the likelier it is that two values only agree by chance.
   skip_cost = min(skipped.size * cost_per_skipped_run, max_skip_cost)
+  if from.value == 0 and to.value == 0 { return skip_cost + repeated_zero_cost }
   if can_follow(register, from, to) and not makes_time { return skip_cost }
   skip_cost + if can_rise(register, from, to) { catch_up_cost } else { reset_cost }
 }
@@ -296,6 +302,25 @@ fn has_burst(register: Register, readings: [Int], from: Run, to: Run) -> Bool {
 
   skipped = readings[from.last + 1..to.first].count(reading => register.can_show(reading))
   skipped * cost_per_skipped_run > reading_credit
+}
+
+// Zeros are a real count only if the register goes on from them, or counted up to them. Otherwise
+// they're a dead meter's, and what came next would be billed from zero.
+fn without_dead_zeros(register: Register, chain: [Run]) -> List<Run> {
+  proved require are_in_order(chain), every run in chain { run.is_on(register) }
+  claim are_in_order(result) and every run in result { chain.has(run) }
+
+  var kept = List<Run>()
+  for at, run in chain {
+    is_dead = run.value == 0 and match chain.get(at + 1) {
+      some(next) => not can_follow(register, run, next)
+      none => kept.last() is some(last) and is_reset(register, last, run)
+    }
+
+    if not is_dead { kept.push(run) }
+  }
+
+  kept
 }
 
 // A register that jumps away and then resumes its old count was never reset. What came between is

@@ -168,12 +168,14 @@ static Outcome check_cells(const Case *c, const int64_t *usage, const meter_Verd
 static void check_bill(const Case *c, Outcome outcome) {
   // The truth may be 20% below the habit and the learned mean 20% above it, and both are rounded.
   // A leap after a standstill may also be learned, as one of at least four days of its kind.
-  bool stands_still = c->fault == ZEROS || c->fault == STUCK;
+  bool counts_from_zero = c->fault == ZEROS && c->readings[c->end] <= c->kind.meter.max_usage;
+  bool stands_still = counts_from_zero || c->fault == STUCK;
   int64_t skew = stands_still ? c->kind.meter.max_usage / 4 : 0;
   CHECK(c, llabs(outcome.projected_surplus) <= outcome.projected_truth / 2 + 2 + skew);
 
   // A standstill can hide what was used around an event, and make a rollover look like a reset
-  // (NOTES.md). A stuck register then passes for an idle one, and zeros for a new meter.
+  // (NOTES.md). A stuck register then passes for an idle one, and zeros for a new meter if the next
+  // reading is a possible step from 0.
   bool hides_event = c->overlaps && c->event != STEADY;
   if (hides_event && stands_still && outcome.resets == 1) {
     int64_t billed = c->fault == ZEROS ? c->readings[c->end] : c->truth[c->end - 1];
