@@ -95,6 +95,14 @@ test "a spike among a dead meter's zeros doesn't get its whole count billed" {
   expect row.usage == List.filled(123, 10) + [0]
 }
 
+fn steady(from: Int) -> List<Int> { List.filled_by(10, at => from + 10 * at) }
+
+test "another meter's count isn't billed because a gap makes time for the jump" {
+  gap = List.filled(50, -1)
+  between = each(gap + steady(9000), steady(1000) + gap)
+  expect repaired(steady(5000) + between + steady(5700)).usage == List.filled(79, 10) + [0]
+}
+
 // The tests below damage the readings of a meter whose usage is known. Its dial is too large to go
 // around in a gap, or for noise to pass for its count.
 const large_dial = 15
