@@ -172,3 +172,38 @@ test "a dead meter's zeros are never trusted, whatever comes between them" (
     expect verdict == if readings[at] == truth[at] { :normal } else { :rejected }
   }
 }
+
+// What a channel sends before it changes from one meter to the other.
+type Changeover = at_once | after(Outage) | after_sticking
+
+fn Changeover.damage(self, edit readings: [Int], edit rng: random.Rng) {
+  for at in 1..readings.size {
+    match self {
+      :at_once => {}
+      :after(outage) => readings[at] = outage.reading(edit rng)
+      :after_sticking => readings[at] = readings[0]
+    }
+  }
+}
+
+test "a register that resumes its count is billed what it used, however the detour began and ended" (
+  away: Changeover,
+  back: Changeover,
+  seed: u32,
+) {
+  var rng = random.new(seed)
+  truth = counting(1_000_000, 300, edit rng)
+  leaves = 20 + rng.below(120)
+  returns = leaves + 1 + rng.below(120)
+
+  // The other meter's counts are all above this one's, or all below.
+  margin = 200 + rng.below(3000)
+  start = each(truth[returns] + margin, truth[10] - margin - 60 * (returns - leaves))
+
+  var readings = truth[..leaves] + counting(start, returns - leaves, edit rng) + truth[returns..]
+  away.damage(edit readings[10..leaves], edit rng)
+  back.damage(edit readings[leaves + rng.below(returns - leaves)..returns], edit rng)
+
+  row = repaired(readings, large_dial)
+  expect row.usage.sum() == truth[299] - truth[0] and not row.verdicts.has(:reset)
+}
