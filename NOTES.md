@@ -27,5 +27,6 @@
 - A reading that lies on the way isn't rejected to make time for a rollover. So a meter that sticks just as it rolls over may be taken as reset, and so may one that sends zeros and then counts on from near 0.
 - A standstill that a reset begins or ends is measured as no usage, so some of what was really used in it may go unbilled.
 - If a register jumps away and resumes its old count within a week, all that it sent in between is rejected. It may have rolled over meanwhile, unless the value that it jumped to was within reach too, which is taken as two replacements. If it's replaced before it comes back, what it sent is billed, between two resets.
+- An outage may make time for one of those two jumps. It's still a detour if that jump is more than the maximum and passes over the count at the other end. But after such a rise, a drop to what a new meter could show is a replacement.
 - The usual usage is the mean of what's measured at that half hour on that kind of day, in the same row. Failing that, it's from other days off (for a day off), then any day, and then the row's overall mean.
 - A share of a gap that would be over the maximum goes to the gap's other half hours, in proportion.

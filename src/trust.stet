@@ -44,6 +44,8 @@ spec fn are_within(register: Register, runs: [Run], width: Int) -> Bool {
   every run in runs { run.is_on(register) and run.last < width }
 }
 
+spec fn end_of(runs: [Run]) -> Int { (runs.last()?.last else -1) + 1 }
+
 spec fn are_in_order(runs: [Run]) -> Bool {
   every later in 0..runs.size {
     every at in 0..later { runs[at].last < runs[later].first }
@@ -327,27 +329,27 @@ fn without_dead_zeros(register: Register, chain: [Run]) -> List<Run> {
 // nonsense, however well it agrees with itself, as when a channel carries another meter's readings.
 fn without_detours(register: Register, chain: [Run]) -> List<Run> {
   proved require are_in_order(chain), every run in chain { run.is_on(register) }
-  claim are_in_order(result) and every run in result {
-    run.is_on(register) and any each in chain { each.last == run.last }
-  }
+  claim are_in_order(result) and are_within(register, result, end_of(chain))
 
-  var kept = List<Run>()
-  var departures = List<Int>()  // The index in kept of the run before each reset.
-  for run in chain {
-    invariant every at in departures { 0 <= at < kept.size - 1 }
-    invariant every later in 0..departures.size {
-      every at in 0..later { departures[at] < departures[later] }
+  var kept = List<Run>(), departures = List<Departure>()
+  for at, run in chain {
+    invariant are_in_order(kept) and are_within(register, kept, end_of(chain[..at]))
+    invariant every each in departures { each.is_on(register) }
+
+    // Detours may be nested, so the end of one can be the end of another too.
+    while kept.last() is some(last) and is_jump(register, last, run) {
+      invariant are_in_order(kept) and are_within(register, kept, run.first)
+      invariant every each in departures { each.is_on(register) }
+      decreases departures.size
+
+      departures.retain(each => run.first - each.left.last <= max_detour)
+      resumed = departures.find_last_where(each => resumes(register, each, last, run)) else break
+      kept.truncate(departures[resumed].kept_size)
+      departures.truncate(resumed)
     }
 
-    if kept.last() is some(last) and is_reset(register, last, run) {
-      departures.retain(at => run.first - kept[at].last <= max_detour)
-      found = departures.find_last_where(at => resumes(register, kept[at], kept[at + 1], run))
-      if found is some(resumed) {
-        kept.truncate(departures[resumed] + 1)
-        departures.truncate(resumed)
-      } else {
-        departures.push(kept.size - 1)
-      }
+    if kept.last() is some(left) and is_jump(register, left, run) {
+      departures.push(Departure { left, jumped_to: run, kept_size: kept.size })
     }
 
     add_run(edit kept, run)
@@ -356,15 +358,43 @@ fn without_detours(register: Register, chain: [Run]) -> List<Run> {
   kept
 }
 
-// Says whether a run continues the count that the register left when it jumped away. It may have
-// rolled over meanwhile. But if a rollover would reach the value that it jumped to as well, those
-// are likelier to be two new meters, which both start low.
-fn resumes(register: Register, left: Run, jumped_to: Run, run: Run) -> Bool {
-  proved require left.is_on(register), jumped_to.is_on(register), run.is_on(register)
+// A jump that may have begun a detour, and how many runs had been kept before it.
+data Departure { left: Run, jumped_to: Run, kept_size: Size }
 
-  can_rise(register, left, run)
-    or (can_follow(register, left, run)
-      and not register.can_reach(left.value, jumped_to.value, run.first - left.last))
+spec fn Departure.is_on(self, register: Register) -> Bool {
+  @left.is_on(register) and @jumped_to.is_on(register)
+}
+
+// Says whether the jump from last to run goes back to the count that the register left.
+fn resumes(register: Register, departure: Departure, last: Run, run: Run) -> Bool {
+  proved require departure.is_on(register), last.is_on(register), run.is_on(register)
+
+  Departure { left, jumped_to, .. } = departure
+  if is_reset(register, left, run) { return false }
+
+  // An outage can make time for one of a detour's jumps, so that only the other is a reset. That
+  // jump then passes over the count at the detour's far end.
+  match (is_reset(register, left, jumped_to), is_reset(register, last, run)) {
+    (false, false) => false
+    (true, false) => is_between(register, last, left, run)
+    (false, true) => {
+      could_be_new = register.can_reach(0, run.value, run.first - last.last)
+      register.distance(left.value, run.value) < register.distance(left.value, jumped_to.value)
+        and not could_be_new
+    }
+
+    // It may have rolled over meanwhile. But if a rollover would reach the value that it jumped to
+    // as well, those are likelier to be two new meters, which both start low.
+    (true, true) => can_rise(register, left, run)
+      or not register.can_reach(left.value, jumped_to.value, run.first - left.last)
+  }
+}
+
+// Says whether a register moved further than it can in one half hour.
+fn is_jump(register: Register, from: Run, to: Run) -> Bool {
+  proved require from.is_on(register), to.is_on(register)
+
+  not register.can_reach(from.value, to.value, 1)
 }
 
 fn is_reset(register: Register, from: Run, to: Run) -> Bool {

@@ -116,6 +116,25 @@ test "two replacements aren't a detour" {
   expect drawn(rising(9000, 10) + rising(0, 20) + rising(0, 10)) == "T".repeat(40)
 }
 
+test "a detour within a detour ends with it" {
+  strays = rising(4000, 10) + rising(2000, 15)
+  expect drawn(rising(5000, 10) + strays + rising(5030, 10))
+    == "TTTTTTTTTT.........................TTTTTTTTTT"
+}
+
+test "a replacement isn't a return to the count that a rollover passed in a gap" {
+  gap = List.filled(20, -1)
+  expect drawn(rising(9900, 10) + gap + rising(500, 10) + rising(3, 10)).count("T") == 30
+}
+
+test "a reset and a gap aren't a detour unless the gap passes over the other count" {
+  gap = List.filled(20, -1)
+  stepped_back = rising(5000, 10) + gap + rising(5500, 10) + rising(5502, 10)
+  overtaken = rising(5000, 5) + rising(4990, 20) + rising(5010, 5) + gap + rising(5500, 10)
+  expect drawn(stepped_back).count("T") == 30
+  expect drawn(overtaken).count("T") == 40
+}
+
 test "a detour lasts at most a week" {
   expect drawn(rising(5000, 10) + rising(0, 335) + rising(6000, 10)).count("T") == 20
   expect drawn(rising(5000, 10) + rising(0, 336) + rising(6000, 10)).count("T") == 356
