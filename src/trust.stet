@@ -332,14 +332,11 @@ fn without_detours(register: Register, chain: [Run]) -> List<Run> {
   claim are_in_order(result) and are_within(register, result, end_of(chain))
 
   var kept = List<Run>(), departures = List<Departure>()
-  for at, run in chain {
-    invariant are_in_order(kept) and are_within(register, kept, end_of(chain[..at]))
+  for run in chain {
     invariant every each in departures { each.is_on(register) }
 
     // Detours may be nested, so the end of one can be the end of another too.
     while kept.last() is some(last) and is_jump(register, last, run) {
-      invariant are_in_order(kept) and are_within(register, kept, run.first)
-      invariant every each in departures { each.is_on(register) }
       decreases departures.size
 
       departures.retain(each => run.first - each.left.last <= max_detour)
