@@ -55,6 +55,15 @@ test "zeros at either end are a dead meter" {
   expect drawn([0, 0, 0, 0, 300, 310, 320, 0, 0, 0, 0]) == "....TTT...."
 }
 
+test "it takes four agreeing readings to outweigh the zeros around them" {
+  expect drawn([0, 5000, 0, 5010, 0, 5020, 0]) == "T.T.T.T"
+  expect drawn([0, 5000, 0, 5010, 0, 5020, 0, 5030, 0]) == ".T.T.T.T."
+}
+
+test "zeros aren't a new meter if a rollover leaps from them" {
+  expect drawn(rising(9600, 5) + List.filled(10, 0) + rising(200, 5)) == "TTTTT..........TTTTT"
+}
+
 test "repeats are stale only if the register then has to catch up" {
   expect drawn([100, 110, 110, 110, 110, 400, 410]) == "TT...TT"
   expect drawn([100, 110, 110, 110, 110, 200, -1]) == "TTTTTT."
