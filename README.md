@@ -54,7 +54,7 @@ For every call of `meter_repair`:
 
 ## Where the proofs stop
 
-- **Memory.** Running out aborts the process, unless the call is inside `meter_TRY`. The report (two bytes a cell) is allocated before any cell changes. But each row also needs working memory, so an abort can still leave the rows above it converted.
+- **Memory.** Running out aborts the process, unless the call is inside `meter_TRY(&heap, …)`. In that case, call `meter_drop_Report` inside a `meter_TRY` with the same heap, or it corrupts memory. The report (two bytes a cell) is allocated before any cell changes. But each row also needs working memory, so an abort can still leave the rows above it converted.
 - **The caller's C.** Pointers and sizes have to be true. Two things are checked at run time, and abort in the same way: cells that overlap another argument, and a byte given to `meter_Verdict_is_trusted` that isn't a verdict.
 - **What was really used.** A total is exact for the readings that were trusted. A second turn of the dial within one gap isn't counted.
 
@@ -66,6 +66,6 @@ Which readings get trusted in a row that has an impossible jump is a judgment, a
 
 - `batch_test` damages the readings of 20,000 simulated households, and compares the result with their true usage.
 - `faults_test` does that for watt-hour registers and coarse ones (5 digits, at most 12 units a half hour). It puts a rollover or a replacement inside or beside a gap, spikes, noise, zeros, a stuck register or another meter's readings. Some of those pairs can't be told from something else, and it checks what's billed for them instead.
-- `refusal_test` passes bad sizes, meters and slots, and a batch whose report doesn't fit in memory.
+- `refusal_test` passes bad sizes, meters and slots, and a batch whose report doesn't fit in memory. It also shows how to use `meter_TRY`.
 
 Nothing has been tried on real meters' data. [NOTES.md](NOTES.md) has the open questions and the finer rules.

@@ -54,8 +54,24 @@ static void test_no_room_for_report(void) {
   for (int at = 0; at < ROWS * COLUMNS; at++) assert(cells[at] == 7);
 }
 
+// The README's way to carry on after an abort, where the report has to be freed on its own heap.
+static void test_batches_on_one_heap(void) {
+  meter_Heap heap = {0};
+  meter_MeterSlice meters = {&good_meter, 1};
+  meter_SlotSlice slots = {(meter_Slot[]){good_slot, good_slot}, 2};
+  static meter_ReportOrProblem result;
+  for (volatile int batch = 0; batch < 3; batch++) {
+    meter_MutableIntSlice cells = {(int64_t[]){10, 13}, 2};
+    meter_TryStatus status = meter_TRY(&heap, result = meter_repair(meters, slots, cells));
+    assert(status == meter_RETURNED && result.kind == meter_ReportOrProblem_ok && cells.data[0] == 3);
+    status = meter_TRY(&heap, meter_drop_Report(&result.ok));
+    assert(status == meter_RETURNED);
+  }
+}
+
 int main(void) {
   test_no_room_for_report();
+  test_batches_on_one_heap();
 
   for (size_t size = 0; size <= 7; size++) {
     assert(outcome(good_meter, good_slot, size) == (size == 6 ? ACCEPTED : meter_Problem_wrong_size));
