@@ -34,7 +34,11 @@ Each cell becomes the usage from its reading to the next, so a day takes 49 colu
 | `unknown` | 0, since the row has nothing to estimate from |
 | `closing` | 0, in the last column |
 
-The library keeps nothing between calls, and learns the usual day from the row itself. So include a few weeks of history, and to keep totals exact from one batch to the next, end each bill at a trusted reading. Rows are independent, so you can split a batch by rows. A month for 400,000 meters, most of them faulty, took 29 s on one core.
+The library keeps nothing between calls, and learns the usual day from the row itself. So include a few weeks of history.
+
+To keep totals exact from one batch to the next, end each bill at a trusted reading, and check that the next batch still trusts it. It may not, as when a meter that looked idle turns out to have been stuck. Then go back to a reading that both batches trust, and bill the usage since then, less what you've already charged for it.
+
+Rows are independent, so you can split a batch by rows. A month for 400,000 meters, most of them faulty, took 29 s on one core.
 
 ## What's proved
 

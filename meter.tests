@@ -64,6 +64,19 @@ test "the largest register can turn almost fully in a gap" {
   expect cells == [top / 2 + 1, top, top / 3, top / 3, top / 3, 0]
 }
 
+test "a later batch may reject the reading that ended a bill, and the README's way makes that good" {
+  readings = [100, 110, 120, 120, 120, 120, 400, 410]
+  var first = copy readings[..5], second = copy readings[..]
+  earlier = repair([house], weekdays(5), edit first).verdicts
+  later = repair([house], weekdays(8), edit second).verdicts
+  expect earlier[4] is :normal and later[4] is :rejected
+  expect first.sum() + second[4..].sum() == 170
+
+  agreed = later[..5].find_last_where(verdict => verdict.is_trusted()) else panic("120 is trusted")
+  expect earlier[agreed].is_trusted()
+  expect first.sum() + (second[agreed..].sum() - first[agreed..].sum()) == 410 - 100
+}
+
 type Episode = working | flat_out | idle | silent | stuck | noisy | sending(Int) | replaced
 
 // Returns what a meter sends as it goes through the episodes, each of a random length.
