@@ -47,7 +47,7 @@ For every call of `meter_repair`:
 - Usage between two trusted readings with no reset between them adds up to exactly their difference, plus one turn of the dial for each rollover.
 - A drop between trusted readings is a rollover if its load is possible, and otherwise a reset.
 - No half hour is negative or above its meter's maximum.
-- A half hour is flagged `measured` just when it has a trusted reading at each end and no reset, so no estimate passes for a measurement.
+- A half hour is flagged `measured` just when it has a trusted reading at each end and no reset.
 - Any other half hour is flagged `spread` just when it's in a gap between trusted readings with no reset. The rest are `projected`, or `unknown` if the row has nothing that's measured or spread.
 - An `unknown` cell is 0. So is the last of each row, which alone is `closing`.
 - A reading is called `missing` just when it was `meter_no_reading`.
@@ -60,11 +60,13 @@ For every call of `meter_repair`:
 
 - **Memory.** Running out aborts the process, unless the call is inside `meter_TRY(&heap, …)`. In that case, call `meter_drop_Report` inside a `meter_TRY` with the same heap, or it corrupts memory. The report (two bytes a cell) is allocated before any cell changes. But each row also needs working memory, so an abort can still leave the rows above it converted.
 - **The caller's C.** Pointers and sizes have to be true. Two things are checked at run time, and abort in the same way: cells that overlap another argument, and a byte given to `meter_Verdict_is_trusted` that isn't a verdict.
-- **What was really used.** A total is exact for the readings that were trusted. A second turn of the dial within one gap isn't counted.
+- **What was really used.** A total is exact for the readings that were trusted, and those can be wrong. Nonsense that the meter could have sent is billed, and a stopped meter's repeats can be `measured` as 0. A second turn of the dial within one gap isn't counted.
 
 ## What's only tested
 
 Which readings get trusted in a row that has an impossible jump is a judgment, and is only tested. So is how closely estimates follow the usual day. Nothing is proved about how long a call takes.
+
+`src/row.tests` draws rows with two faults that meet, and compares them with their true usage: a stuck register or zeros that are interrupted, and another meter's readings beside an outage.
 
 `test/hosts.sh` runs the callers in C:
 

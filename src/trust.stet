@@ -139,7 +139,7 @@ fn add_run(edit runs: List<Run>, run: Run) {
 }
 
 // An idle meter's repeats can pay for one reset, but never for a jump away and another back. Zero
-// is what a dead meter sends, so repeating that earns nothing.
+// is what a dead meter sends, so a run of those counts as one reading.
 fn Run.credit(self) -> Int {
   reading_credit * if @value == 0 { 1 } else { min(@count, max_credited_repeats) }
 }
