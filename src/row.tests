@@ -103,6 +103,44 @@ test "another meter's count isn't billed because a gap makes time for the jump" 
   expect repaired(steady(5000) + between + steady(5700)).usage == List.filled(79, 10) + [0]
 }
 
+// Writes out the usage as the demo does, without the closing 0.
+fn Repaired.bill(self) -> Text {
+  List.filled_by(@usage.size - 1, at => "{@usage[at]}{mark(@flags[at])}").join(" ")
+}
+
+table mark(flag: Flag) -> Str {
+  :measured or :closing => ""
+  :spread               => "s"
+  :projected            => "p"
+  :unknown              => "?"
+}
+
+test "a meter that stops and is then replaced has its outage projected" {
+  row = repaired([4870, 4910, 4950, 4950, 4950, 4950, 4950, 10, 50, 90])
+  expect row.bill() == "40 40 40p 40p 40p 40p 40p 40 40"
+}
+
+test "a meter that sticks as it rolls over has its outage projected" {
+  row = repaired([9870, 9910, 9950, 9950, 9950, 9950, 110, 150, 190])
+  expect row.bill() == "40 40 40p 40p 40p 40p 40 40"
+}
+
+test "a gap or a spike doesn't hide that a meter stopped" {
+  row = repaired([4870, 4910, 4950, 4950, -1, 4950, 7777, 4950, 10, 50, 90])
+  expect row.bill() == "40 40 40p 40p 40p 40p 40p 40p 40 40"
+}
+
+test "a standstill is measured if the register moves again before the reset" {
+  row = repaired([4870, 4870, 4870, 4930, 4990, 10, 70, 130])
+  expect row.bill() == "0 0 60 60 40p 60 60"
+  expect row.verdicts == [:normal, :normal, :normal, :normal, :normal, :reset, :normal, :normal]
+}
+
+test "of the standstills on both sides of a reset, only the later is measured" {
+  row = repaired([5000, 5000, 5000, 5000, 3, 3, 3, 3])
+  expect row.bill() == "0p 0p 0p 0p 0 0 0"
+}
+
 // The tests below damage the readings of a meter whose usage is known. Its dial is too large to go
 // around in a gap, or for noise to pass for its count.
 const large_dial = 15
