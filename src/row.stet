@@ -75,6 +75,27 @@ pub spec fn names_estimates(verdicts: [Verdict], flags: [Flag]) -> Bool {
   }
 }
 
+// Says that the register isn't seen to move from the trusted reading at from until a reset at to.
+spec fn stands_until_reset(readings: [Int], verdicts: [Verdict], from: Int, to: Int) -> Bool {
+  0 <= from < to < min(readings.size, verdicts.size)
+    and verdicts[from].is_trusted()
+    and verdicts[to] is :reset
+    and every at in from..to {
+      not verdicts[at].is_trusted() or readings[at] == readings[from]
+    }
+}
+
+// Says that a standstill which a reset ends is never called measured or spread.
+pub spec fn doubts_standstills(readings: [Int], verdicts: [Verdict], flags: [Flag]) -> Bool {
+  every to in 0..flags.size {
+    every from in 0..to {
+      if stands_until_reset(readings, verdicts, from, to) {
+        every at in from..to { flags[at] is not :measured | :spread }
+      }
+    }
+  }
+}
+
 pub spec fn blanks_are_zero(usage: [Int], flags: [Flag]) -> Bool {
   flags.size <= usage.size and every at, flag in flags {
     if flag is :unknown | :closing { usage[at] == 0 }
@@ -110,6 +131,7 @@ pub spec fn is_repaired(
     and marks_missing(readings, verdicts)
     and marks_estimates(verdicts, flags)
     and names_estimates(verdicts, flags)
+    and doubts_standstills(readings, verdicts, flags)
     and blanks_are_zero(usage, flags)
     and if is_faultless(register, readings) {
       every each in verdicts { each.is_trusted() }

@@ -182,6 +182,26 @@ test "a stuck register's usage is spread over its whole standstill, whatever int
   expect row.flags[10..290].all(flag => flag is :spread)
 }
 
+test "a stopped meter is billed its usual usage until it's replaced, whatever interrupts it" (
+  interruptions: Interruptions,
+  seed: u32,
+) {
+  var rng = random.new(seed)
+  (usual, stops, replaced) = (1 + rng.below(100), 10 + rng.below(100), 280)
+  var readings = List.filled_by(300, at => {
+    if at < replaced { 1_000_000 + usual * min(at, stops) } else { 500 + usual * (at - replaced) }
+  })
+
+  for outage in interruptions {
+    end = replaced - rng.below(150)
+    for at in end - 1 - rng.below(12)..end { readings[at] = outage.reading(edit rng) }
+  }
+
+  row = repaired(readings, large_dial)
+  expect row.usage == List.filled(299, usual) + [0]
+  expect row.flags[stops..replaced].all(flag => flag is :projected)
+}
+
 // Columns in which a meter sends zeros, apart from one in each period.
 data DeadSpell { from: u8, length: u8, period: Period, is_noisy: Bool }
 type Period = Int where 2 <= it <= 48
