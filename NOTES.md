@@ -4,8 +4,7 @@
 - **What unit is "maximum load" in?** It's taken as the most that the register can advance in half an hour, in the register's own units. The library then needs no multipliers, and never rounds a reading.
 - **Is every possible rollover a real one?** The spec says "only if". A drop between trusted readings is taken as one rollover whenever the load is possible. So a meter that's replaced near the top of its dial can pass for one that rolled over. So can a replacement, a lone bad reading or a dead meter's zeros after a gap that's long enough for most of a turn at full load. A second turn within one gap is never counted. A `rollover` after `spread` usage is worth checking against the exchange records, which the library isn't given.
 - **What was used across a reset, or beyond the first or last trusted reading?** No two readings say. It's estimated from the usual day, under a flag of its own, so that billing can choose whether to charge it.
-- **Is a long standstill and then a leap a stuck register, or a replacement that reads higher?** If the load since the standstill began is possible, it's taken as stuck, and the rise is spread. If the leap is a drop, it's taken as a reset, since stopped meters get replaced. Both can be wrong. After a month's standstill, two equal nonsense readings at the end of a row may be billed at up to full load. And a meter that sticks as it rolls over isn't billed for the outage.
-- **Should a standstill beside a reset be projected?** It's measured as no usage, which is right for an empty house and wrong for a stopped meter. The same goes for a row of nothing but zeros, and for zeros that a count near 0, or a gap, leads on from.
+- **Is a long standstill and then a leap a stuck register, or a replacement that reads higher?** If the load since the standstill began is possible, it's taken as stuck, and the rise is spread. If the leap is a drop, it's taken as a reset, since stopped meters get replaced. Both can be wrong. After a month's standstill, two equal nonsense readings at the end of a row may be billed at up to full load.
 - **Do any meters send a filler other than 0, such as all nines?** It's taken as a real count. If it ends a row, or is repeated between sparse true readings, it can be trusted in their place, and measured as no usage. Pass a known filler as `meter_no_reading`.
 - **Can the library be told of meter exchanges?** Without them, it has to guess which reset is real. These are billed too high, and each has a `reset` to check:
   - another meter's readings over a replacement, or for more than a week;
@@ -26,16 +25,19 @@
 7. An estimate is called spread just when it's a share of an exact total. Nothing is charged for a half hour that's unknown, or for the closing column.
 8. A reading is called missing just when it didn't arrive.
 9. No reading, meter or slot can make a batch abort or hang.
+10. A standstill that a reset ends is never called measured or spread, and only its repeats are called stopped.
 
 ## Other rules
 - A reset needs about three agreeing readings on each side, and more if there's nonsense between them. Fewer are rejected, so a replacement at the very end of a batch only shows in the next one.
 - A few readings that a burst of nonsense cuts off at either end of a row are rejected with it. Five rising readings that continue the count are enough to be kept. Unbroken repeats of one value count as at most three, however long they last.
 - A lone reading with a reset on one side, and three or more nonsense readings on the other, is rejected with them. Nonsense nearer than that to a good reading is trusted if the meter could have sent it.
 - Zeros are rejected as a dead meter's if the next trusted reading isn't a possible step from them, or if they follow a reset and end the row. A new meter that stays at 0 to the end of the batch is therefore projected, and not measured. Four true readings outweigh the zeros around them.
-- Other repeats are measured as no usage, unless the register then has to catch up. Nonsense among them doesn't end the standstill.
+- Other repeats are measured as no usage, unless the register then has to catch up, or is reset. That includes a standstill that a reset begins, a row of nothing but zeros, and zeros that a count near 0, or a gap, leads on from. Nonsense among repeats doesn't end the standstill.
 - One rise of up to twice the maximum costs a reading, and is spread over two half hours. A steeper one that lasts is a reset.
 - A reading that lies on the way isn't rejected to make time for a rollover. So a meter that sticks just as it rolls over may be taken as reset, and so may one that sends zeros and then counts on from near 0.
-- A standstill that a reset begins or ends is measured as no usage, so some of what was really used in it may go unbilled.
+- A stopped meter's standstill is the readings of one value that would be the last ones trusted before a reset, however few. The first keeps its verdict, and so do missing and rejected readings among them. Its half hours teach the usual day nothing.
+- A drop after a standstill is judged from the last repeat, because making time for a rollover could bill most of a dial.
+- Each verdict keeps its number in C, so a new one goes last.
 - If a register jumps away by more than the maximum and resumes its old count within a week, all that it sent in between is rejected. It may have rolled over meanwhile, unless the value that it jumped to was within reach too, which is taken as two replacements. If it's replaced before it comes back, what it sent is billed, between two resets.
 - An outage may make time for one of those two jumps. It's still a detour if that jump passes over the count at the other end. But after such a rise, a drop to what a new meter could show is a replacement.
 - The usual usage is the mean of what's measured at that half hour on that kind of day, in the same row. Failing that, it's from other days off (for a day off), then any day, and then the row's overall mean.

@@ -24,7 +24,7 @@ A library for C that turns cumulative electricity meter readings into half-hourl
 - **slots**, one for each column: the kind of day (`meter_Day_weekday`, `_saturday`, `_sunday` or `_holiday`) and the local half hour (0 to 47) when the reading was due. Columns are always 30 minutes apart, so when the clocks change, skip or repeat half hours.
 - **cells**, the `int64_t` readings, row after row, with `meter_no_reading` where one is missing.
 
-Each cell becomes the usage from its reading to the next, so a day takes 49 columns, and the last becomes 0. Keep the raw readings elsewhere. The result is a problem, or else a report with two matrices of the same shape, which you free with `meter_drop_Report`. `verdicts` says whether each reading was trusted (`normal`, `rollover`, `reset`) or not (`missing`, `rejected`). `flags` says where each usage came from:
+Each cell becomes the usage from its reading to the next, so a day takes 49 columns, and the last becomes 0. Keep the raw readings elsewhere. The result is a problem, or else a report with two matrices of the same shape, which you free with `meter_drop_Report`. `verdicts` says whether each reading was trusted (`normal`, `rollover`, `reset`) or not (`missing`, `rejected`, `stopped`). `flags` says where each usage came from:
 
 | Flag | The usage is |
 |-|-|
@@ -34,9 +34,11 @@ Each cell becomes the usage from its reading to the next, so a day takes 49 colu
 | `unknown` | 0, since the row has nothing to estimate from |
 | `closing` | 0, in the last column |
 
+A standstill that a reset ends isn't evidence of usage. Its first reading stays trusted, its repeats are `stopped`, and its half hours are estimated like any others across a reset. The readings can't tell a stopped meter from an idle one, so **an empty house whose meter is replaced gets projected usage**. Billing can find those rows by `stopped`.
+
 The library keeps nothing between calls, and learns the usual day from the row itself. So include a few weeks of history.
 
-To keep totals exact from one batch to the next, end each bill at a trusted reading, and check that the next batch still trusts it. It may not, as when a meter that looked idle turns out to have been stuck. Then go back to a reading that both batches trust, and bill the usage since then, less what you've already charged for it.
+To keep totals exact from one batch to the next, end each bill at a trusted reading, and check that the next batch still trusts it. It may not, as when a meter that looked idle turns out to have been stuck, or stopped. Then go back to a reading that both batches trust, and bill the usage since then, less what you've already charged for it.
 
 Rows are independent, so you can split a batch by rows. A month for 400,000 meters, most of them faulty, took 29 s on one core.
 
@@ -45,7 +47,9 @@ Rows are independent, so you can split a batch by rows. A month for 400,000 mete
 For every call of `meter_repair`:
 
 - Usage between two trusted readings with no reset between them adds up to exactly their difference, plus one turn of the dial for each rollover.
-- A drop between trusted readings is a rollover if its load is possible, and otherwise a reset.
+- A drop between trusted readings is a rollover if its load is possible, and otherwise a reset. After `stopped` readings, the load is judged from the last of them.
+- From the first trusted reading of a standstill to a reset that ends it, no half hour is `measured` or `spread`.
+- A `stopped` reading repeats the last trusted one, and the next trusted one is a reset.
 - No half hour is negative or above its meter's maximum.
 - A half hour is flagged `measured` just when it has a trusted reading at each end and no reset.
 - Any other half hour is flagged `spread` just when it's in a gap between trusted readings with no reset. The rest are `projected`, or `unknown` if the row has nothing that's measured or spread.
@@ -60,13 +64,13 @@ For every call of `meter_repair`:
 
 - **Memory.** Running out aborts the process, unless the call is inside `meter_TRY(&heap, …)`. In that case, call `meter_drop_Report` inside a `meter_TRY` with the same heap, or it corrupts memory. The report (two bytes a cell) is allocated before any cell changes. But each row also needs working memory, so an abort can still leave the rows above it converted.
 - **The caller's C.** Pointers and sizes have to be true. Two things are checked at run time, and abort in the same way: cells that overlap another argument, and a byte given to `meter_Verdict_is_trusted` that isn't a verdict.
-- **What was really used.** A total is exact for the readings that were trusted, and those can be wrong. Nonsense that the meter could have sent is billed, and a stopped meter's repeats can be `measured` as 0. A second turn of the dial within one gap isn't counted.
+- **What was really used.** A total is exact for the readings that were trusted, and those can be wrong. Nonsense that the meter could have sent is billed, and a stopped meter's repeats are `measured` as 0 until a batch shows its reset. A second turn of the dial within one gap isn't counted.
 
 ## What's only tested
 
-Which readings get trusted in a row that has an impossible jump is a judgment, and is only tested. So is how closely estimates follow the usual day. Nothing is proved about how long a call takes.
+Which readings get trusted in a row that has an impossible jump is a judgment, and is only tested. That includes which of a stopped meter's repeats are `rejected` along with nonsense, and so aren't `stopped`. How closely estimates follow the usual day is only tested too. Nothing is proved about how long a call takes.
 
-`src/row.tests` draws rows with two faults that meet, and compares them with their true usage: a stuck register or zeros that are interrupted, and another meter's readings beside an outage.
+`src/row.tests` draws rows with two faults that meet, and compares them with their true usage: a stuck register, a stopped meter or zeros that are interrupted, and another meter's readings beside an outage.
 
 `test/hosts.sh` runs the callers in C:
 

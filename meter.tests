@@ -77,6 +77,16 @@ test "a later batch may reject the reading that ended a bill, and the README's w
   expect first.sum() + (second[agreed..].sum() - first[agreed..].sum()) == 410 - 100
 }
 
+test "a later batch may find that the reading which ended a bill was a stopped meter's" {
+  readings = [100, 110, 120, 120, 120, 120, 3, 13, 23]
+  var first = copy readings[..5], second = copy readings[..]
+  earlier = repair([house], weekdays(5), edit first).verdicts
+  later = repair([house], weekdays(9), edit second).verdicts
+  expect earlier[4].is_trusted() and not later[4].is_trusted()
+  expect earlier[2].is_trusted() and later[2].is_trusted()
+  expect first.sum() + (second[2..].sum() - first[2..].sum()) == 80
+}
+
 type Episode = working | flat_out | idle | silent | stuck | noisy | sending(Int) | replaced
 
 // Returns what a meter sends as it goes through the episodes, each of a random length.
@@ -130,6 +140,10 @@ test "the spec's rules hold whatever a meter sends" (
       :reset => { expect report.flags[at - 1] is :projected | :unknown }
       :missing | :rejected => {
         expect not report.flags[max(at - 1, 0)..at + 1].has(:measured)
+      }
+      :stopped => {
+        expect dial == readings[at]
+        expect report.flags[at - 1..at + 1].all(flag => flag is :projected | :unknown)
       }
     }
 

@@ -5,7 +5,10 @@ import ./pattern { Pattern }
 import ./register { Register }
 import ./spread { spread }
 import ./trust
-import ./verdict { Verdict, difference, explains_jumps, is_span, judge, marks_missing }
+import ./verdict {
+  Verdict, difference, explains_jumps, is_span, is_step, judge, marks_missing,
+  only_repeats_are_stopped, stands_until_reset,
+}
 
 // Where a half hour's usage came from.
 pub type Flag =
@@ -75,16 +78,6 @@ pub spec fn names_estimates(verdicts: [Verdict], flags: [Flag]) -> Bool {
   }
 }
 
-// Says that the register isn't seen to move from the trusted reading at from until a reset at to.
-spec fn stands_until_reset(readings: [Int], verdicts: [Verdict], from: Int, to: Int) -> Bool {
-  0 <= from < to < min(readings.size, verdicts.size)
-    and verdicts[from].is_trusted()
-    and verdicts[to] is :reset
-    and every at in from..to {
-      not verdicts[at].is_trusted() or readings[at] == readings[from]
-    }
-}
-
 // Says that a standstill which a reset ends is never called measured or spread.
 pub spec fn doubts_standstills(readings: [Int], verdicts: [Verdict], flags: [Flag]) -> Bool {
   every to in 0..flags.size {
@@ -129,6 +122,7 @@ pub spec fn is_repaired(
     and adds_up(register, readings, verdicts, usage)
     and every amount in usage { 0 <= amount <= register.max_usage }
     and marks_missing(readings, verdicts)
+    and only_repeats_are_stopped(readings, verdicts)
     and marks_estimates(verdicts, flags)
     and names_estimates(verdicts, flags)
     and doubts_standstills(readings, verdicts, flags)
@@ -276,19 +270,17 @@ fn fill(total: Int?, pattern: Pattern, slots: [Slot], edit usage: [Int]) -> Flag
 }
 
 proof fn gaps_are_not_resets(register: Register, readings: [Int], verdicts: [Verdict]) {
-  require explains_jumps(register, readings, verdicts)
+  require explains_jumps(register, readings, verdicts), only_repeats_are_stopped(readings, verdicts)
 
-  spec all_trusted = every at, each in verdicts {
-    each.is_trusted() == register.can_show(readings[at])
-  }
+  spec all_shown = every at, each in verdicts { each.is_shown() == register.can_show(readings[at]) }
 
-  claim if trust.only_has_gaps(register, readings) and all_trusted {
+  claim if trust.only_has_gaps(register, readings) and all_shown {
     counts_all_shown(register, readings, verdicts)
   }
 
   if verdicts.find(:reset) is some(to)
-      and verdicts[..to].find_last_where(each => each.is_trusted()) is some(from) {
-    prove is_span(verdicts, from, to)
+      and verdicts[..to].find_last_where(each => each.is_shown()) is some(from) {
+    prove is_step(verdicts, from, to)
   }
 }
 

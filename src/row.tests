@@ -108,6 +108,8 @@ fn Repaired.bill(self) -> Text {
   List.filled_by(@usage.size - 1, at => "{@usage[at]}{mark(@flags[at])}").join(" ")
 }
 
+fn Repaired.judged(self) -> Text { @verdicts.map(verdict => verdict.name).join(" ") }
+
 table mark(flag: Flag) -> Str {
   :measured or :closing => ""
   :spread               => "s"
@@ -118,27 +120,43 @@ table mark(flag: Flag) -> Str {
 test "a meter that stops and is then replaced has its outage projected" {
   row = repaired([4870, 4910, 4950, 4950, 4950, 4950, 4950, 10, 50, 90])
   expect row.bill() == "40 40 40p 40p 40p 40p 40p 40 40"
+  expect row.judged() == "normal normal normal stopped stopped stopped stopped reset normal normal"
 }
 
 test "a meter that sticks as it rolls over has its outage projected" {
   row = repaired([9870, 9910, 9950, 9950, 9950, 9950, 110, 150, 190])
   expect row.bill() == "40 40 40p 40p 40p 40p 40 40"
+  expect row.judged() == "normal normal normal stopped stopped stopped reset normal normal"
 }
 
 test "a gap or a spike doesn't hide that a meter stopped" {
   row = repaired([4870, 4910, 4950, 4950, -1, 4950, 7777, 4950, 10, 50, 90])
   expect row.bill() == "40 40 40p 40p 40p 40p 40p 40p 40 40"
+  expect row.judged()
+    == "normal normal normal stopped missing stopped rejected stopped reset normal normal"
 }
 
 test "a standstill is measured if the register moves again before the reset" {
   row = repaired([4870, 4870, 4870, 4930, 4990, 10, 70, 130])
   expect row.bill() == "0 0 60 60 40p 60 60"
-  expect row.verdicts == [:normal, :normal, :normal, :normal, :normal, :reset, :normal, :normal]
+  expect row.judged() == "normal normal normal normal normal reset normal normal"
 }
 
 test "of the standstills on both sides of a reset, only the later is measured" {
   row = repaired([5000, 5000, 5000, 5000, 3, 3, 3, 3])
   expect row.bill() == "0p 0p 0p 0p 0 0 0"
+  expect row.judged() == "normal stopped stopped stopped reset normal normal normal"
+}
+
+test "a zero after a stopped meter is the new one's first reading if that could count on from it" {
+  row = repaired([4870, 4910, 4950, 4950, 4950, 0, -1, 80, 120, 160])
+  expect row.bill() == "40 40 40p 40p 40p 40s 40s 40 40"
+}
+
+test "a register that catches up wasn't stopped, even if a reset follows" {
+  row = repaired([4900, 4950, 4950, 4950, 4950, 5150, 5200, 5250, 10, 60, 110])
+  expect row.bill() == "50 50s 50s 50s 50s 50 50 50p 50 50"
+  expect row.verdicts[2..5] == [:rejected; 3] and not row.verdicts.has(:stopped)
 }
 
 // The tests below damage the readings of a meter whose usage is known. Its dial is too large to go
@@ -188,8 +206,10 @@ test "a stopped meter is billed its usual usage until it's replaced, whatever in
 ) {
   var rng = random.new(seed)
   (usual, stops, replaced) = (1 + rng.below(100), 10 + rng.below(100), 280)
+
+  // The new meter's count is out of reach of 0, or zeros before it could be its first readings.
   var readings = List.filled_by(300, at => {
-    if at < replaced { 1_000_000 + usual * min(at, stops) } else { 500 + usual * (at - replaced) }
+    if at < replaced { 1_000_000 + usual * min(at, stops) } else { 50_000 + usual * at }
   })
 
   for outage in interruptions {
@@ -200,6 +220,13 @@ test "a stopped meter is billed its usual usage until it's replaced, whatever in
   row = repaired(readings, large_dial)
   expect row.usage == List.filled(299, usual) + [0]
   expect row.flags[stops..replaced].all(flag => flag is :projected)
+  expect row.verdicts[stops] is :normal and row.verdicts[replaced] is :reset
+
+  // Repeats that a burst of nonsense cuts off may be rejected with it, and then stay so.
+  for at, is_chosen in trust.choose(Register(large_dial, 100), readings) {
+    is_repeat = at > stops and readings[at] == readings[stops]
+    expect (row.verdicts[at] is :stopped) == (is_repeat and is_chosen)
+  }
 }
 
 // Columns in which a meter sends zeros, apart from one in each period.

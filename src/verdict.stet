@@ -11,19 +11,23 @@ pub type Verdict =
   | normal
   // It's below the last trusted reading, and going around the dial implies a possible load.
   | rollover
-  // No possible load leads here from the last trusted reading, so the meter was reset or replaced.
+  // No possible load leads here from the last trusted or stopped reading, so the meter was reset or
+  // replaced.
   | reset
   // It didn't arrive.
   | missing
   // It's nonsense, or a stale repeat.
   | rejected
+  // It repeats the last trusted reading before a reset, so the meter may have stopped counting.
+  | stopped
 
 export fn Verdict.is_trusted(self) -> Bool {
-  claim result == (self is not :missing | :rejected)  // Other claims rely on this meaning.
+  // Other claims rely on this meaning.
+  claim result == (self is not :missing | :rejected | :stopped)
 
   match self {
     :normal | :rollover | :reset => true
-    :missing | :rejected => false
+    :missing | :rejected | :stopped => false
   }
 }
 
@@ -35,13 +39,24 @@ pub spec fn is_span(verdicts: [Verdict], from: Int, to: Int) -> Bool {
     and every at in from + 1..to { not verdicts[at].is_trusted() }
 }
 
+// Says that a reading is taken as what the register showed, even if it had stopped counting.
+pub spec fn Verdict.is_shown(self) -> Bool { self is not :missing | :rejected }
+
+// Says that from and to are trusted or stopped readings, with no other between them.
+pub spec fn is_step(verdicts: [Verdict], from: Int, to: Int) -> Bool {
+  0 <= from < to < verdicts.size
+    and verdicts[from].is_shown()
+    and verdicts[to].is_shown()
+    and every at in from + 1..to { not verdicts[at].is_shown() }
+}
+
 // The difference of two readings, allowing for rollover.
 pub spec fn difference(register: Register, from: Int, to: Int) -> Int {
   to - from + if to < from { register.dial_size } else { 0 }
 }
 
 // Says that a jump is a reset just when its load is impossible, and a rollover just when it's any
-// other drop.
+// other drop. A stopped meter's jump is timed from its last repeat, and is always a reset.
 pub spec fn explains_jumps(register: Register, readings: [Int], verdicts: [Verdict]) -> Bool {
   verdicts.size == readings.size
     and every at, verdict in verdicts {
@@ -54,7 +69,14 @@ pub spec fn explains_jumps(register: Register, readings: [Int], verdicts: [Verdi
     }
     and every to in 0..readings.size {
       every from in 0..to {
-        if is_span(verdicts, from, to) {
+        if is_span(verdicts, from, to) and verdicts[to] is not :reset {
+          is_step(verdicts, from, to)
+        }
+      }
+    }
+    and every to in 0..readings.size {
+      every from in 0..to {
+        if is_step(verdicts, from, to) {
           energy = difference(register, readings[from], readings[to])
           is_possible = energy <= (to - from) * register.max_usage
           (verdicts[to] is :reset) == (not is_possible)
@@ -62,6 +84,38 @@ pub spec fn explains_jumps(register: Register, readings: [Int], verdicts: [Verdi
         }
       }
     }
+}
+
+// Says that a stopped reading repeats the trusted one before it, and that the next is a reset.
+pub spec fn only_repeats_are_stopped(readings: [Int], verdicts: [Verdict]) -> Bool {
+  verdicts.size == readings.size and every at, verdict in verdicts {
+    if verdict is :stopped {
+      any to in at + 1..verdicts.size {
+        any from in 0..at {
+          is_span(verdicts, from, to) and verdicts[to] is :reset and readings[at] == readings[from]
+        }
+      }
+    }
+  }
+}
+
+// Says that the register isn't seen to move from the trusted reading at from until a reset at to.
+pub spec fn stands_until_reset(readings: [Int], verdicts: [Verdict], from: Int, to: Int) -> Bool {
+  0 <= from < to < min(readings.size, verdicts.size)
+    and verdicts[from].is_trusted()
+    and verdicts[to] is :reset
+    and every at in from..to {
+      not verdicts[at].is_trusted() or readings[at] == readings[from]
+    }
+}
+
+// Says that of a standstill which a reset ends, only the first reading is trusted.
+spec fn trusts_no_stopped_repeat(readings: [Int], verdicts: [Verdict]) -> Bool {
+  every to in 0..verdicts.size {
+    every from in 0..to {
+      if stands_until_reset(readings, verdicts, from, to) { is_span(verdicts, from, to) }
+    }
+  }
 }
 
 // Says that a reading is called missing just when it didn't arrive.
@@ -74,29 +128,68 @@ pub fn judge(register: Register, readings: [Int], trusted: [Bool]) -> List<Verdi
   require trusted.size == readings.size
   claim explains_jumps(register, readings, result)
   claim marks_missing(readings, result)
+  claim only_repeats_are_stopped(readings, result) and trusts_no_stopped_repeat(readings, result)
   claim every at, verdict in result {
-    verdict.is_trusted() == (trusted[at] and register.can_show(readings[at]))
+    verdict.is_shown() == (trusted[at] and register.can_show(readings[at]))
   }
 
   var verdicts = List<Verdict>(), last_trusted: Int? = none
+  var still_since = 0  // The column where the last trusted value first appeared.
   for to, reading in readings {
     invariant is_last_trusted(verdicts, last_trusted)
+    invariant if last_trusted is some(last) {
+      still_since <= last and begins_standstill(readings, verdicts, still_since)
+    }
+
+    invariant explains_jumps(register, readings[..to], verdicts)
+    invariant only_repeats_are_stopped(readings[..to], verdicts)
+    invariant trusts_no_stopped_repeat(readings[..to], verdicts)
 
     if not (trusted[to] and register.can_show(reading)) {
       verdicts.push(if reading == no_reading { :missing } else { :rejected })
       continue
     }
 
-    verdicts.push(match last_trusted {
+    verdict: Verdict = match last_trusted {
       some(from) if not register.can_reach(readings[from], reading, to - from) => :reset
       some(from) if reading < readings[from] => :rollover
       else => :normal
-    })
+    }
 
+    // A standstill that a reset ends isn't evidence of usage.
+    if verdict is :reset { mark_stopped(edit verdicts[still_since + 1..]) }
+    if last_trusted is none or reading != readings[still_since] { still_since = to }
+    verdicts.push(verdict)
     last_trusted = to
   }
 
   verdicts
+}
+
+fn mark_stopped(edit repeats: [Verdict]) {
+  claim every at, repeat in repeats {
+    repeat == if (old repeats)[at].is_trusted() { :stopped } else { (old repeats)[at] }
+  }
+
+  for edit repeat in repeats {
+    if repeat.is_trusted() { repeat = :stopped }
+  }
+}
+
+// Says that the register moved to the trusted reading at first, and hasn't moved since.
+spec fn begins_standstill(readings: [Int], verdicts: [Verdict], first: Int) -> Bool {
+  0 <= first < verdicts.size <= readings.size
+    and verdicts[first].is_trusted()
+    and every from in 0..first {
+      if verdicts[from].is_trusted() and readings[from] == readings[first] {
+        any at in from..first {
+          verdicts[at].is_trusted() and readings[at] != readings[first]
+        }
+      }
+    }
+    and every at in first + 1..verdicts.size {
+      if verdicts[at].is_shown() { verdicts[at] is :normal and readings[at] == readings[first] }
+    }
 }
 
 spec fn is_last_trusted(verdicts: [Verdict], found: Int?) -> Bool {

@@ -10,6 +10,18 @@ test "an impossible rise is a reset too" {
   expect judge(four_digits, [0, 0, 100, 201], [true; 4]) == [:normal, :normal, :normal, :reset]
 }
 
+test "the first reading of a stopped meter's standstill keeps its verdict" {
+  expect judge(four_digits, [9990, 5, 5, 3000, 3000, 40], [true; 6])
+    == [:normal, :rollover, :stopped, :reset, :stopped, :reset]
+}
+
+test "a drop is judged from a standstill's last repeat" {
+  expect judge(four_digits, [9950, 9950, 9950, 50], [true; 4])
+    == [:normal, :normal, :normal, :rollover]
+  expect judge(four_digits, [9950, 9950, 9950, 51], [true; 4])
+    == [:normal, :stopped, :stopped, :reset]
+}
+
 test "only a reading that didn't arrive is missing" {
   expect judge(four_digits, [-1, -2, 10_000, 7, 8], [true, true, true, false, true])
     == [:missing, :rejected, :rejected, :rejected, :normal]

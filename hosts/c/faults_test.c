@@ -8,6 +8,12 @@
 
 enum { COLUMNS = 31 * DAY + 1 };
 
+// A caller may have stored verdicts, or been compiled against an older header.
+_Static_assert(meter_Verdict_normal == 0 && meter_Verdict_rollover == 1 && meter_Verdict_reset == 2
+                 && meter_Verdict_missing == 3 && meter_Verdict_rejected == 4
+                 && meter_Verdict_stopped == 5,
+               "a verdict's number has changed");
+
 // A register, and the watt-hours of the usual household that make one of its units.
 typedef struct { meter_Meter meter; int64_t dial, unit; } Kind;
 
@@ -95,12 +101,16 @@ static void simulate(int seed, Case *c) {
   }
 }
 
+// Returns the first column of the register's standstill at this one.
+static int still_since(const Case *c, int column) {
+  while (c->truth[column - 1] == 0) column--;
+  return column;
+}
+
 // Repeats that lead up to a fault may be taken for part of it. So may one more reading, if the
 // first value of noise is a rise that's a little too steep.
 static int first_in_doubt(const Case *c) {
-  int column = c->start - (c->fault == NOISE ? 2 : 1);
-  while (c->truth[column - 1] == 0) column--;
-  return column;
+  return still_since(c, c->start - (c->fault == NOISE ? 2 : 1));
 }
 
 // Returns how far the dial turns between the readings in two columns.
@@ -138,13 +148,16 @@ typedef struct {
 // Checks each half hour of a row, and adds them up.
 static Outcome check_cells(const Case *c, const int64_t *usage, const meter_Verdict *verdicts,
                            const meter_Flag *flags) {
-  int doubt_begins = first_in_doubt(c);
+  int doubt_begins = first_in_doubt(c), stops = still_since(c, c->event_at);
   Outcome outcome = {0};
   for (int column = 0; column < COLUMNS - 1; column++) {
     CHECK(c, 0 <= usage[column] && usage[column] <= c->kind.meter.max_usage);
-    bool is_in_doubt = (c->fault != HEALTHY && doubt_begins <= column && column < c->end)
-                       || (c->event == REPLACED && column == c->event_at);
-    if (!is_in_doubt) {
+    bool is_in_doubt = c->fault != HEALTHY && doubt_begins <= column && column < c->end;
+    bool awaits_reset = c->event == REPLACED && stops <= column && column <= c->event_at;
+    if (!is_in_doubt && awaits_reset) {
+      CHECK(c, flags[column] == meter_Flag_projected);
+      CHECK(c, verdicts[column] == (column == stops ? meter_Verdict_normal : meter_Verdict_stopped));
+    } else if (!is_in_doubt) {
       CHECK(c, flags[column] == meter_Flag_measured && usage[column] == c->truth[column]);
     }
     if (c->fault == HEALTHY || c->fault == SILENT || c->fault == PATCHY) {
@@ -173,20 +186,27 @@ static void check_bill(const Case *c, Outcome outcome) {
   int64_t skew = stands_still ? c->kind.meter.max_usage / 4 : 0;
   CHECK(c, llabs(outcome.projected_surplus) <= outcome.projected_truth / 2 + 2 + skew);
 
-  // A standstill can hide what was used around an event, and make a rollover look like a reset
-  // (NOTES.md). A stuck register then passes for an idle one, and zeros for a new meter if the next
-  // reading is a possible step from 0.
+  // A standstill can make a rollover look like a reset (NOTES.md). A stuck register's whole outage
+  // is then projected, as it is before a replacement.
   bool hides_event = c->overlaps && c->event != STEADY;
-  if (hides_event && stands_still && outcome.resets == 1) {
-    int64_t billed = c->fault == ZEROS ? c->readings[c->end] : c->truth[c->end - 1];
-    CHECK(c, outcome.surplus == billed - sum(c->truth, c->start, c->end));
-    CHECK(c, outcome.rollovers == 0 && outcome.projections == 1);
+  if (hides_event && c->fault == STUCK && outcome.resets == 1) {
+    CHECK(c, outcome.surplus == 0 && outcome.rollovers == 0);
+    CHECK(c, outcome.projections == c->end - still_since(c, c->start));
+    return;
+  }
+
+  // Zeros pass for a new meter if the next reading is a possible step from 0, and hide what was used.
+  int lead_in = c->start - still_since(c, c->start - 1);
+  if (hides_event && counts_from_zero && outcome.resets == 1) {
+    CHECK(c, outcome.surplus == c->readings[c->end] - sum(c->truth, c->start, c->end));
+    CHECK(c, outcome.rollovers == 0 && outcome.projections == lead_in);
     return;
   }
 
   // If the old count never comes back, nothing tells another meter's readings from a replacement's.
   if (hides_event && c->fault == CROSSED && c->event == REPLACED) {
-    CHECK(c, outcome.rollovers == 0 && outcome.resets == 2 && outcome.projections == 2);
+    CHECK(c, outcome.rollovers == 0 && outcome.resets == 2);
+    CHECK(c, outcome.projections == lead_in + c->end - still_since(c, c->end - 1));
     CHECK(c, outcome.surplus == sum(c->truth, c->start, c->end - 1));
     return;
   }
