@@ -159,6 +159,29 @@ test "a register that catches up wasn't stopped, even if a reset follows" {
   expect row.verdicts[2..5] == [:rejected; 3] and not row.verdicts.has(:stopped)
 }
 
+test "a filler of all nines at the end of a row isn't a new meter" {
+  row = repaired([100, 110, 120, 130, 9999, 9999, 9999, 9999])
+  expect row.bill() == "10 10 10 10p 10p 10p 10p"
+  expect row.judged() == "normal normal normal normal rejected rejected rejected rejected"
+}
+
+test "a filler of all nines doesn't outweigh sparse true readings" {
+  nines = List.filled(3, 9999)
+  row = repaired([1000][..] + nines + [1200] + nines + [1400] + nines + [1600])
+  expect row.bill() == List.filled(12, "50s").join(" ")
+  expect row.judged() == "normal rejected rejected rejected ".repeat(3) + "normal"
+}
+
+test "a true reading of all nines is trusted only in a row with no impossible step" {
+  clean = repaired([9959, 9979, 9999, 9999, 19])
+  expect clean.bill() == "20 20 0 20"
+  expect clean.judged() == "normal normal normal normal rollover"
+
+  faulty = repaired([9959, 9979, 9999, 19, 39, 7777, 79, 99])
+  expect faulty.bill() == "20 20s 20s 20 20s 20s 20"
+  expect faulty.judged() == "normal normal rejected rollover normal rejected normal normal"
+}
+
 // The tests below damage the readings of a meter whose usage is known. Its dial is too large to go
 // around in a gap, or for noise to pass for its count.
 const large_dial = 15
