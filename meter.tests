@@ -87,7 +87,7 @@ test "a later batch may find that the reading which ended a bill was a stopped m
   expect first.sum() + (second[2..].sum() - first[2..].sum()) == 80
 }
 
-type Episode = working | flat_out | idle | silent | stuck | noisy | sending(Int) | replaced
+type Episode = working | flat_out | idle | silent | stuck | noisy | sending(Int) | nines | replaced
 
 // Returns what a meter sends as it goes through the episodes, each of a random length.
 fn readings_from(meter: Meter, episodes: [Episode], edit rng: random.Rng) -> List<Int> {
@@ -110,6 +110,7 @@ fn readings_from(meter: Meter, episodes: [Episode], edit rng: random.Rng) -> Lis
         :stuck => opening
         :noisy => rng.below(dial_size)
         :sending(value) => value
+        :nines => dial_size - 1
         else => total
       })
     }
@@ -149,5 +150,44 @@ test "the spec's rules hold whatever a meter sends" (
 
     if verdict.is_trusted() { dial = readings[at] }
     if report.flags[at] is :measured | :spread { dial = dial.map(total => total + usage[at]) }
+  }
+}
+
+fn has_impossible_step(meter: Meter, readings: [Int]) -> Bool {
+  dial_size = 10.pow(meter.digits)
+  shown = List.filled_by(readings.size, at => at).filter(at => 0 <= readings[at] < dial_size)
+  for at in 1..shown.size {
+    (from, to) = (shown[at - 1], shown[at])
+    energy = (readings[to] - readings[from]).floor_mod(dial_size)
+    if energy.ceil_div(to - from) > meter.max_usage { return true }
+  }
+
+  false
+}
+
+test "a row with an impossible step is billed as though its nines hadn't arrived" (
+  digits: Digits,
+  max_usage: MaxUsage,
+  episodes: List<Episode>,
+  seed: u32,
+) {
+  (meter, nines) = (Meter { digits, max_usage }, 10.pow(digits) - 1)
+  var rng = random.new(seed)
+  readings = readings_from(meter, episodes, edit rng)
+  var usage = copy readings
+  report = repair([meter], weekdays(usage.size), edit usage)
+  if not has_impossible_step(meter, readings) {
+    for at, verdict in report.verdicts {
+      expect verdict.is_trusted() == (0 <= readings[at] <= nines)
+    }
+
+    return
+  }
+
+  var expected_usage = readings.map(reading => if reading == nines { -1 } else { reading })
+  expected = repair([meter], weekdays(usage.size), edit expected_usage)
+  expect usage == expected_usage and report.flags == expected.flags
+  for at, verdict in report.verdicts {
+    expect verdict == if readings[at] == nines { :rejected } else { expected.verdicts[at] }
   }
 }

@@ -108,6 +108,13 @@ pub spec fn counts_all_shown(register: Register, readings: [Int], verdicts: [Ver
   }
 }
 
+// Says that each reading of all nines is rejected.
+pub spec fn rejects_nines(register: Register, readings: [Int], verdicts: [Verdict]) -> Bool {
+  verdicts.size == readings.size and every at, each in verdicts {
+    if readings[at] == register.dial_size - 1 { each is :rejected }
+  }
+}
+
 // All that NOTES.md promises of one row.
 pub spec fn is_repaired(
   register: Register,
@@ -132,6 +139,8 @@ pub spec fn is_repaired(
     }
     and if trust.only_has_gaps(register, readings) {
       counts_all_shown(register, readings, verdicts)
+    } else {
+      rejects_nines(register, readings, verdicts)
     }
 }
 
