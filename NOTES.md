@@ -5,7 +5,6 @@
 - **Is every possible rollover a real one?** The spec says "only if". A drop between trusted readings is taken as one rollover whenever the load is possible. So a meter that's replaced near the top of its dial can pass for one that rolled over. So can a replacement, a lone bad reading or a dead meter's zeros after a gap that's long enough for most of a turn at full load. A second turn within one gap is never counted. A `rollover` after `spread` usage is worth checking against the exchange records, which the library isn't given.
 - **What was used across a reset, or beyond the first or last trusted reading?** No two readings say. It's estimated from the usual day, under a flag of its own, so that billing can choose whether to charge it.
 - **Is a long standstill and then a leap a stuck register, or a replacement that reads higher?** If the load since the standstill began is possible, it's taken as stuck, and the rise is spread. If the leap is a drop, it's taken as a reset, since stopped meters get replaced. Both can be wrong. After a month's standstill, two equal nonsense readings at the end of a row may be billed at up to full load.
-- **Do any meters send a filler other than 0, such as all nines?** It's taken as a real count. If it ends a row, or is repeated between sparse true readings, it can be trusted in their place, and measured as no usage. Pass a known filler as `meter_no_reading`.
 - **Can the library be told of meter exchanges?** Without them, it has to guess which reset is real. These are billed too high, and each has a `reset` to check:
   - another meter's readings over a replacement, or for more than a week;
   - another meter's whose count is within one maximum of this one's, or nearer than what's used meanwhile;
@@ -26,6 +25,7 @@
 8. A reading is called missing just when it didn't arrive.
 9. No reading, meter or slot can make a batch abort or hang.
 10. A standstill that a reset ends is never called measured or spread, and only its repeats are called stopped.
+11. In a row with an impossible step, no reading of all nines is trusted.
 
 ## Other rules
 - A reset needs about three agreeing readings on each side, and more if there's nonsense between them. Fewer are rejected, so a replacement at the very end of a batch only shows in the next one.

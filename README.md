@@ -36,6 +36,8 @@ Each cell becomes the usage from its reading to the next, so a day takes 49 colu
 
 A standstill that a reset ends isn't evidence of usage. Its first reading stays trusted, its repeats are `stopped`, and its half hours are estimated like any others across a reset. The readings can't tell a stopped meter from an idle one, so **an empty house whose meter is replaced gets projected usage**. Billing can find those rows by `stopped`.
 
+Some meters send all nines (the dial's highest value) as a filler. If a row has an impossible step between successive readings that its dial can show, all its nines are `rejected`, and the other readings are judged as though those hadn't arrived. So **a true reading of all nines in a faulty row is estimated**. A row with no impossible step trusts its nines, even if it has nothing else. Pass any other filler as `meter_no_reading`.
+
 The library keeps nothing between calls, and learns the usual day from the row itself. So include a few weeks of history.
 
 To keep totals exact from one batch to the next, end each bill at a trusted reading, and check that the next batch still trusts it. It may not, as when a meter that looked idle turns out to have been stuck, or stopped. Then go back to a reading that both batches trust, and bill the usage since then, less what you've already charged for it.
@@ -57,6 +59,7 @@ For every call of `meter_repair`:
 - A reading is called `missing` just when it was `meter_no_reading`.
 - If a row has every reading, and each step is possible, all of its half hours are measured.
 - If a row's only fault is readings that are missing or that the dial can't show, and each step between the rest is possible, then all its others are trusted, and none is a reset. So the first rule holds from its first good reading to its last.
+- If any of those steps is impossible, every reading of all nines in the row is `rejected`.
 - A batch is refused only for a wrong size or a meter or slot that's out of range, and it's then left unchanged. The problem names the first of those, in that order, with the first bad row or column.
 - The call ends, and no reading, meter or slot can make it panic.
 
@@ -68,9 +71,9 @@ For every call of `meter_repair`:
 
 ## What's only tested
 
-Which readings get trusted in a row that has an impossible jump is a judgment, and is only tested. That includes which of a stopped meter's repeats are `rejected` along with nonsense, and so aren't `stopped`. How closely estimates follow the usual day is only tested too. Nothing is proved about how long a call takes.
+Apart from its nines, which readings get trusted in a row that has an impossible jump is a judgment, and is only tested. That includes which of a stopped meter's repeats are `rejected` along with nonsense, and so aren't `stopped`. How closely estimates follow the usual day is only tested too. Nothing is proved about how long a call takes.
 
-`src/row.tests` draws rows with two faults that meet, and compares them with their true usage: a stuck register, a stopped meter or zeros that are interrupted, and another meter's readings beside an outage.
+`src/row.tests` draws rows with two faults that meet, and compares them with their true usage: a stuck register, a stopped meter or zeros that are interrupted, and another meter's readings beside an outage. `meter.tests` draws rows with any faults, and checks that one with an impossible step is billed as though its nines were missing.
 
 `test/hosts.sh` runs the callers in C:
 

@@ -6,7 +6,7 @@
 
 import ./calendar { half_hours_per_day }
 import ./register { Register }
-import ./verdict { difference }
+import ./verdict { difference, no_reading }
 
 const reading_credit = 10
 const max_credited_repeats = 3
@@ -70,14 +70,24 @@ pub fn choose(register: Register, readings: [Int]) -> List<Bool> {
   claim result.size == readings.size
   claim if only_has_gaps(register, readings) {
     every at, is_trusted in result { is_trusted == register.can_show(readings[at]) }
+  } else {
+    every at, is_trusted in result { not is_trusted or readings[at] != register.dial_size - 1 }
   }
 
   if is_clean(register, readings) { return readings.map(reading => register.can_show(reading)) }
-  search(register, readings)
+
+  // Some meters send all nines as a filler, and enough of those would outweigh the true readings.
+  nines = register.dial_size - 1
+  if not readings.has(nines) { return search(register, readings) }
+
+  others = readings.map(reading => if reading == nines { no_reading } else { reading })
+  if is_clean(register, others) { return others.map(reading => register.can_show(reading)) }
+  search(register, others)
 }
 
 fn search(register: Register, readings: [Int]) -> List<Bool> {
   claim result.size == readings.size
+  claim every at, is_trusted in result { not is_trusted or register.can_show(readings[at]) }
 
   best = best_chain(register, find_runs(register, readings))
   live = without_dead_zeros(register, without_strays(register, readings, best))

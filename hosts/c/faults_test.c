@@ -122,6 +122,16 @@ static bool is_in_reach(const Case *c, int from, int to) {
   return distance(c, from, to) <= (to - from) * c->kind.meter.max_usage;
 }
 
+static bool has_impossible_step(const Case *c) {
+  for (int from = 0, to = 1; to < COLUMNS; to++) {
+    if (c->readings[to] == meter_no_reading) continue;
+    if (!is_in_reach(c, from, to)) return true;
+    from = to;
+  }
+
+  return false;
+}
+
 enum { EDGE = 3 };
 
 // Says whether noise at an edge of the fault happens to be what the meter could really have sent.
@@ -149,16 +159,24 @@ typedef struct {
 static Outcome check_cells(const Case *c, const int64_t *usage, const meter_Verdict *verdicts,
                            const meter_Flag *flags) {
   int doubt_begins = first_in_doubt(c), stops = still_since(c, c->event_at);
+  bool rejects_nines = has_impossible_step(c);
+  int64_t nines = c->kind.dial - 1;
   Outcome outcome = {0};
   for (int column = 0; column < COLUMNS - 1; column++) {
     CHECK(c, 0 <= usage[column] && usage[column] <= c->kind.meter.max_usage);
     bool is_in_doubt = c->fault != HEALTHY && doubt_begins <= column && column < c->end;
     bool awaits_reset = c->event == REPLACED && stops <= column && column <= c->event_at;
-    if (!is_in_doubt && awaits_reset) {
+    bool is_beside_nines = c->readings[column] == nines || c->readings[column + 1] == nines;
+    if (!is_in_doubt && rejects_nines && is_beside_nines) {
+      CHECK(c, flags[column] == meter_Flag_spread);
+    } else if (!is_in_doubt && awaits_reset) {
       CHECK(c, flags[column] == meter_Flag_projected);
       CHECK(c, verdicts[column] == (column == stops ? meter_Verdict_normal : meter_Verdict_stopped));
     } else if (!is_in_doubt) {
       CHECK(c, flags[column] == meter_Flag_measured && usage[column] == c->truth[column]);
+    }
+    if (c->readings[column] == nines) {
+      CHECK(c, (verdicts[column] == meter_Verdict_rejected) == rejects_nines);
     }
     if (c->fault == HEALTHY || c->fault == SILENT || c->fault == PATCHY) {
       CHECK(c, verdicts[column] != meter_Verdict_rejected);
