@@ -37,6 +37,7 @@
 - A reading that lies on the way isn't rejected to make time for a rollover. So a meter that sticks just as it rolls over may be taken as reset, and so may one that sends zeros and then counts on from near 0.
 - A stopped meter's standstill is the readings of one value that would be the last ones trusted before a reset, however few. The first keeps its verdict, and so do missing and rejected readings among them. Its half hours teach the usual day nothing.
 - A drop after a standstill is judged from the last repeat, because making time for a rollover could bill most of a dial.
+- Rejected nines are a gap like any other, so a long spell of them over a replacement can pass for a rollover. Nines in a faulty row are rejected, and not stopped, even if a reset ends them.
 - Each verdict keeps its number in C, so a new one goes last.
 - If a register jumps away by more than the maximum and resumes its old count within a week, all that it sent in between is rejected. It may have rolled over meanwhile, unless the value that it jumped to was within reach too, which is taken as two replacements. If it's replaced before it comes back, what it sent is billed, between two resets.
 - An outage may make time for one of those two jumps. It's still a detour if that jump passes over the count at the other end. But after such a rise, a drop to what a new meter could show is a replacement.

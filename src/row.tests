@@ -182,6 +182,12 @@ test "a true reading of all nines is trusted only in a row with no impossible st
   expect faulty.judged() == "normal normal rejected rollover normal rejected normal normal"
 }
 
+test "nines can make time for a rollover, as a gap of that length does" {
+  outage = List.filled(60, each(9999, -1))
+  row = repaired([5000, 5010, 5020][..] + outage + [10, 20, 30])
+  expect row.verdicts[63] is :rollover and row.usage.sum() == 5030
+}
+
 // The tests below damage the readings of a meter whose usage is known. Its dial is too large to go
 // around in a gap, or for noise to pass for its count.
 const large_dial = 15
