@@ -1,18 +1,12 @@
 # Notes
 
 ## Open questions
-- **What unit is "maximum load" in?** It's taken as the most that the register can advance in half an hour, in the register's own units. The library then needs no multipliers, and never rounds a reading.
-- **Is every possible rollover a real one?** The spec says "only if". A drop between trusted readings is taken as one rollover whenever the load is possible. So a meter that's replaced near the top of its dial can pass for one that rolled over. So can a replacement, a lone bad reading or a dead meter's zeros after a gap that's long enough for most of a turn at full load. A second turn within one gap is never counted. A `rollover` after `spread` usage is worth checking against the exchange records, which the library isn't given.
-- **What was used across a reset, or beyond the first or last trusted reading?** No two readings say. It's estimated from the usual day, under a flag of its own, so that billing can choose whether to charge it.
-- **Is a long standstill and then a leap a stuck register, or a replacement that reads higher?** If the load since the standstill began is possible, it's taken as stuck, and the rise is spread. If the leap is a drop, it's taken as a reset, since stopped meters get replaced. Both can be wrong. After a month's standstill, two equal nonsense readings at the end of a row may be billed at up to full load.
 - **Can the library be told of meter exchanges?** Without them, it has to guess which reset is real. These are billed too high, and each has a `reset` to check:
   - another meter's readings over a replacement, or for more than a week;
   - another meter's whose count is within one maximum of this one's, or nearer than what's used meanwhile;
   - several other meters in turn, if outages make time for both the first jump and the last.
 
   One is billed too low, with no `reset`: a meter that's replaced at a count so low that the new one passes it within a week, during a gap. That's taken as a detour, since the other guess can overbill by far more.
-- **Should a few lone readings in a silent row be billed?** Any two that agree are trusted, so two nonsense values can set the whole row's usage. The report shows it as a row with nothing `measured`.
-- **Must a batch that runs out of memory be left unchanged?** Today the rows above may be converted, so the caller has to reload the readings. Preventing that would take a second copy of the matrix, or setting aside each row's working memory first.
 
 ## Rules that always hold
 1. My usage between two trusted readings of one register adds up to exactly their difference, allowing for rollover.
@@ -28,6 +22,12 @@
 11. In a row with an impossible step, no reading of all nines is trusted.
 
 ## Other rules
+- The maximum load is in the register's own units per half hour, so no reading is multiplied or rounded.
+- Apart from a stopped meter's, a drop between trusted readings is one rollover whenever its load is possible. So a meter that's replaced near the top of its dial can pass for one that rolled over. So can a replacement, a lone bad reading or a dead meter's zeros after a gap that's long enough for most of a turn at full load. A second turn within one gap is never counted.
+- Usage across a reset, or outside the trusted readings, is projected from the usual day.
+- A standstill and then a leap up is a stuck register if the load since the standstill began is possible, and the rise is spread. So after a month's standstill, two equal nonsense readings at the end of a row may be billed at up to full load.
+- A few lone readings that agree are billed, so two nonsense values can set a silent row's usage. The report shows it as a row with nothing `measured`.
+- A batch that runs out of memory needn't be left unchanged, so the caller has to reload its readings.
 - A reset needs about three agreeing readings on each side, and more if there's nonsense between them. Fewer are rejected, so a replacement at the very end of a batch only shows in the next one.
 - A few readings that a burst of nonsense cuts off at either end of a row are rejected with it. Five rising readings that continue the count are enough to be kept. Unbroken repeats of one value count as at most three, however long they last.
 - A lone reading with a reset on one side, and three or more nonsense readings on the other, is rejected with them. Nonsense nearer than that to a good reading is trusted if the meter could have sent it.

@@ -81,4 +81,4 @@ Apart from its nines, which readings get trusted in a row that has an impossible
 - `faults_test` does that for watt-hour registers and coarse ones (5 digits, at most 12 units a half hour). It puts a rollover or a replacement inside or beside a gap, spikes, noise, zeros, a stuck register or another meter's readings. Some of those pairs can't be told from something else, and it checks what's billed for them instead.
 - `refusal_test` passes bad sizes, meters and slots, and a batch whose report doesn't fit in memory. It also shows how to use `meter_TRY`.
 
-Nothing has been tried on real meters' data. [NOTES.md](NOTES.md) has the open questions and the finer rules.
+Nothing has been tried on real meters' data. [NOTES.md](NOTES.md) has the open question and the finer rules.
