@@ -59,7 +59,7 @@ For every call of `meter_repair`:
 - A reading is called `missing` just when it was `meter_no_reading`.
 - If a row has every reading, and each step is possible, all of its half hours are measured.
 - If a row's only fault is readings that are missing or that the dial can't show, and each step between the rest is possible, then all its others are trusted, and none is a reset. So the first rule holds from its first good reading to its last.
-- If any of those steps is impossible, every reading of all nines in the row is `rejected`.
+- If a row has an impossible step between successive readings that its dial can show, every reading of all nines in it is `rejected`.
 - A batch is refused only for a wrong size or a meter or slot that's out of range, and it's then left unchanged. The problem names the first of those, in that order, with the first bad row or column.
 - The call ends, and no reading, meter or slot can make it panic.
 

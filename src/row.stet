@@ -281,14 +281,16 @@ fn fill(total: Int?, pattern: Pattern, slots: [Slot], edit usage: [Int]) -> Flag
 proof fn gaps_are_not_resets(register: Register, readings: [Int], verdicts: [Verdict]) {
   require explains_jumps(register, readings, verdicts), only_repeats_are_stopped(readings, verdicts)
 
-  spec all_shown = every at, each in verdicts { each.is_shown() == register.can_show(readings[at]) }
+  spec all_accepted = every at, each in verdicts {
+    each.is_accepted() == register.can_show(readings[at])
+  }
 
-  claim if trust.only_has_gaps(register, readings) and all_shown {
+  claim if trust.only_has_gaps(register, readings) and all_accepted {
     counts_all_shown(register, readings, verdicts)
   }
 
   if verdicts.find(:reset) is some(to)
-      and verdicts[..to].find_last_where(each => each.is_shown()) is some(from) {
+      and verdicts[..to].find_last_where(each => each.is_accepted()) is some(from) {
     prove is_step(verdicts, from, to)
   }
 }

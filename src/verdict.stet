@@ -40,14 +40,14 @@ pub spec fn is_span(verdicts: [Verdict], from: Int, to: Int) -> Bool {
 }
 
 // Says that a reading is taken as what the register showed, even if it had stopped counting.
-pub spec fn Verdict.is_shown(self) -> Bool { self is not :missing | :rejected }
+pub spec fn Verdict.is_accepted(self) -> Bool { self is not :missing | :rejected }
 
 // Says that from and to are trusted or stopped readings, with no other between them.
 pub spec fn is_step(verdicts: [Verdict], from: Int, to: Int) -> Bool {
   0 <= from < to < verdicts.size
-    and verdicts[from].is_shown()
-    and verdicts[to].is_shown()
-    and every at in from + 1..to { not verdicts[at].is_shown() }
+    and verdicts[from].is_accepted()
+    and verdicts[to].is_accepted()
+    and every at in from + 1..to { not verdicts[at].is_accepted() }
 }
 
 // The difference of two readings, allowing for rollover.
@@ -130,7 +130,7 @@ pub fn judge(register: Register, readings: [Int], trusted: [Bool]) -> List<Verdi
   claim marks_missing(readings, result)
   claim only_repeats_are_stopped(readings, result) and trusts_no_stopped_repeat(readings, result)
   claim every at, verdict in result {
-    verdict.is_shown() == (trusted[at] and register.can_show(readings[at]))
+    verdict.is_accepted() == (trusted[at] and register.can_show(readings[at]))
   }
 
   var verdicts = List<Verdict>(), last_trusted: Int? = none
@@ -188,7 +188,7 @@ spec fn begins_standstill(readings: [Int], verdicts: [Verdict], first: Int) -> B
       }
     }
     and every at in first + 1..verdicts.size {
-      if verdicts[at].is_shown() { verdicts[at] is :normal and readings[at] == readings[first] }
+      if verdicts[at].is_accepted() { verdicts[at] is :normal and readings[at] == readings[first] }
     }
 }
 
