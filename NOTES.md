@@ -1,25 +1,23 @@
 # Notes
 
 ## Open questions
-- **Can the library be told of meter exchanges?** Without them, it has to guess which reset is real. These are billed too high, and each has a `reset` to check:
-  - another meter's readings over a replacement, or for more than a week;
-  - another meter's whose count is within one maximum of this one's, or nearer than what's used meanwhile;
-  - several other meters in turn, if outages make time for both the first jump and the last.
-
-  One is billed too low, with no `reset`: a meter that's replaced at a count so low that the new one passes it within a week, during a gap. That's taken as a detour, since the other guess can overbill by far more.
+- **Does a final reading of 0 confirm zeros that follow a reset?** It's taken to, like any final reading that repeats a standstill. So `5000 5010 5020 0 0 0` and a final 0 is measured as 0 from the first zero, and a dead meter's final reading has to be passed as missing.
+- **Should one or two sent readings stand against a record that they can't reach?** They're rejected, since a reset still needs about three on the side that has no record. So `100 120` and a mistyped final 7000 is projected, and shows no `reset`.
 
 ## Rules that always hold
-1. My usage between two trusted readings of one register adds up to exactly their difference, allowing for rollover.
+1. My usage between two trusted readings of one meter, recorded or sent, with no reset between them, adds up to exactly their difference, allowing for rollover on its own dial.
 2. A drop is billed as a rollover only if my meter could have carried that load.
-3. No half hour is negative, or above my meter's maximum.
+3. No half hour is negative, or above the maximum of the meter then in place.
 4. Every estimate is marked. A half hour is called measured only if it's the difference of trusted readings at its two ends.
-5. If nothing is wrong with my readings, nothing is estimated. If some are just missed, all the others are trusted, and no reset is found.
+5. If nothing is wrong with my readings, nothing is estimated. If some are just missed, no reset is found, and all the others are trusted, apart from an exchange's cell and the repeats in rule 10.
 6. A batch that's refused is left as it was, and the refusal names its first problem.
 7. An estimate is called spread just when it's a share of an exact total. Nothing is charged for a half hour that's unknown, or for the closing column.
 8. A reading is called missing just when it didn't arrive.
-9. No reading, meter or slot can make a batch abort or hang.
-10. A standstill that a reset ends is never called measured or spread, and only its repeats are called stopped.
-11. In a row with an impossible step, no reading of all nines is trusted.
+9. No reading, meter, slot or record can make a batch abort or hang.
+10. A standstill that a reset ends is never called measured or spread, and neither is one that an exchange with no trusted final reading ends. Only their repeats are called stopped.
+11. If a meter has an impossible step, no reading of all nines that it sent is trusted.
+12. A recorded reading that its dial can show is always trusted.
+13. No difference between two meters' readings is billed across a recorded exchange, and the reading in its cell is never used.
 
 ## Other rules
 - The maximum load is in the register's own units per half hour, so no reading is multiplied or rounded.
@@ -28,7 +26,7 @@
 - A standstill and then a leap up is a stuck register if the load since the standstill began is possible, and the rise is spread. So after a month's standstill, two equal nonsense readings at the end of a row may be billed at up to full load.
 - A few lone readings that agree are billed, so two nonsense values can set a silent row's usage. The report shows it as a row with nothing `measured`.
 - A batch that runs out of memory needn't be left unchanged, so the caller has to reload its readings.
-- A reset needs about three agreeing readings on each side, and more if there's nonsense between them. Fewer are rejected, so a replacement at the very end of a batch only shows in the next one.
+- A reset needs a recorded reading or about three agreeing ones on each side, and more if there's nonsense between them. Fewer are rejected, so a replacement at the very end of a batch only shows in the next one.
 - A few readings that a burst of nonsense cuts off at either end of a row are rejected with it. Five rising readings that continue the count are enough to be kept. Unbroken repeats of one value count as at most three, however long they last.
 - A lone reading with a reset on one side, and three or more nonsense readings on the other, is rejected with them. Nonsense nearer than that to a good reading is trusted if the meter could have sent it.
 - Zeros are rejected as a dead meter's if the next trusted reading isn't a possible step from them, or if they follow a reset and end the row. A new meter that stays at 0 to the end of the batch is therefore projected, and not measured. Four true readings outweigh the zeros around them.
@@ -41,5 +39,14 @@
 - Each verdict keeps its number in C, so a new one goes last.
 - If a register jumps away by more than the maximum and resumes its old count within a week, all that it sent in between is rejected. It may have rolled over meanwhile, unless the value that it jumped to was within reach too, which is taken as two replacements. If it's replaced before it comes back, what it sent is billed, between two resets.
 - An outage may make time for one of those two jumps. It's still a detour if that jump passes over the count at the other end. But after such a rise, a drop to what a new meter could show is a replacement.
-- The usual usage is the mean of what's measured at that half hour on that kind of day, in the same row. Failing that, it's from other days off (for a day off), then any day, and then the row's overall mean.
+- The usual usage is the mean of what's measured at that half hour on that kind of day, by any of the row's meters. Failing that, it's from other days off (for a day off), then any day, and then the row's overall mean.
 - A share of a gap that would be over the maximum goes to the gap's other half hours, in proportion.
+- The rules above apply to each of a row's meters by itself, with its recorded readings at its ends.
+- A recorded first reading of 0 doesn't vouch for zeros that are sent after it, and a recorded reading of all nines doesn't vouch for a faulty meter's other nines. An impossible step to or from a recorded reading makes a meter faulty, like any other.
+- A mistyped record is billed if the meter could have reached it, as over a gap or a standstill. One that's only a little out costs the sent reading or two beside it, and isn't a reset.
+- A replacement with no record is guessed from the readings. These are billed too high, and each has a `reset` to check:
+  - another meter's readings over a replacement, or for more than a week;
+  - another meter's whose count is within one maximum of this one's, or nearer than what's used meanwhile;
+  - several other meters in turn, if outages make time for both the first jump and the last.
+
+  One is billed too low, with no `reset`: a meter that's replaced at a count so low that the new one passes it within a week, during a gap. That's taken as a detour, since the other guess can overbill by far more.
