@@ -1,4 +1,4 @@
-// Learns one meter's usual day, and makes estimates from it.
+// Learns one household's usual day, and makes estimates from it.
 
 import ./calendar { Day, HalfHour, Slot, half_hours_per_day }
 import ./register { MaxUsage }
@@ -11,20 +11,21 @@ const peak_weight = 1_000_000_000
 
 type Tally { energy: i128 = 0, half_hours: Int = 0 }
 
-spec fn Tally.is_within(self, max_usage: Int) -> Bool {
-  @half_hours >= 0 and 0 <= @energy <= @half_hours * max_usage
+// Says that its mean fits in an Int.
+spec fn Tally.is_in_range(self) -> Bool {
+  @half_hours >= 0 and 0 <= @energy <= @half_hours * Int.max_value()
 }
 
 fn Tally.plus(self, other: Tally) -> Tally {
-  proved require @is_within(Int.max_value()), other.is_within(Int.max_value())
+  proved require @is_in_range(), other.is_in_range()
   proved require @half_hours + other.half_hours <= Int.max_value()
 
   Tally { energy: @energy + other.energy, half_hours: @half_hours + other.half_hours }
 }
 
-pub type Pattern { pub readonly max_usage: MaxUsage, by_slot: [Tally; slot_count], overall: Tally }
-  claim every tally in @by_slot { tally.is_within(@max_usage) }
-  claim @overall.is_within(@max_usage)
+pub type Pattern { by_slot: [Tally; slot_count], overall: Tally }
+  claim every tally in @by_slot { tally.is_in_range() }
+  claim @overall.is_in_range()
   claim every tally in @by_slot { tally.half_hours <= @overall.half_hours }
   claim @overall.half_hours <= Size.largest()
 
@@ -32,8 +33,8 @@ const slot_count = Day.all.size * half_hours_per_day
 
 fn index_of(day: Day, half_hour: HalfHour) -> Int { Int(day) * half_hours_per_day + half_hour }
 
-pub fn Pattern.new(max_usage: MaxUsage) -> Pattern {
-  Pattern { max_usage, by_slot: [Tally {}; slot_count], overall: Tally {} }
+pub fn Pattern.new() -> Pattern {
+  Pattern { by_slot: [Tally {}; slot_count], overall: Tally {} }
 }
 
 pub spec fn Pattern.half_hours_seen(self) -> Int { @overall.half_hours }
@@ -43,9 +44,8 @@ pub fn Pattern.is_empty(self) -> Bool { @overall.half_hours == 0 }
 // Records the energy that was used over some half hours. If there are several, it says nothing
 // about any one of them, and only counts toward the overall mean.
 pub fn Pattern.observe(edit self, slots: [Slot], energy: Int) {
-  proved require 0 <= energy <= slots.size * @max_usage
+  proved require 0 <= energy <= slots.size * Int.max_value()
   proved require @half_hours_seen() + slots.size <= Size.largest()
-  claim @max_usage == old @max_usage
   claim @half_hours_seen() == (old self).half_hours_seen() + slots.size
 
   seen = Tally { energy, half_hours: slots.size }
@@ -58,7 +58,7 @@ pub fn Pattern.observe(edit self, slots: [Slot], energy: Int) {
 
 // Returns what was measured at this time of day, on the most similar days that have anything.
 fn Pattern.evidence(self, slot: Slot) -> Tally {
-  claim result.is_within(@max_usage)
+  claim result.is_in_range()
   claim @is_empty() or result.half_hours > 0
 
   same_day = @by_slot[index_of(slot.day, slot.half_hour)]
@@ -78,7 +78,7 @@ fn Pattern.evidence(self, slot: Slot) -> Tally {
 // Returns the usual usage, in parts of a unit.
 fn Pattern.usual(self, slot: Slot) -> i128 {
   require not @is_empty()
-  claim 0 <= result <= @max_usage * parts_per_unit
+  claim 0 <= result <= Int.max_value() * parts_per_unit
 
   tally = @evidence(slot)
   count = i128(tally.half_hours)
@@ -101,17 +101,18 @@ pub fn Pattern.weights(self, slots: [Slot]) -> List<u32> {
   means.map(mean => max(u32(mean * peak_weight / peak), 1))
 }
 
-// Fills usage with the usual amounts, for half hours whose total isn't known.
-pub fn Pattern.project(self, slots: [Slot], edit usage: [Int]) {
+// Fills usage with the usual amounts, for half hours whose total isn't known. Each is cut to
+// max_usage, since it may have been learned from a larger meter.
+pub fn Pattern.project(self, slots: [Slot], max_usage: MaxUsage, edit usage: [Int]) {
   require not @is_empty(), usage.size == slots.size
-  claim every amount in usage { 0 <= amount <= @max_usage }
+  claim every amount in usage { 0 <= amount <= max_usage }
 
   var carry: i128 = parts_per_unit / 2
   for at, slot in slots {
     invariant 0 <= carry < parts_per_unit
 
     due = @usual(slot) + carry
-    usage[at] = Int(due / parts_per_unit)
+    usage[at] = min(Int(due / parts_per_unit), max_usage)
     carry = due % parts_per_unit
   }
 }

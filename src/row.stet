@@ -2,7 +2,7 @@
 
 import ./calendar { Slot }
 import ./pattern { Pattern }
-import ./register { Register }
+import ./register { MaxUsage, Register }
 import ./spread { spread }
 import ./trust
 import ./verdict {
@@ -151,7 +151,8 @@ pub fn repair(register: Register, slots: [Slot], edit cells: [Int]) -> (List<Ver
 
   verdicts = judge(register, cells, trust.choose(register, cells))
   proof gaps_are_not_resets(register, cells, verdicts)
-  pattern = learn(register, slots, cells, verdicts)
+  var pattern = Pattern()
+  learn(register, slots, cells, verdicts, edit pattern)
   flags = convert(register, slots, verdicts, pattern, edit cells)
   (verdicts, flags)
 }
@@ -169,20 +170,29 @@ fn has_known_total(verdicts: [Verdict], from: Int, to: Int) -> Bool {
   verdicts[from].is_trusted() and verdicts[to] is :normal | :rollover
 }
 
-fn learn(register: Register, slots: [Slot], readings: [Int], verdicts: [Verdict]) -> Pattern {
+// Adds a meter's exact totals to the usual day.
+fn learn(
+  register: Register,
+  slots: [Slot],
+  readings: [Int],
+  verdicts: [Verdict],
+  edit pattern: Pattern,
+) {
   require readings.size == slots.size
   proved require explains_jumps(register, readings, verdicts)
-  claim result.max_usage == register.max_usage
-  claim result.is_empty() == not has_evidence(verdicts, verdicts.size)
+  proved require pattern.half_hours_seen() + readings.size <= Size.largest()
+  claim pattern.half_hours_seen() <= (old pattern).half_hours_seen() + max(readings.size - 1, 0)
+  claim pattern.is_empty()
+    == ((old pattern).is_empty() and not has_evidence(verdicts, verdicts.size))
 
-  var pattern = Pattern(register.max_usage), from = 0
+  var from = 0
   for to in 1..readings.size {
     invariant 0 <= from < to and every at in from + 1..to { not verdicts[at].is_trusted() }
     invariant from == 0 or ends_stretch(verdicts, from)
-    invariant pattern.half_hours_seen() <= from
+    invariant pattern.half_hours_seen() <= (old pattern).half_hours_seen() + from
 
     // Every exact total is observed, which is what tells projected usage from unknown.
-    invariant pattern.is_empty() == not has_evidence(verdicts, to)
+    invariant pattern.is_empty() == ((old pattern).is_empty() and not has_evidence(verdicts, to))
 
     if not ends_stretch(verdicts, to) { continue }
     if has_known_total(verdicts, from, to) {
@@ -191,8 +201,6 @@ fn learn(register: Register, slots: [Slot], readings: [Int], verdicts: [Verdict]
 
     from = to
   }
-
-  pattern
 }
 
 fn convert(
@@ -203,7 +211,7 @@ fn convert(
   edit cells: [Int],
 ) -> List<Flag> {
   require cells.size == slots.size
-  proved require explains_jumps(register, cells, verdicts), pattern.max_usage == register.max_usage
+  proved require explains_jumps(register, cells, verdicts)
   proved require pattern.is_empty() == not has_evidence(verdicts, verdicts.size)
   claim adds_up(register, old cells, verdicts, cells)
   claim every amount in cells { 0 <= amount <= register.max_usage }
@@ -233,7 +241,8 @@ fn convert(
     }
 
     spec done = cells[..from]
-    flags.grow_to(to, fill(total, pattern, slots[from..to], edit cells[from..to]))
+    flag = fill(total, pattern, slots[from..to], register.max_usage, edit cells[from..to])
+    flags.grow_to(to, flag)
     proof next_stretch_adds_up(register, old cells, verdicts, done, cells[from..to])
     from = to
   }
@@ -244,12 +253,18 @@ fn convert(
 }
 
 // Writes the usage for one stretch, and returns where it came from.
-fn fill(total: Int?, pattern: Pattern, slots: [Slot], edit usage: [Int]) -> Flag {
+fn fill(
+  total: Int?,
+  pattern: Pattern,
+  slots: [Slot],
+  max_usage: MaxUsage,
+  edit usage: [Int],
+) -> Flag {
   require usage.size == slots.size, usage.size > 0
   proved require total is none or not pattern.is_empty()
-  proved require if total is some(energy) { 0 <= energy <= usage.size * pattern.max_usage }
+  proved require if total is some(energy) { 0 <= energy <= usage.size * max_usage }
   claim if total is some(energy) { usage.sum() == energy }
-  claim every amount in usage { 0 <= amount <= pattern.max_usage }
+  claim every amount in usage { 0 <= amount <= max_usage }
   claim match result {
     :measured => total is not none and usage.size == 1
     :spread => total is not none and usage.size != 1
@@ -264,7 +279,7 @@ fn fill(total: Int?, pattern: Pattern, slots: [Slot], edit usage: [Int]) -> Flag
       :measured
     }
     some(energy) => {
-      spread(energy, pattern.weights(slots), pattern.max_usage, edit usage)
+      spread(energy, pattern.weights(slots), max_usage, edit usage)
       :spread
     }
     none if pattern.is_empty() => {
@@ -272,7 +287,7 @@ fn fill(total: Int?, pattern: Pattern, slots: [Slot], edit usage: [Int]) -> Flag
       :unknown
     }
     none => {
-      pattern.project(slots, edit usage)
+      pattern.project(slots, max_usage, edit usage)
       :projected
     }
   }

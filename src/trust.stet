@@ -6,11 +6,10 @@
 
 import ./calendar { half_hours_per_day }
 import ./register { Register }
-import ./verdict { difference, no_reading }
+import ./verdict { Recorded, difference, no_reading }
 
 const reading_credit = 10
 const max_credited_repeats = 3
-const max_credit = max_credited_repeats * reading_credit
 
 // This is as high as it can be while skipping two spikes still costs less than a reset.
 const cost_per_skipped_run = 4
@@ -24,6 +23,10 @@ const repeated_zero_cost = 2
 const catch_up_cost = reading_credit + 1
 const reset_cost = 3 * reading_credit - 1
 const max_skip_cost = 5 * reading_credit - 1
+
+// A recorded reading earns more than any link costs, so the best chain never leaves it out.
+const recorded_credit = max_skip_cost + reset_cost + 1
+const max_credit = max(recorded_credit, max_credited_repeats * reading_credit)
 
 // Only this many chains are kept open, so that a long burst of nonsense takes linear time. The
 // newest are always among them, or a series that resumes could be dropped before it earned
@@ -65,32 +68,60 @@ pub spec fn only_has_gaps(register: Register, readings: [Int]) -> Bool {
   }
 }
 
+spec fn keeps_recorded(
+  register: Register,
+  readings: [Int],
+  recorded: Recorded,
+  trusted: [Bool],
+) -> Bool {
+  trusted.size == readings.size and every at, reading in readings {
+    if recorded.covers(at, readings.size) and register.can_show(reading) { trusted[at] }
+  }
+}
+
 // Says for each reading whether it's trusted.
-pub fn choose(register: Register, readings: [Int]) -> List<Bool> {
+pub fn choose(register: Register, readings: [Int], recorded: Recorded = Recorded {}) -> List<Bool> {
   claim result.size == readings.size
   claim if only_has_gaps(register, readings) {
     every at, is_trusted in result { is_trusted == register.can_show(readings[at]) }
   } else {
-    every at, is_trusted in result { not is_trusted or readings[at] != register.dial_size - 1 }
+    every at, is_trusted in result {
+      if is_trusted and readings[at] == register.dial_size - 1 {
+        recorded.covers(at, readings.size)
+      }
+    }
   }
+
+  claim keeps_recorded(register, readings, recorded, result)
 
   if is_clean(register, readings) { return readings.map(reading => register.can_show(reading)) }
 
   // Some meters send all nines as a filler, and enough of those would outweigh the true readings.
   nines = register.dial_size - 1
-  if not readings.has(nines) { return search(register, readings) }
+  if not readings.has(nines) { return search(register, readings, recorded) }
 
-  others = readings.map(reading => if reading == nines { no_reading } else { reading })
+  others = List.filled_by(readings.size, at => {
+    is_filler = readings[at] == nines and not recorded.covers(at, readings.size)
+    if is_filler { no_reading } else { readings[at] }
+  })
+
   if is_clean(register, others) { return others.map(reading => register.can_show(reading)) }
-  search(register, others)
+  search(register, others, recorded)
 }
 
-fn search(register: Register, readings: [Int]) -> List<Bool> {
+fn search(register: Register, readings: [Int], recorded: Recorded) -> List<Bool> {
   claim result.size == readings.size
   claim every at, is_trusted in result { not is_trusted or register.can_show(readings[at]) }
+  claim keeps_recorded(register, readings, recorded, result)
 
-  best = best_chain(register, find_runs(register, readings))
-  live = without_dead_zeros(register, without_strays(register, readings, best))
+  // The run at a recorded end only holds the record if the dial can show that.
+  recorded_runs = Recorded {
+    first: recorded.first and readings.first() is some(first) and register.can_show(first),
+    final: recorded.final and readings.last() is some(final) and register.can_show(final),
+  }
+
+  best = best_chain(register, find_runs(register, readings), recorded_runs)
+  live = without_dead_zeros(register, without_strays(register, readings, best), recorded_runs)
   chain = without_detours(register, live)
   var trusted = List.filled(readings.size, false)
   for at, run in chain {
@@ -212,7 +243,7 @@ spec fn are_open(chains: [OpenChain], run_count: Int) -> Bool {
   }
 }
 
-fn best_chain(register: Register, runs: [Run]) -> List<Run> {
+fn best_chain(register: Register, runs: [Run], recorded: Recorded) -> List<Run> {
   proved require are_in_order(runs), every run in runs { run.is_on(register) }
   claim are_in_order(result) and every run in result { runs.has(run) }
 
@@ -232,7 +263,8 @@ fn best_chain(register: Register, runs: [Run]) -> List<Run> {
     }
 
     predecessors.push(predecessor)
-    keep_open(edit open, OpenChain { end: at, score: score + run.credit() })
+    credit = if recorded.covers(at, runs.size) { recorded_credit } else { run.credit() }
+    keep_open(edit open, OpenChain { end: at, score: score + credit })
   }
 
   var best = List<Run>(), next: Int? = open.last()?.end
@@ -316,9 +348,10 @@ fn has_burst(register: Register, readings: [Int], from: Run, to: Run) -> Bool {
   skipped * cost_per_skipped_run > reading_credit
 }
 
-// Zeros are a real count only if the register goes on from them, or counted up to them. Otherwise
-// they're a dead meter's, and what came next would be billed from zero.
-fn without_dead_zeros(register: Register, chain: [Run]) -> List<Run> {
+// Zeros are a real count only if the register goes on from them or counted up to them, or a final
+// reading confirms them. Otherwise they're a dead meter's, and what came next would be billed from
+// zero.
+fn without_dead_zeros(register: Register, chain: [Run], recorded: Recorded) -> List<Run> {
   proved require are_in_order(chain), every run in chain { run.is_on(register) }
   claim are_in_order(result) and every run in result { chain.has(run) }
 
@@ -326,10 +359,15 @@ fn without_dead_zeros(register: Register, chain: [Run]) -> List<Run> {
   for at, run in chain {
     is_dead = run.value == 0 and match chain.get(at + 1) {
       some(next) => not can_follow(register, run, next)
-      none => kept.last() is some(last) and is_reset(register, last, run)
+      none => not recorded.final and kept.last() is some(last) and is_reset(register, last, run)
     }
 
-    if not is_dead { kept.push(run) }
+    if not is_dead {
+      kept.push(run)
+    } else if recorded.first and at == 0 {
+      // The meter really was fitted at 0, whatever it sent afterward.
+      kept.push(Run { ..run, last: run.first, count: 1 })
+    }
   }
 
   kept

@@ -3,8 +3,10 @@ import random
 const four_digits = Register(4, 100)
 
 // Draws a T for each trusted reading, and a dot for each other.
-fn drawn(readings: [Int]) -> Text {
-  choose(four_digits, readings).map(is_trusted => if is_trusted { "T" } else { "." }).join("")
+fn drawn(readings: [Int], recorded: Recorded = Recorded {}) -> Text {
+  choose(four_digits, readings, recorded)
+    .map(is_trusted => if is_trusted { "T" } else { "." })
+    .join("")
 }
 
 test "readings that the dial can't show are passed over" {
@@ -149,11 +151,50 @@ test "a detour lasts at most a week" {
   expect drawn(rising(5000, 10) + rising(0, 336) + rising(6000, 10)).count("T") == 356
 }
 
+const fitted = Recorded { first: true }
+const removed = Recorded { final: true }
+
+test "a recorded reading needs no others to agree, but those across a reset from it still do" {
+  expect drawn([5000, 5010, 5020, each(0, 2000, 9999)], removed) == "TTTT"
+  expect drawn([each(0, 2000, 9999), 5000, 5010, 5020], fitted) == "TTTT"
+  expect drawn([100, 120, 7000], removed) == "..T"
+  expect drawn([7000, 100, 120], fitted) == "T.."
+  expect drawn([7000, 100], Recorded { first: true, final: true }) == "TT"
+}
+
+test "a recorded reading that the dial can't show vouches for nothing" {
+  expect drawn([100, 110, 120, 7000, each(-1, 12_345)], removed) == "TTT.."
+  expect drawn([each(-1, 12_345), 7000, 100, 110, 120], fitted) == "..TTT"
+}
+
+test "a final reading alone finds out a spike, a stuck register or a detour" {
+  expect drawn([100, 110, 120, 190, 130], removed) == "TTT.T"
+  expect drawn([100, 110, 110, 110, 110, 400], removed) == "TT...T"
+  expect drawn(rising(5000, 3) + rising(7000, 20) + [5070], removed) == "TTT....................T"
+}
+
+test "a recorded reading is kept beyond any burst of nonsense" {
+  noise = List.filled_by(100, at => 3000 - at)
+  expect drawn(rising(5000, 5) + noise + [5100], removed) == "TTTTT{".".repeat(100)}T"
+  expect drawn([5000][..] + noise + rising(5100, 5), fitted) == "T{".".repeat(100)}TTTTT"
+}
+
+test "a first reading of 0 can begin a detour, and doesn't vouch for a dead meter's zeros" {
+  expect drawn([0][..] + rising(7000, 20) + rising(50, 3), fitted) == "T....................TTT"
+  expect drawn([0, 0, 0, 0][..] + rising(each(300, 5000), 3), fitted) == "T...TTT"
+}
+
+test "a final reading confirms zeros, but not a filler of nines" {
+  expect drawn([5000, 5010, 5020, 0, 0, 0], removed) == "TTTTTT"
+  expect drawn([5000, 5010, 5020, 9999, 9999, 9999], removed) == "TTT..T"
+}
+
 type Usage = Int where 0 <= it <= 12
 
 test "the search agrees with the shortcut for a row that only has gaps" (
   start: u8,
   steps: List<(Usage, Bool)>,
+  recorded: Recorded,
 ) {
   register = Register(2, 12)
   var total = Int(start), readings = List<Int>()
@@ -163,7 +204,7 @@ test "the search agrees with the shortcut for a row that only has gaps" (
   }
 
   expect is_clean(register, readings)
-  expect search(register, readings) == steps.map(step => step.1)
+  expect search(register, readings, recorded) == steps.map(step => step.1)
 }
 
 fn score_of(runs: [Run], chosen: [Int]) -> Int {
@@ -184,6 +225,6 @@ test "the search does as well as trying every chain" (seed: u32) {
     score_of(runs, indexes.filter(at => ((mask >> at) & 1) == 1))
   })
 
-  found = best_chain(four_digits, runs)
+  found = best_chain(four_digits, runs, Recorded {})
   expect scores.max() == score_of(runs, indexes.filter(at => found.has(runs[at])))
 }

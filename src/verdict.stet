@@ -31,6 +31,15 @@ export fn Verdict.is_trusted(self) -> Bool {
   }
 }
 
+// Which ends of a meter's readings come from the record of an exchange. A reading there may still
+// be missing.
+pub data Recorded { first: Bool = false, final: Bool = false }
+
+// Says whether a position, among size of them, is at a recorded end.
+pub fn Recorded.covers(self, at: Int, size: Size) -> Bool {
+  (@first and at == 0) or (@final and at == size - 1)
+}
+
 // Says that from and to are trusted readings, with no other between them.
 pub spec fn is_span(verdicts: [Verdict], from: Int, to: Int) -> Bool {
   0 <= from < to < verdicts.size
