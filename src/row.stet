@@ -6,7 +6,7 @@ import ./register { MaxUsage, Register }
 import ./spread { spread }
 import ./trust
 import ./verdict {
-  Verdict, difference, explains_jumps, is_span, is_step, judge, marks_missing,
+  Recorded, Verdict, difference, explains_jumps, is_span, is_step, judge, marks_missing,
   only_repeats_are_stopped, stands_until_reset,
 }
 
@@ -129,7 +129,7 @@ pub spec fn is_repaired(
     and adds_up(register, readings, verdicts, usage)
     and every amount in usage { 0 <= amount <= register.max_usage }
     and marks_missing(readings, verdicts)
-    and only_repeats_are_stopped(readings, verdicts)
+    and only_repeats_are_stopped(readings, Recorded {}, verdicts)
     and marks_estimates(verdicts, flags)
     and names_estimates(verdicts, flags)
     and doubts_standstills(readings, verdicts, flags)
@@ -294,7 +294,8 @@ fn fill(
 }
 
 proof fn gaps_are_not_resets(register: Register, readings: [Int], verdicts: [Verdict]) {
-  require explains_jumps(register, readings, verdicts), only_repeats_are_stopped(readings, verdicts)
+  require explains_jumps(register, readings, verdicts),
+    only_repeats_are_stopped(readings, Recorded {}, verdicts)
 
   spec all_accepted = every at, each in verdicts {
     each.is_accepted() == register.can_show(readings[at])

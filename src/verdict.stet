@@ -18,7 +18,8 @@ pub type Verdict =
   | missing
   // It's nonsense, or a stale repeat.
   | rejected
-  // It repeats the last trusted reading before a reset, so the meter may have stopped counting.
+  // It repeats the last trusted reading before a reset, or before an exchange with no trusted final
+  // reading, so the meter may have stopped counting.
   | stopped
 
 export fn Verdict.is_trusted(self) -> Bool {
@@ -95,8 +96,20 @@ pub spec fn explains_jumps(register: Register, readings: [Int], verdicts: [Verdi
     }
 }
 
-// Says that a stopped reading repeats the trusted one before it, and that the next is a reset.
-pub spec fn only_repeats_are_stopped(readings: [Int], verdicts: [Verdict]) -> Bool {
+// Says that from is the last trusted reading of a meter whose final one is missing or rejected.
+spec fn is_last_before_removal(recorded: Recorded, verdicts: [Verdict], from: Int) -> Bool {
+  recorded.final
+    and is_last_trusted(verdicts, from)
+    and not verdicts[verdicts.size - 1].is_accepted()
+}
+
+// Says that a stopped reading repeats the trusted one before it, and that what comes next is a
+// reset, or an exchange with no trusted final reading.
+pub spec fn only_repeats_are_stopped(
+  readings: [Int],
+  recorded: Recorded,
+  verdicts: [Verdict],
+) -> Bool {
   verdicts.size == readings.size and every at, verdict in verdicts {
     if verdict is :stopped {
       any to in at + 1..verdicts.size {
@@ -104,6 +117,9 @@ pub spec fn only_repeats_are_stopped(readings: [Int], verdicts: [Verdict]) -> Bo
           is_span(verdicts, from, to) and verdicts[to] is :reset and readings[at] == readings[from]
         }
       }
+        or any from in 0..at {
+          is_last_before_removal(recorded, verdicts, from) and readings[at] == readings[from]
+        }
     }
   }
 }
@@ -127,17 +143,52 @@ spec fn trusts_no_stopped_repeat(readings: [Int], verdicts: [Verdict]) -> Bool {
   }
 }
 
+// Says that the register isn't seen to move from the trusted reading at from until it's removed,
+// with no trusted final reading.
+pub spec fn stands_until_removal(
+  readings: [Int],
+  recorded: Recorded,
+  verdicts: [Verdict],
+  from: Int,
+) -> Bool {
+  recorded.final
+    and 0 <= from < verdicts.size <= readings.size
+    and verdicts[from].is_trusted()
+    and not verdicts[verdicts.size - 1].is_trusted()
+    and every at in from..verdicts.size {
+      not verdicts[at].is_trusted() or readings[at] == readings[from]
+    }
+}
+
+// Says that of a standstill which no final reading confirms, only the first reading is trusted.
+spec fn trusts_no_unconfirmed_repeat(
+  readings: [Int],
+  recorded: Recorded,
+  verdicts: [Verdict],
+) -> Bool {
+  every from in 0..verdicts.size {
+    if stands_until_removal(readings, recorded, verdicts, from) { is_last_trusted(verdicts, from) }
+  }
+}
+
 // Says that a reading is called missing just when it didn't arrive.
 pub spec fn marks_missing(readings: [Int], verdicts: [Verdict]) -> Bool {
   verdicts.size == readings.size
     and every at, verdict in verdicts { (verdict is :missing) == (readings[at] == no_reading) }
 }
 
-pub fn judge(register: Register, readings: [Int], trusted: [Bool]) -> List<Verdict> {
+pub fn judge(
+  register: Register,
+  readings: [Int],
+  trusted: [Bool],
+  recorded: Recorded = Recorded {},
+) -> List<Verdict> {
   require trusted.size == readings.size
   claim explains_jumps(register, readings, result)
   claim marks_missing(readings, result)
-  claim only_repeats_are_stopped(readings, result) and trusts_no_stopped_repeat(readings, result)
+  claim only_repeats_are_stopped(readings, recorded, result)
+  claim trusts_no_stopped_repeat(readings, result)
+  claim trusts_no_unconfirmed_repeat(readings, recorded, result)
   claim every at, verdict in result {
     verdict.is_accepted() == (trusted[at] and register.can_show(readings[at]))
   }
@@ -151,7 +202,7 @@ pub fn judge(register: Register, readings: [Int], trusted: [Bool]) -> List<Verdi
     }
 
     invariant explains_jumps(register, readings[..to], verdicts)
-    invariant only_repeats_are_stopped(readings[..to], verdicts)
+    invariant only_repeats_are_stopped(readings[..to], Recorded {}, verdicts)
     invariant trusts_no_stopped_repeat(readings[..to], verdicts)
 
     if not (trusted[to] and register.can_show(reading)) {
@@ -170,6 +221,11 @@ pub fn judge(register: Register, readings: [Int], trusted: [Bool]) -> List<Verdi
     if last_trusted is none or reading != readings[still_since] { still_since = to }
     verdicts.push(verdict)
     last_trusted = to
+  }
+
+  // Nor is one that an exchange ends, unless the final reading confirms it.
+  if recorded.final and last_trusted is some(last) and last < readings.size - 1 {
+    mark_stopped(edit verdicts[still_since + 1..])
   }
 
   verdicts

@@ -26,3 +26,13 @@ test "only a reading that didn't arrive is missing" {
   expect judge(four_digits, [-1, -2, 10_000, 7, 8], [true, true, true, false, true])
     == [:missing, :rejected, :rejected, :rejected, :normal]
 }
+
+test "an exchange ends a standstill as a reset does, unless its final reading confirms it" {
+  removed = Recorded { final: true }
+  expect judge(four_digits, [40, 50, 50, -1, 50, 50], [true; 6], removed)
+    == [:normal, :normal, :normal, :missing, :normal, :normal]
+  expect judge(four_digits, [40, 50, 50, -1, 50, -1], [true; 6], removed)
+    == [:normal, :normal, :stopped, :missing, :stopped, :missing]
+  expect judge(four_digits, [40, 40, 50, 12_345], [true; 4], removed)
+    == [:normal, :normal, :normal, :rejected]
+}
