@@ -5,16 +5,9 @@ must not panic
 must terminate
 
 import ./src/calendar { Day, HalfHour, last_day }
-import ./src/register { Digits, MaxUsage, Register }
+import ./src/register { Meter }
 import ./src/row { Flag }
 import ./src/verdict { Verdict }
-
-pub data Meter {
-  // How many digits its register has, from 1 to 18, counting any after the decimal point.
-  digits: Int,
-  // Its maximum load, as the most that the register can gain in half an hour. It's at least 1.
-  max_usage: Int,
-}
 
 // A half hour in local time.
 pub data Slot {
@@ -87,17 +80,6 @@ export fn repair(meters: [Meter], slots: [Slot], edit cells: [Int]) -> Report fa
   }
 
   report
-}
-
-fn Meter.is_valid(self) -> Bool {
-  Digits.of(@digits) is not none and MaxUsage.of(@max_usage) is not none
-}
-
-fn Meter.register(self) -> Register {
-  require @is_valid()
-  claim result.dial_size == 10.power(@digits) and result.max_usage == @max_usage
-
-  Register(@digits, @max_usage)
 }
 
 fn Slot.is_valid(self) -> Bool {

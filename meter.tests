@@ -1,4 +1,5 @@
 import random
+import ./src/register { Digits, MaxUsage }
 
 const house = Meter { digits: 4, max_usage: 100 }
 

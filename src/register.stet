@@ -5,6 +5,24 @@ pub type Digits = Int where 1 <= it <= 18
 pub type MaxUsage = Int where it >= 1
 type DialSize = Int where 10 <= it <= 1_000_000_000_000_000_000
 
+pub data Meter {
+  // How many digits its register has, from 1 to 18, counting any after the decimal point.
+  digits: Int,
+  // Its maximum load, as the most that the register can gain in half an hour. It's at least 1.
+  max_usage: Int,
+}
+
+pub fn Meter.is_valid(self) -> Bool {
+  Digits.of(@digits) is not none and MaxUsage.of(@max_usage) is not none
+}
+
+pub fn Meter.register(self) -> Register {
+  require @is_valid()
+  claim result.dial_size == 10.power(@digits) and result.max_usage == @max_usage
+
+  Register(@digits, @max_usage)
+}
+
 // A counter that shows 0 up to dial_size - 1, and gains at most max_usage in a half hour.
 pub data Register { dial_size: DialSize, max_usage: MaxUsage }
 

@@ -7,7 +7,8 @@ import ./spread { spread }
 import ./trust
 import ./verdict {
   Recorded, Verdict, difference, explains_jumps, is_span, is_step, judge, marks_missing,
-  only_repeats_are_stopped, stands_until_reset,
+  only_repeats_are_stopped, stands_until_removal, stands_until_reset, trusts_no_stopped_repeat,
+  trusts_no_unconfirmed_repeat,
 }
 
 // Where a half hour's usage came from.
@@ -61,7 +62,7 @@ spec fn is_in_exact_span(verdicts: [Verdict], at: Int) -> Bool {
 }
 
 // Says that some usage before the column end is known, so there's something to estimate from.
-spec fn has_evidence(verdicts: [Verdict], end: Int) -> Bool {
+pub spec fn has_evidence(verdicts: [Verdict], end: Int) -> Bool {
   any to in 0..end {
     any from in 0..to { is_exact_span(verdicts, from, to) }
   }
@@ -69,12 +70,10 @@ spec fn has_evidence(verdicts: [Verdict], end: Int) -> Bool {
 
 // Says that an estimate is called spread just when it's part of an exact total. Any other is
 // projected, or unknown just when the row has no exact total at all.
-pub spec fn names_estimates(verdicts: [Verdict], flags: [Flag]) -> Bool {
+pub spec fn names_estimates(verdicts: [Verdict], flags: [Flag], row_has_evidence: Bool) -> Bool {
   every at, flag in flags {
     (flag is :measured | :spread) == is_in_exact_span(verdicts, at)
-      and if flag is :projected | :unknown {
-        (flag is :projected) == has_evidence(verdicts, verdicts.size)
-      }
+      and if flag is :projected | :unknown { (flag is :projected) == row_has_evidence }
   }
 }
 
@@ -85,6 +84,20 @@ pub spec fn doubts_standstills(readings: [Int], verdicts: [Verdict], flags: [Fla
       if stands_until_reset(readings, verdicts, from, to) {
         every at in from..to { flags[at] is not :measured | :spread }
       }
+    }
+  }
+}
+
+// Says the same of one that an exchange ends, if no final reading is trusted.
+pub spec fn doubts_unconfirmed_standstill(
+  readings: [Int],
+  recorded: Recorded,
+  verdicts: [Verdict],
+  flags: [Flag],
+) -> Bool {
+  every from in 0..flags.size {
+    if stands_until_removal(readings, recorded, verdicts, from) {
+      every at in from..flags.size { flags[at] is not :measured | :spread }
     }
   }
 }
@@ -101,21 +114,97 @@ pub spec fn is_faultless(register: Register, readings: [Int]) -> Bool {
   }
 }
 
-// Says that each reading that the dial can show is trusted, and that none is a reset.
-pub spec fn counts_all_shown(register: Register, readings: [Int], verdicts: [Verdict]) -> Bool {
+// Says that a reading is trusted, or is a repeat that an exchange may have ended.
+spec fn is_counted(verdict: Verdict, recorded: Recorded) -> Bool {
+  verdict.is_trusted() or (recorded.final and verdict is :stopped)
+}
+
+// Says that each reading that the dial can show is counted, and that none is a reset.
+pub spec fn counts_all_shown(
+  register: Register,
+  readings: [Int],
+  recorded: Recorded,
+  verdicts: [Verdict],
+) -> Bool {
   verdicts.size == readings.size and every at, each in verdicts {
-    (each is :normal | :rollover) == register.can_show(readings[at])
+    each is not :reset and is_counted(each, recorded) == register.can_show(readings[at])
   }
 }
 
-// Says that each reading of all nines is rejected.
-pub spec fn rejects_nines(register: Register, readings: [Int], verdicts: [Verdict]) -> Bool {
+// Says that each reading of all nines that was sent is rejected.
+pub spec fn rejects_nines(
+  register: Register,
+  readings: [Int],
+  recorded: Recorded,
+  verdicts: [Verdict],
+) -> Bool {
   verdicts.size == readings.size and every at, each in verdicts {
-    if readings[at] == register.dial_size - 1 { each is :rejected }
+    if readings[at] == register.dial_size - 1 and not recorded.covers(at, readings.size) {
+      each is :rejected
+    }
   }
 }
 
-// All that NOTES.md promises of one row.
+// Says that a recorded reading is trusted if the dial can show it, and otherwise missing or
+// rejected.
+pub spec fn trusts_recorded(
+  register: Register,
+  readings: [Int],
+  recorded: Recorded,
+  verdicts: [Verdict],
+) -> Bool {
+  verdicts.size == readings.size and every at, each in verdicts {
+    if recorded.covers(at, readings.size) {
+      if register.can_show(readings[at]) { each.is_trusted() } else { each is :missing | :rejected }
+    }
+  }
+}
+
+// All that NOTES.md promises of one meter's verdicts.
+pub spec fn is_assessed(
+  register: Register,
+  readings: [Int],
+  recorded: Recorded,
+  verdicts: [Verdict],
+) -> Bool {
+  explains_jumps(register, readings, verdicts)
+    and marks_missing(readings, verdicts)
+    and only_repeats_are_stopped(readings, recorded, verdicts)
+    and trusts_no_stopped_repeat(readings, verdicts)
+    and trusts_no_unconfirmed_repeat(readings, recorded, verdicts)
+    and trusts_recorded(register, readings, recorded, verdicts)
+    and if is_faultless(register, readings) {
+      every each in verdicts { each.is_trusted() }
+    }
+    and if trust.only_has_gaps(register, readings) {
+      counts_all_shown(register, readings, recorded, verdicts)
+    } else {
+      rejects_nines(register, readings, recorded, verdicts)
+    }
+}
+
+// All that NOTES.md promises of one meter's usage, given its verdicts.
+pub spec fn is_converted(
+  register: Register,
+  readings: [Int],
+  recorded: Recorded,
+  verdicts: [Verdict],
+  row_has_evidence: Bool,
+  usage: [Int],
+  flags: [Flag],
+) -> Bool {
+  usage.size == readings.size
+    and flags.size == readings.size
+    and adds_up(register, readings, verdicts, usage)
+    and every amount in usage { 0 <= amount <= register.max_usage }
+    and marks_estimates(verdicts, flags)
+    and names_estimates(verdicts, flags, row_has_evidence)
+    and doubts_standstills(readings, verdicts, flags)
+    and doubts_unconfirmed_standstill(readings, recorded, verdicts, flags)
+    and blanks_are_zero(usage, flags)
+}
+
+// All that NOTES.md promises of a row that has no recorded exchange.
 pub spec fn is_repaired(
   register: Register,
   readings: [Int],
@@ -123,25 +212,9 @@ pub spec fn is_repaired(
   verdicts: [Verdict],
   flags: [Flag],
 ) -> Bool {
-  usage.size == readings.size
-    and flags.size == readings.size
-    and explains_jumps(register, readings, verdicts)
-    and adds_up(register, readings, verdicts, usage)
-    and every amount in usage { 0 <= amount <= register.max_usage }
-    and marks_missing(readings, verdicts)
-    and only_repeats_are_stopped(readings, Recorded {}, verdicts)
-    and marks_estimates(verdicts, flags)
-    and names_estimates(verdicts, flags)
-    and doubts_standstills(readings, verdicts, flags)
-    and blanks_are_zero(usage, flags)
-    and if is_faultless(register, readings) {
-      every each in verdicts { each.is_trusted() }
-    }
-    and if trust.only_has_gaps(register, readings) {
-      counts_all_shown(register, readings, verdicts)
-    } else {
-      rejects_nines(register, readings, verdicts)
-    }
+  row_has_evidence = has_evidence(verdicts, verdicts.size)
+  is_assessed(register, readings, Recorded {}, verdicts)
+    and is_converted(register, readings, Recorded {}, verdicts, row_has_evidence, usage, flags)
 }
 
 // Replaces each reading with the usage in the half hour that it begins.
@@ -149,12 +222,19 @@ pub fn repair(register: Register, slots: [Slot], edit cells: [Int]) -> (List<Ver
   require cells.size == slots.size
   claim is_repaired(register, old cells, cells, result.0, result.1)
 
-  verdicts = judge(register, cells, trust.choose(register, cells))
-  proof gaps_are_not_resets(register, cells, verdicts)
+  verdicts = assess(register, cells, Recorded {})
   var pattern = Pattern()
   learn(register, slots, cells, verdicts, edit pattern)
   flags = convert(register, slots, verdicts, pattern, edit cells)
   (verdicts, flags)
+}
+
+pub fn assess(register: Register, readings: [Int], recorded: Recorded) -> List<Verdict> {
+  claim is_assessed(register, readings, recorded, result)
+
+  verdicts = judge(register, readings, trust.choose(register, readings, recorded), recorded)
+  proof gaps_are_not_resets(register, readings, recorded, verdicts)
+  verdicts
 }
 
 // A row is cut into stretches at its trusted readings.
@@ -171,7 +251,7 @@ fn has_known_total(verdicts: [Verdict], from: Int, to: Int) -> Bool {
 }
 
 // Adds a meter's exact totals to the usual day.
-fn learn(
+pub fn learn(
   register: Register,
   slots: [Slot],
   readings: [Int],
@@ -203,7 +283,7 @@ fn learn(
   }
 }
 
-fn convert(
+pub fn convert(
   register: Register,
   slots: [Slot],
   verdicts: [Verdict],
@@ -212,11 +292,11 @@ fn convert(
 ) -> List<Flag> {
   require cells.size == slots.size
   proved require explains_jumps(register, cells, verdicts)
-  proved require pattern.is_empty() == not has_evidence(verdicts, verdicts.size)
+  proved require if has_evidence(verdicts, verdicts.size) { not pattern.is_empty() }
   claim adds_up(register, old cells, verdicts, cells)
   claim every amount in cells { 0 <= amount <= register.max_usage }
   claim result.size == cells.size and marks_estimates(verdicts, result)
-  claim names_estimates(verdicts, result) and blanks_are_zero(cells, result)
+  claim names_estimates(verdicts, result, not pattern.is_empty()) and blanks_are_zero(cells, result)
 
   if cells.is_empty() { return [] }
 
@@ -231,7 +311,8 @@ fn convert(
     invariant every at in from..cells.size { cells[at] == (old cells)[at] }
     invariant every amount in cells[..from] { 0 <= amount <= register.max_usage }
     invariant flags.size == from and marks_estimates(verdicts, flags)
-    invariant names_estimates(verdicts, flags) and blanks_are_zero(cells, flags)
+    invariant names_estimates(verdicts, flags, not pattern.is_empty())
+      and blanks_are_zero(cells, flags)
 
     if not ends_stretch(verdicts, to) { continue }
     total = if has_known_total(verdicts, from, to) {
@@ -293,16 +374,21 @@ fn fill(
   }
 }
 
-proof fn gaps_are_not_resets(register: Register, readings: [Int], verdicts: [Verdict]) {
+proof fn gaps_are_not_resets(
+  register: Register,
+  readings: [Int],
+  recorded: Recorded,
+  verdicts: [Verdict],
+) {
   require explains_jumps(register, readings, verdicts),
-    only_repeats_are_stopped(readings, Recorded {}, verdicts)
+    only_repeats_are_stopped(readings, recorded, verdicts)
 
   spec all_accepted = every at, each in verdicts {
     each.is_accepted() == register.can_show(readings[at])
   }
 
   claim if trust.only_has_gaps(register, readings) and all_accepted {
-    counts_all_shown(register, readings, verdicts)
+    counts_all_shown(register, readings, recorded, verdicts)
   }
 
   if verdicts.find(:reset) is some(to)
@@ -339,11 +425,11 @@ pub proof fn bill_matches_dial(
   readings: [Int],
   usage: [Int],
   verdicts: [Verdict],
-  flags: [Flag],
   from: Int,
   to: Int,
 ) {
-  require is_repaired(register, readings, usage, verdicts, flags)
+  require explains_jumps(register, readings, verdicts), adds_up(register, readings, verdicts, usage)
+  require usage.size == readings.size
   require 0 <= from <= to < readings.size, verdicts[from].is_trusted(), verdicts[to].is_trusted()
   require every at in from + 1..=to { verdicts[at] is not :reset }
   claim usage[from..to].sum()
@@ -354,7 +440,7 @@ pub proof fn bill_matches_dial(
 
   if from < to {
     previous = previous_trusted(verdicts, from, to)
-    bill_matches_dial(register, readings, usage, verdicts, flags, from, previous)
+    bill_matches_dial(register, readings, usage, verdicts, from, previous)
     prove is_span(verdicts, previous, to)
     prove usage[previous..to].sum() == difference(register, readings[previous], readings[to])
     prove verdicts[previous + 1..to].count_of(:rollover) == 0

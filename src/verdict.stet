@@ -135,7 +135,7 @@ pub spec fn stands_until_reset(readings: [Int], verdicts: [Verdict], from: Int, 
 }
 
 // Says that of a standstill which a reset ends, only the first reading is trusted.
-spec fn trusts_no_stopped_repeat(readings: [Int], verdicts: [Verdict]) -> Bool {
+pub spec fn trusts_no_stopped_repeat(readings: [Int], verdicts: [Verdict]) -> Bool {
   every to in 0..verdicts.size {
     every from in 0..to {
       if stands_until_reset(readings, verdicts, from, to) { is_span(verdicts, from, to) }
@@ -161,7 +161,7 @@ pub spec fn stands_until_removal(
 }
 
 // Says that of a standstill which no final reading confirms, only the first reading is trusted.
-spec fn trusts_no_unconfirmed_repeat(
+pub spec fn trusts_no_unconfirmed_repeat(
   readings: [Int],
   recorded: Recorded,
   verdicts: [Verdict],
