@@ -147,6 +147,7 @@ test "the spec's rules hold whatever a meter sends" (
         expect dial == readings[at]
         expect report.flags[at - 1..at + 1].all(flag => flag is :projected | :unknown)
       }
+      :superseded => panic("the row has no exchange")
     }
 
     if verdict.is_trusted() { dial = readings[at] }

@@ -169,6 +169,7 @@ pub spec fn is_assessed(
 ) -> Bool {
   explains_jumps(register, readings, verdicts)
     and marks_missing(readings, verdicts)
+    and not verdicts.has(:superseded)
     and only_repeats_are_stopped(readings, recorded, verdicts)
     and trusts_no_stopped_repeat(readings, verdicts)
     and trusts_no_unconfirmed_repeat(readings, recorded, verdicts)

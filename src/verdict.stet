@@ -21,14 +21,16 @@ pub type Verdict =
   // It repeats the last trusted reading before a reset, or before an exchange with no trusted final
   // reading, so the meter may have stopped counting.
   | stopped
+  // It's in the cell of a recorded exchange, so it could be either meter's.
+  | superseded
 
 export fn Verdict.is_trusted(self) -> Bool {
   // Other claims rely on this meaning.
-  claim result == (self is not :missing | :rejected | :stopped)
+  claim result == (self is not :missing | :rejected | :stopped | :superseded)
 
   match self {
     :normal | :rollover | :reset => true
-    :missing | :rejected | :stopped => false
+    :missing | :rejected | :stopped | :superseded => false
   }
 }
 
@@ -185,7 +187,7 @@ pub fn judge(
 ) -> List<Verdict> {
   require trusted.size == readings.size
   claim explains_jumps(register, readings, result)
-  claim marks_missing(readings, result)
+  claim marks_missing(readings, result) and not result.has(:superseded)
   claim only_repeats_are_stopped(readings, recorded, result)
   claim trusts_no_stopped_repeat(readings, result)
   claim trusts_no_unconfirmed_repeat(readings, recorded, result)

@@ -11,7 +11,7 @@ enum { COLUMNS = 31 * DAY + 1 };
 // A caller may have stored verdicts, or been compiled against an older header.
 _Static_assert(meter_Verdict_normal == 0 && meter_Verdict_rollover == 1 && meter_Verdict_reset == 2
                  && meter_Verdict_missing == 3 && meter_Verdict_rejected == 4
-                 && meter_Verdict_stopped == 5,
+                 && meter_Verdict_stopped == 5 && meter_Verdict_superseded == 6,
                "a verdict's number has changed");
 
 // A register, and the watt-hours of the usual household that make one of its units.

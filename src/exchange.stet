@@ -1,0 +1,148 @@
+// Repairs a row whose meter was exchanged. Each of its meters is treated as a row of its own, from
+// its first reading to its final one, and they only share the household's usual day.
+
+import ./calendar { Slot }
+import ./pattern { Pattern }
+import ./register { Meter, Register }
+import ./row { Flag }
+import ./verdict { Recorded, Verdict, no_reading }
+
+// The fitter's record of a meter exchange.
+pub data Exchange {
+  row: Int,
+  // The half hours before this column are the old meter's, and those from it on are the new one's.
+  column: Int,
+  // The old meter's reading at that column, or no_reading, as it should be if it was found stopped.
+  final_reading: Int,
+  // The new meter's reading at that column, or no_reading.
+  first_reading: Int,
+  // It has to count in the same unit as the old one.
+  new_meter: Meter,
+}
+
+// What was decided about a record's two readings.
+pub data ExchangeVerdicts { final_reading: Verdict, first_reading: Verdict }
+
+// Says that these could be the exchanges of one row.
+pub spec fn fit_row(exchanges: [Exchange], width: Int) -> Bool {
+  every at, exchange in exchanges {
+    0 <= exchange.column < width
+      and exchange.new_meter.is_valid()
+      and every before in 0..at { exchanges[before].column < exchange.column }
+  }
+}
+
+// The columns in which one meter was in place. A reading is none if no exchange is at that end.
+data Stint { register: Register, from: Size, to: Size, first_reading: Int?, final_reading: Int? }
+  where from <= to and (from < to or first_reading is none)
+
+// Returns the stint that follows the first `at` exchanges.
+fn stint_at(given: Register, exchanges: [Exchange], width: Size, at: Int) -> Stint {
+  proved require fit_row(exchanges, width), 0 <= at <= exchanges.size
+
+  fitting = exchanges.get(at - 1)
+  removal = exchanges.get(at)
+  Stint {
+    register: if fitting is some(exchange) { exchange.new_meter.register() } else { given },
+    from: fitting?.column else 0,
+    to: removal?.column else width,
+    first_reading: fitting?.first_reading,
+    final_reading: removal?.final_reading,
+  }
+}
+
+fn Stint.recorded(self) -> Recorded {
+  Recorded { first: @first_reading is not none, final: @final_reading is not none }
+}
+
+// Returns the meter's readings, with the recorded ones in place of the exchanges' cells.
+fn Stint.readings(self, cells: [Int]) -> List<Int> {
+  require @to <= cells.size
+  claim result == with_ends(cells[@from..@to], @first_reading, @final_reading)
+
+  var readings = copy cells[@from..@to]
+  if @first_reading is some(first) { readings[0] = first }
+  if @final_reading is some(final) { readings.push(final) }
+  readings
+}
+
+// Puts first in place of the first item, and final after the last.
+spec fn with_ends<T: Exact>(items: [T], first: T?, final: T?) -> [T] {
+  begun = if first is some(item) and items.size > 0 { items.with_item_at(0, item) } else { items }
+  if final is some(item) { begun + [item] } else { begun }
+}
+
+// Replaces each reading with the usage in the half hour that it begins.
+pub fn repair(
+  given: Register,
+  exchanges: [Exchange],
+  slots: [Slot],
+  edit cells: [Int],
+) -> (List<Verdict>, List<Flag>, List<ExchangeVerdicts>) {
+  require cells.size == slots.size
+  proved require fit_row(exchanges, cells.size)
+
+  stints = List.filled_by(exchanges.size + 1, at => stint_at(given, exchanges, slots.size, at))
+  (by_meter, pattern) = assess(stints, slots, cells)
+  verdicts = cell_verdicts(stints, by_meter, cells)
+  flags = convert(stints, slots, by_meter, pattern, edit cells)
+  (verdicts, flags, exchange_verdicts(by_meter))
+}
+
+// Returns the verdicts of each meter's readings, and the usual day that they all teach.
+fn assess(stints: [Stint], slots: [Slot], cells: [Int]) -> (List<List<Verdict>>, Pattern) {
+  var by_meter = List<List<Verdict>>(), pattern = Pattern()
+  for stint in stints {
+    readings = stint.readings(cells)
+    verdicts = row.assess(stint.register, readings, stint.recorded())
+    own_slots = slots[stint.from..stint.from + readings.size]
+    row.learn(stint.register, own_slots, readings, verdicts, edit pattern)
+    by_meter.push(verdicts)
+  }
+
+  (by_meter, pattern)
+}
+
+fn cell_verdicts(stints: [Stint], by_meter: [List<Verdict>], cells: [Int]) -> List<Verdict> {
+  var verdicts = List<Verdict>()
+  for at, stint in stints {
+    verdicts.extend(by_meter[at][..stint.to - stint.from])
+    if at > 0 {
+      verdicts[stint.from] = if cells[stint.from] == no_reading { :missing } else { :superseded }
+    }
+  }
+
+  verdicts
+}
+
+fn exchange_verdicts(by_meter: [List<Verdict>]) -> List<ExchangeVerdicts> {
+  List.filled_by(by_meter.size - 1, at => {
+    removed = by_meter[at]
+    ExchangeVerdicts {
+      final_reading: removed[removed.size - 1],
+      first_reading: by_meter[at + 1][0],
+    }
+  })
+}
+
+fn convert(
+  stints: [Stint],
+  slots: [Slot],
+  by_meter: [List<Verdict>],
+  pattern: Pattern,
+  edit cells: [Int],
+) -> List<Flag> {
+  var flags = List<Flag>()
+  for at, stint in stints {
+    var usage = stint.readings(cells)
+    own_slots = slots[stint.from..stint.from + usage.size]
+    own_flags = row.convert(stint.register, own_slots, by_meter[at], pattern, edit usage)
+
+    // This leaves out a final reading's closing 0, since that half hour is the next meter's.
+    size = stint.to - stint.from
+    cells[stint.from..stint.to].copy_from(usage[..size])
+    flags.extend(own_flags[..size])
+  }
+
+  flags
+}

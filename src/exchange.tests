@@ -1,0 +1,141 @@
+const house = Meter { digits: 4, max_usage: 100 }
+
+// A row's usage, and then each verdict that isn't normal or missing, after its reading.
+data Outcome { bill: Text, verdicts: Text }
+
+fn parse_reading(word: Str) -> Int {
+  if word == "-" { no_reading } else { word.to_int() else panic("{word} isn't a reading") }
+}
+
+table mark(flag: Flag) -> Str {
+  :measured  => ""
+  :spread    => "s"
+  :projected => "p"
+  :unknown   => "?"
+  :closing   => "c"
+}
+
+// Repairs a row such as "10 - [30/5]27 45", where - is missing. The third column has an exchange
+// whose final reading is 30 and whose first is 5, and its cell is 27, or missing if that's left
+// out.
+fn repaired(line: Str, new_meter: Meter = house) -> Outcome {
+  var readings = List<Int>(), exchanges = List<Exchange>()
+  for column, word in line.words().list() {
+    if word.strip_prefix("[") is some(rest)
+        and rest.cut('/') is (final, some(after))
+        and after.cut(']') is (first, some(cell)) {
+      (final_reading, first_reading) = (parse_reading(final), parse_reading(first))
+      exchanges.push(Exchange { row: 0, column, final_reading, first_reading, new_meter })
+      readings.push(if cell.is_empty() { no_reading } else { parse_reading(cell) })
+    } else {
+      readings.push(parse_reading(word))
+    }
+  }
+
+  var usage = copy readings
+  slots = List.filled_by(usage.size, column => Slot { day: :weekday, half_hour: column % 48 })
+  (verdicts, flags, recorded) = repair(house.register(), exchanges, slots, edit usage)
+
+  var judged = List<(Int, Verdict)>()
+  for column, reading in readings {
+    if exchanges.find_where(exchange => exchange.column == column) is some(at) {
+      judged.push((exchanges[at].final_reading, recorded[at].final_reading))
+      judged.push((exchanges[at].first_reading, recorded[at].first_reading))
+    }
+
+    judged.push((reading, verdicts[column]))
+  }
+
+  expect usage.pop() == 0 and flags.last() == :closing
+  expect judged.all(((reading, verdict)) => (verdict is :missing) == (reading == no_reading))
+  judged.retain(((_, verdict)) => verdict is not :normal | :missing)
+  Outcome {
+    bill: List.filled_by(usage.size, at => "{usage[at]}{mark(flags[at])}").join(" "),
+    verdicts: judged.map(((reading, verdict)) => "{reading} {verdict.name}").join(", "),
+  }
+}
+
+test "each meter is measured up to its recorded reading, and the cell's own is superseded" {
+  expect repaired("4870 4910 4950 [4980/5]4975 45 85")
+    == Outcome { bill: "40 40 30 40 40", verdicts: "4975 superseded" }
+  expect repaired("4950 [4980/5]12345 45").verdicts == "12345 superseded"
+}
+
+test "an exchange may be in the first column or the last, or beside another" {
+  expect repaired("[7000/10] 30 50 [70/0]") == Outcome { bill: "20 20 20", verdicts: "" }
+  expect repaired("[7000/10] [40/500] [520/0]") == Outcome { bill: "30 20", verdicts: "" }
+  expect repaired("[7000/10]10") == Outcome { bill: "", verdicts: "10 superseded" }
+}
+
+test "each meter is judged by its own dial and maximum" {
+  larger = Meter { digits: 6, max_usage: 500 }
+  expect repaired("9930 9960 9990 [20/999999] 299 599 777777 1199 1499", larger) == Outcome {
+    bill: "30 30 30 300 300 300s 300s 300",
+    verdicts: "20 rollover, 299 rollover, 777777 rejected",
+  }
+
+  expect repaired("10 [12345/12345] 12445", larger)
+    == Outcome { bill: "100p 100", verdicts: "12345 rejected" }
+}
+
+fn after_standstill(final: Str) -> Outcome {
+  repaired("4870 4910 4950 4950 4950 [{final}/10] 50 90")
+}
+
+test "a final reading that repeats a standstill confirms it" {
+  expect after_standstill("4950") == Outcome { bill: "40 40 0 0 0 40 40", verdicts: "" }
+  expect repaired("5000 5010 5020 0 0 0 [0/5] 15")
+    == Outcome { bill: "10 10 5p 0 0 0 10", verdicts: "0 reset" }
+}
+
+test "a final reading can show a stuck register catching up" {
+  expect after_standstill("5190")
+    == Outcome { bill: "40 40 80s 80s 80s 40 40", verdicts: "4950 rejected, 4950 rejected" }
+}
+
+test "a standstill is stopped if the final reading is missing, rejected or a reset" {
+  (final, verdict) = each(("-", ""), ("12345", ", 12345 rejected"), ("2000", ", 2000 reset"))
+  expect after_standstill(final)
+    == Outcome { bill: "40 40 40p 40p 40p 40 40", verdicts: "4950 stopped, 4950 stopped{verdict}" }
+}
+
+test "a meter that never moves keeps its first reading, and only a later exchange stops it" {
+  expect repaired("100 [140/5] 5 5 [-/7] 7")
+    == Outcome { bill: "40 20p 20p 20p 0", verdicts: "5 stopped, 5 stopped" }
+}
+
+test "a recorded reading alone can begin or end a detour" {
+  strays = [7000, 7050, 7100, 7150, 7250, 7300, 7350, 7400]
+  outcome = repaired("5000 5010 5020 7000 7050 7100 7150 [5070/0] 7250 7300 7350 7400 50 60 70")
+  expect outcome.bill == "10 10 {"10s ".repeat(10)}10 10"
+  expect outcome.verdicts == strays.map(reading => "{reading} rejected").join(", ")
+}
+
+test "a projection is learned from any of the meters, and cut to the maximum of the one in place" {
+  expect repaired("1000 1080 1160 [1240/0] - -", Meter { ..house, max_usage: 50 })
+    == Outcome { bill: "80 80 80 50p 50p", verdicts: "" }
+  expect repaired("- - [-/0] 300", Meter { ..house, max_usage: 500 }).bill == "100p 100p 300"
+}
+
+test "usage is unknown if no meter has two trusted readings" {
+  expect repaired("100 [-/-]110 120") == Outcome { bill: "0? 0?", verdicts: "110 superseded" }
+}
+
+test "one meter's impossible step doesn't reject another's nines" {
+  expect repaired("9979 9999 [19/-] 520 540 [560/0] 9999 9999") == Outcome {
+    bill: "20 20 20p 20 20 20p 20p",
+    verdicts: "19 rollover, 9999 rejected, 9999 rejected",
+  }
+}
+
+test "a mistyped record makes a reset, if enough readings agree against it" {
+  expect repaired("100 120 [140/3000] 20 40 60 80")
+    == Outcome { bill: "20 20 20p 20 20 20", verdicts: "20 reset" }
+  expect repaired("100 120 [7000/0] 30")
+    == Outcome { bill: "30p 30p 30", verdicts: "100 rejected, 120 rejected" }
+}
+
+test "a record that's only a little out costs the reading beside it" {
+  expect repaired("4870 4910 4950 4990 [4970/0] 40")
+    == Outcome { bill: "40 40 10s 10s 40", verdicts: "4990 rejected" }
+}
