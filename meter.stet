@@ -5,6 +5,7 @@ must not panic
 must terminate
 
 import ./src/calendar { Day, HalfHour, last_day }
+import ./src/exchange { Exchange, ExchangeVerdicts }
 import ./src/register { Meter }
 import ./src/row { Flag }
 import ./src/verdict { Verdict }
@@ -17,12 +18,14 @@ pub data Slot {
   half_hour: Int,
 }
 
-// Two matrices with the same shape as the readings.
+// Two matrices with the same shape as the readings, and a list as long as that of the exchanges.
 pub data Report {
   // What was decided about the reading that was in each cell.
   verdicts: List<Verdict>,
   // Where the usage that's now in each cell came from.
   flags: List<Flag>,
+  // What was decided about each record's readings, in the order they were given.
+  exchanges: List<ExchangeVerdicts>,
 }
 
 // Why a batch was refused. Of several problems it's the first below, at its first row or column.
@@ -33,53 +36,115 @@ pub type Problem =
   | bad_meter(Int)
   // The slot in this column has a day or a half_hour out of range.
   | bad_slot(Int)
+  // The record at this place in the list is outside the matrix, has a meter that's out of range, or
+  // doesn't come strictly after the one before.
+  | bad_exchange(Int)
 
 // Replaces each reading with the usage in the half hour that it begins. cells has one row after
 // another, a row for each meter and a column for each slot. The last column only closes the half
 // hour before it, so it becomes 0.
 export fn repair(meters: [Meter], slots: [Slot], edit cells: [Int]) -> Report fails Problem {
   spec size_fits = cells.size == meters.size * slots.size
-  spec first_bad_meter =
-    meters.find_where(meter => not (1 <= meter.digits <= 18 and meter.max_usage >= 1))
-  spec first_bad_slot = slots.find_where(slot => not (slot.day < 4 and 0 <= slot.half_hour < 48))
 
-  claim succeeds == (size_fits and first_bad_meter is none and first_bad_slot is none)
+  claim succeeds
+    == (size_fits and first_bad_meter(meters) is none and first_bad_slot(slots) is none)
+  claim never fails :bad_exchange(_)
   claim if fails :wrong_size { not size_fits }
-  claim if fails :bad_meter(at) { size_fits and first_bad_meter == at }
+  claim if fails :bad_meter(at) { size_fits and first_bad_meter(meters) == at }
   claim if fails :bad_slot(at) {
-    size_fits and first_bad_meter is none and first_bad_slot == at
+    size_fits and first_bad_meter(meters) is none and first_bad_slot(slots) == at
   }
 
   claim if fails { cells == old cells }
   claim if succeeds {
-    rows_are_repaired(meters, slots.size, old cells, cells, result)
+    rows_are_repaired(meters, slots.size, [], old cells, cells, result)
+  }
+
+  repair_with_exchanges(meters, slots, [], edit cells)
+}
+
+// Does the same as repair, given the records of meter exchanges in order of row, then column. Each
+// row starts with its meter in meters.
+export fn repair_with_exchanges(
+  meters: [Meter],
+  slots: [Slot],
+  exchanges: [Exchange],
+  edit cells: [Int],
+) -> Report fails Problem {
+  spec size_fits = cells.size == meters.size * slots.size
+  spec matrix_is_good =
+    size_fits and first_bad_meter(meters) is none and first_bad_slot(slots) is none
+
+  claim succeeds == (matrix_is_good and are_good(exchanges, meters.size, slots.size))
+  claim if fails :wrong_size { not size_fits }
+  claim if fails :bad_meter(at) { size_fits and first_bad_meter(meters) == at }
+  claim if fails :bad_slot(at) {
+    size_fits and first_bad_meter(meters) is none and first_bad_slot(slots) == at
+  }
+
+  claim if fails :bad_exchange(at) {
+    matrix_is_good
+      and 0 <= at < exchanges.size
+      and are_good(exchanges[..at], meters.size, slots.size)
+      and not are_good(exchanges[..=at], meters.size, slots.size)
+  }
+
+  claim if fails { cells == old cells }
+  claim if succeeds {
+    result.exchanges.size == exchanges.size
+      and rows_are_repaired(meters, slots.size, exchanges, old cells, cells, result)
   }
 
   width = slots.size
   if meters.size.checked_mul(width) != cells.size { fail :wrong_size }
   if meters.find_where(meter => not meter.is_valid()) is some(at) { fail :bad_meter(at) }
   if slots.find_where(slot => not slot.is_valid()) is some(at) { fail :bad_slot(at) }
+  if find_bad_exchange(exchanges, meters.size, width) is some(at) { fail :bad_exchange(at) }
 
   checked_slots = slots.map(slot => slot.checked())
 
   // If there's no memory for the report, that has to show before any row is overwritten.
-  var report = Report { verdicts: [], flags: [] }
+  var report = Report { verdicts: [], flags: [], exchanges: [] }
   report.verdicts.reserve(cells.size)
   report.flags.reserve(cells.size)
+  report.exchanges.reserve(exchanges.size)
 
   for at, meter in meters {
     // The rows above are repaired, and the rest are untouched.
-    invariant rows_are_repaired(meters[..at], width, old cells, cells, report)
+    invariant rows_are_repaired(meters[..at], width, exchanges, old cells, cells, report)
     invariant cells[at * width..] == (old cells)[at * width..]
 
     start = at * width
-    (verdicts, flags) =
-      row.repair(meter.register(), checked_slots, edit cells[start..start + width])
+    pending = exchanges[report.exchanges.size..]
+    own = pending[..pending.find_where(record => record.row > at) else pending.size]
+    (verdicts, flags, recorded) =
+      exchange.repair(meter.register(), own, checked_slots, edit cells[start..start + width])
     report.verdicts.append(verdicts)
     report.flags.append(flags)
+    report.exchanges.append(recorded)
   }
 
   report
+}
+
+fn find_bad_exchange(exchanges: [Exchange], rows: Size, width: Size) -> Int? {
+  claim (result is none) == are_good(exchanges, rows, width)
+  claim if result is some(at) {
+    0 <= at < exchanges.size
+      and are_good(exchanges[..at], rows, width)
+      and not are_good(exchanges[..=at], rows, width)
+  }
+
+  for at, record in exchanges {
+    invariant are_good(exchanges[..at], rows, width)
+
+    is_inside = 0 <= record.row < rows and 0 <= record.column < width
+    is_in_order =
+      at == 0 or (exchanges[at - 1].row, exchanges[at - 1].column) < (record.row, record.column)
+    if not (is_inside and is_in_order and record.new_meter.is_valid()) { return at }
+  }
+
+  none
 }
 
 fn Slot.is_valid(self) -> Bool {
@@ -93,25 +158,58 @@ fn Slot.checked(self) -> calendar.Slot {
   calendar.Slot { day: Day.all[@day], half_hour: @half_hour }
 }
 
+spec fn is_in_range(meter: Meter) -> Bool { 1 <= meter.digits <= 18 and meter.max_usage >= 1 }
+
+spec fn first_bad_meter(meters: [Meter]) -> Int? {
+  meters.find_where(meter => not is_in_range(meter))
+}
+
+spec fn first_bad_slot(slots: [Slot]) -> Int? {
+  slots.find_where(slot => not (slot.day < 4 and 0 <= slot.half_hour < 48))
+}
+
+spec fn are_good(exchanges: [Exchange], rows: Int, width: Int) -> Bool {
+  every at, record in exchanges {
+    0 <= record.row < rows
+      and 0 <= record.column < width
+      and is_in_range(record.new_meter)
+      and every before in 0..at {
+        earlier = exchanges[before]
+        earlier.row < record.row or (earlier.row == record.row and earlier.column < record.column)
+      }
+  }
+}
+
+// Returns where a row's records begin in the list.
+spec fn records_above(exchanges: [Exchange], at: Int) -> Int {
+  exchanges.find_where(record => record.row >= at) else exchanges.size
+}
+
 spec fn rows_are_repaired(
   meters: [Meter],
   width: Int,
+  exchanges: [Exchange],
   readings: [Int],
   usage: [Int],
   report: Report,
 ) -> Bool {
   report.verdicts.size == meters.size * width
     and report.flags.size == meters.size * width
+    and report.exchanges.size == records_above(exchanges, meters.size)
     and every at, meter in meters {
       (start, end) = (at * width, at * width + width)
+      (first, next) = (records_above(exchanges, at), records_above(exchanges, at + 1))
       meter.is_valid()
+        and 0 <= first <= next <= report.exchanges.size
         and 0 <= start <= end <= min(readings.size, usage.size)
-        and row.is_repaired(
+        and exchange.is_repaired(
           meter.register(),
+          exchanges[first..next],
           readings[start..end],
           usage[start..end],
           report.verdicts[start..end],
           report.flags[start..end],
+          report.exchanges[first..next],
         )
     }
 }

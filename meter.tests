@@ -88,6 +88,66 @@ test "a later batch may find that the reading which ended a bill was a stopped m
   expect first.sum() + (second[2..].sum() - first[2..].sum()) == 80
 }
 
+fn record(row: Int, column: Int, final_reading: Int = -1, first_reading: Int = -1) -> Exchange {
+  Exchange { row, column, final_reading, first_reading, new_meter: house }
+}
+
+test "a replacement in a gap is billed from its record, and guessed without one" {
+  readings = [9700, 9720, 9740, -1, -1, -1, -1, 40, 60]
+  var cells = readings[..] + readings
+  report = repair_with_exchanges([house; 2], weekdays(9), [record(1, 5, 9800, 0)], edit cells)
+  expect cells[..9] == [20, 20, 60, 60, 60, 60, 60, 20, 0]
+  expect cells[9..] == [20, 20, 20, 20, 20, 20, 20, 20, 0]
+
+  flags = [Flag.measured; 2][..] + [Flag.spread; 5] + [:measured, :closing]
+  opening = [Verdict.normal; 3][..] + [Verdict.missing; 4]
+  expect report.flags == flags + flags
+  expect report.verdicts == opening + [:rollover, :normal] + opening + [:normal, :normal]
+  expect report.exchanges == [ExchangeVerdicts { final_reading: :normal, first_reading: :normal }]
+}
+
+test "each record goes to its own row, and its verdicts come back in the list's order" {
+  var cells = [9980, 9990, 10].repeat(4)
+  exchanges = [record(0, 2, 5, -1), record(2, 0, 12_345, 100), record(2, 1, 7000, 3), record(3, 2)]
+  report = repair_with_exchanges([house; 4], weekdays(3), exchanges, edit cells)
+  expect cells == [10, 15, 0, 10, 20, 0, 7, 7, 0, 10, 10, 0]
+  expect report.exchanges.map(judged => "{judged.final_reading.name}/{judged.first_reading.name}")
+    == ["rollover/missing", "rejected/normal", "reset/normal", "missing/missing"]
+}
+
+test "a batch with a bad record is refused untouched, and the first is named after other problems" {
+  (exchanges, bad): (List<Exchange>, Int) = each(
+    ([record(2, 0)], 0),
+    ([record(-1, 0)], 0),
+    ([record(0, 6)], 0),
+    ([record(0, -1)], 0),
+    ([Exchange { ..record(0, 3), new_meter: Meter { ..house, digits: 19 } }], 0),
+    ([Exchange { ..record(0, 3), new_meter: Meter { ..house, max_usage: 0 } }], 0),
+    ([record(0, 3), record(0, 3)], 1),
+    ([record(1, 2), record(0, 4)], 1),
+    ([record(0, 1), record(0, 4), record(0, 2), record(5, 0)], 2),
+  )
+
+  readings = List.filled_by(12, at => 100 + at)
+  var cells = copy readings
+  expect repair_with_exchanges(
+    [house; 2],
+    weekdays(6),
+    exchanges,
+    edit cells,
+  ) fails Problem.bad_exchange(bad)
+
+  slots = weekdays(5) + [slot(:weekday, 48)]
+  expect repair_with_exchanges([house; 2], slots, exchanges, edit cells) fails :bad_slot(5)
+  expect cells == readings
+}
+
+test "a later row's record may have an earlier column" {
+  var cells = List.filled(12, 100)
+  report = repair_with_exchanges([house; 2], weekdays(6), [record(0, 4), record(1, 2)], edit cells)
+  expect report.exchanges.size == 2
+}
+
 type Episode = working | flat_out | idle | silent | stuck | noisy | sending(Int) | nines | replaced
 
 // Returns what a meter sends as it goes through the episodes, each of a random length.

@@ -72,6 +72,90 @@ spec fn with_ends<T: Exact>(items: [T], first: T?, final: T?) -> [T] {
   if final is some(item) { begun + [item] } else { begun }
 }
 
+// Reads back the verdicts of the meter that follows the first `at` exchanges.
+spec fn Stint.verdicts(
+  self,
+  at: Int,
+  verdicts: [Verdict],
+  recorded: [ExchangeVerdicts],
+) -> [Verdict] {
+  require @to <= verdicts.size
+
+  with_ends(
+    verdicts[@from..@to],
+    recorded.get(at - 1)?.first_reading,
+    recorded.get(at)?.final_reading,
+  )
+}
+
+// Says that a row's usage in this stint is what's promised of one meter's, given its verdicts.
+spec fn Stint.is_converted(
+  self,
+  readings: [Int],
+  own_verdicts: [Verdict],
+  row_has_evidence: Bool,
+  usage: [Int],
+  flags: [Flag],
+) -> Bool {
+  is_removed = @final_reading is not none
+  @to <= min(readings.size, min(usage.size, flags.size))
+    and row.is_converted(
+      @register,
+      with_ends(readings[@from..@to], @first_reading, @final_reading),
+      @recorded(),
+      own_verdicts,
+      row_has_evidence,
+      if is_removed { usage[@from..@to] + [0] } else { usage[@from..@to] },
+      if is_removed { flags[@from..@to] + [Flag.closing] } else { flags[@from..@to] },
+    )
+}
+
+spec fn Stint.is_assessed(self, readings: [Int], own_verdicts: [Verdict]) -> Bool {
+  @to <= readings.size
+    and row.is_assessed(
+      @register,
+      with_ends(readings[@from..@to], @first_reading, @final_reading),
+      @recorded(),
+      own_verdicts,
+    )
+}
+
+// All that NOTES.md promises of one row.
+pub spec fn is_repaired(
+  given: Register,
+  exchanges: [Exchange],
+  readings: [Int],
+  usage: [Int],
+  verdicts: [Verdict],
+  flags: [Flag],
+  recorded: [ExchangeVerdicts],
+) -> Bool {
+  if exchanges.is_empty() {
+    return row.is_repaired(given, readings, usage, verdicts, flags)
+  }
+
+  width = readings.size
+  if not (fit_row(exchanges, width) and width <= Size.largest() and verdicts.size == width) {
+    return false
+  }
+
+  row_has_evidence = any at in 0..=exchanges.size {
+    own = stint_at(given, exchanges, width, at).verdicts(at, verdicts, recorded)
+    row.has_evidence(own, own.size)
+  }
+
+  every exchange in exchanges {
+    verdicts[exchange.column]
+      == if readings[exchange.column] == no_reading { :missing } else { :superseded }
+  }
+    and every at in 0..=exchanges.size {
+      stint = stint_at(given, exchanges, width, at)
+      own = stint.verdicts(at, verdicts, recorded)
+      stint.is_assessed(readings, own)
+        and stint.is_converted(readings, own, row_has_evidence, usage, flags)
+    }
+}
+
 // Replaces each reading with the usage in the half hour that it begins.
 pub fn repair(
   given: Register,
@@ -81,6 +165,16 @@ pub fn repair(
 ) -> (List<Verdict>, List<Flag>, List<ExchangeVerdicts>) {
   require cells.size == slots.size
   proved require fit_row(exchanges, cells.size)
+  claim result.0.size == cells.size
+    and result.1.size == cells.size
+    and result.2.size == exchanges.size
+  claim is_repaired(given, exchanges, old cells, cells, result.0, result.1, result.2)
+
+  // Most rows have one meter, whose readings needn't be copied.
+  if exchanges.is_empty() {
+    (verdicts, flags) = row.repair(given, slots, edit cells)
+    return (verdicts, flags, [])
+  }
 
   stints = List.filled_by(exchanges.size + 1, at => stint_at(given, exchanges, slots.size, at))
   (by_meter, pattern) = assess(stints, slots, cells)
