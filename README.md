@@ -1,6 +1,6 @@
 # meter
 
-A library for C that turns cumulative electricity meter readings into half-hourly usage, in place. It tells rollovers from resets and nonsense, spreads the energy of a gap by that meter's usual day, and flags each estimate.
+A library for C that turns cumulative electricity meter readings into half-hourly usage, in place. It tells rollovers from resets and nonsense, spreads the energy of a gap by that meter's usual day, bills a meter exchange from the fitter's record, and flags each estimate.
 
 ## Build it and run the demo
 
@@ -15,6 +15,7 @@ A library for C that turns cumulative electricity meter readings into half-hourl
     spike     10   15s  15s  10   10   10   total 70
     gap       10   33s  34s  33s  10   24p  total 144
     stuck     40   40s  40s  40s  40   40   total 240
+    exchange  40   40   30   40   40   40   total 230
 
 ## Calling it
 
@@ -24,13 +25,13 @@ A library for C that turns cumulative electricity meter readings into half-hourl
 - **slots**, one for each column: the kind of day (`meter_Day_weekday`, `_saturday`, `_sunday` or `_holiday`) and the local half hour (0 to 47) when the reading was due. Columns are always 30 minutes apart, so when the clocks change, skip or repeat half hours.
 - **cells**, the `int64_t` readings, row after row, with `meter_no_reading` where one is missing.
 
-Each cell becomes the usage from its reading to the next, so a day takes 49 columns, and the last becomes 0. Keep the raw readings elsewhere. The result is a problem, or else a report with two matrices of the same shape, which you free with `meter_drop_Report`. `verdicts` says whether each reading was trusted (`normal`, `rollover`, `reset`) or not (`missing`, `rejected`, `stopped`). `flags` says where each usage came from:
+Each cell becomes the usage from its reading to the next, so a day takes 49 columns, and the last becomes 0. Keep the raw readings elsewhere. The result is a problem, or else a report with two matrices of the same shape, which you free with `meter_drop_Report`. `verdicts` says whether each reading was trusted (`normal`, `rollover`, `reset`) or not (`missing`, `rejected`, `stopped`, `superseded`). `flags` says where each usage came from:
 
 | Flag | The usage is |
 |-|-|
 | `measured` | the difference of trusted readings at its two ends |
 | `spread` | an estimated share of a gap whose total is exact |
-| `projected` | estimated from the usual day alone, across a reset or outside the trusted readings |
+| `projected` | estimated from the usual day alone, across a reset or outside a meter's trusted readings |
 | `unknown` | 0, since the row has nothing to estimate from |
 | `closing` | 0, in the last column |
 
@@ -43,6 +44,22 @@ The library keeps nothing between calls, and learns the usual day from the row i
 To keep totals exact from one batch to the next, end each bill at a trusted reading, and check that the next batch still trusts it. It may not, as when a meter that looked idle turns out to have been stuck, or stopped. Then go back to a reading that both batches trust, and bill the usage since then, less what you've already charged for it.
 
 Rows are independent, so you can split a batch by rows. A month for 400,000 meters, most of them faulty, took 29 s on one core.
+
+## Meter exchanges
+
+`meter_repair` has to guess each replacement from the readings, and one in a long gap can pass for a rollover. If you have the fitter's records, call `meter_repair_with_exchanges(meters, slots, exchanges, cells)`. Each row starts with its meter in **meters**, and one with no record gets the same answer from both calls. A `meter_Exchange` has:
+
+- `row` and `column`. The half hours before that column are the old meter's, and those from it on are the new one's. List the records in order of row, then column, with at most one for a cell.
+- `final_reading` and `first_reading`, the old and the new meter's at that column. Either may be `meter_no_reading`.
+- `new_meter`, with its `digits` and `max_usage`. **All of a row's meters count in one unit**, since the usual day is learned from all of them. A projection is cut to the maximum of the meter then in place.
+
+A record that's outside the matrix, out of range or out of order has the batch refused as `bad_exchange`, with its place in the list, from 0. Otherwise the report's `exchanges` has the verdicts of each record's two readings, in the list's order. The reading in the exchange's own cell could be either meter's, so it's `superseded`, or `missing`.
+
+Each meter's readings, with its recorded ones, are judged like a row of their own, so one meter's impossible step doesn't reject another's nines. But a recorded reading that its dial can show is always trusted, even 0 or all nines. If it's mistyped, an impossible jump between it and the meter's other trusted readings is a `reset`, and a possible one is billed.
+
+A final reading that repeats a standstill confirms it, so an empty house is measured as 0. Therefore **pass the final reading of a meter that was found stopped as `meter_no_reading`**. With no trusted final reading, the exchange ends a standstill as a reset does: its repeats are `stopped`, and it's projected.
+
+Pass a record with every batch that has its cell, even in the first or last column, numbered by that batch's own rows and columns.
 
 ## What's proved
 

@@ -15,6 +15,7 @@ replaced  20   20   26p  30   30   30   total 156
 spike     10   15s  15s  10   10   10   total 70
 gap       10   33s  34s  33s  10   24p  total 144
 stuck     40   40s  40s  40s  40   40   total 240
+exchange  40   40   30   40   40   40   total 230
 END
 
 compile refusal_test
@@ -26,3 +27,6 @@ dist/batch_test 400 366
 
 compile faults_test
 dist/faults_test 300
+
+compile exchange_test
+dist/exchange_test 200

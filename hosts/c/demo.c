@@ -1,9 +1,9 @@
-// Repairs a morning's readings from five meters, and prints their usage.
+// Repairs a morning's readings from six households, and prints their usage.
 #include "meter.h"
 #include <inttypes.h>
 #include <stdio.h>
 
-enum { ROWS = 5, COLUMNS = 7, NONE = meter_no_reading };
+enum { ROWS = 6, COLUMNS = 7, NONE = meter_no_reading };
 
 static const char marks[] = {
   [meter_Flag_measured] = ' ',
@@ -13,13 +13,23 @@ static const char marks[] = {
 };
 
 int main(void) {
-  const char *names[ROWS] = {"rollover", "replaced", "spike", "gap", "stuck"};
+  const char *names[ROWS] = {"rollover", "replaced", "spike", "gap", "stuck", "exchange"};
   int64_t cells[ROWS * COLUMNS] = {
     9950, 9970, 9990,   15,   40,   60,   80,
     5000, 5020, 5040,    3,   33,   63,   93,
      100,  110, 7777,  140,  150,  160,  170,
      100,  110, NONE, NONE,  210,  220, NONE,
      100,  140,  140,  140,  260,  300,  340,
+    4870, 4910, 4950, 4975,   45,   85,  125,
+  };
+
+  // At 08:30, a fitter took out the last row's meter at 4980, and put in one that showed 5.
+  meter_Exchange exchange = {
+    .row = 5,
+    .column = 3,
+    .final_reading = 4980,
+    .first_reading = 5,
+    .new_meter = {.digits = 5, .max_usage = 100},
   };
 
   meter_Meter meters[ROWS];
@@ -30,9 +40,9 @@ int main(void) {
     slots[column] = (meter_Slot){.day = meter_Day_weekday, .half_hour = 14 + column};
   }
 
-  meter_ReportOrProblem result = meter_repair((meter_MeterSlice){meters, ROWS},
-                                              (meter_SlotSlice){slots, COLUMNS},
-                                              (meter_MutableIntSlice){cells, ROWS * COLUMNS});
+  meter_ReportOrProblem result = meter_repair_with_exchanges(
+    (meter_MeterSlice){meters, ROWS}, (meter_SlotSlice){slots, COLUMNS},
+    (meter_ExchangeSlice){&exchange, 1}, (meter_MutableIntSlice){cells, ROWS * COLUMNS});
   if (result.kind == meter_ReportOrProblem_failed) {
     fprintf(stderr, "the batch was refused, with problem %d\n", result.failed.kind);
     return 1;

@@ -35,6 +35,18 @@ static int slot_outcome(meter_Day day, int64_t half_hour) {
   return outcome(good_meter, (meter_Slot){.day = day, .half_hour = half_hour}, 6);
 }
 
+static void test_bad_exchange(void) {
+  meter_Slot slots[] = {good_slot, good_slot};
+  meter_Exchange record = {.row = 0, .column = 1, .new_meter = good_meter};
+  meter_Exchange twice[] = {record, record};
+  int64_t cells[] = {10, 13};
+  meter_ReportOrProblem result = meter_repair_with_exchanges(
+    (meter_MeterSlice){&good_meter, 1}, (meter_SlotSlice){slots, 2},
+    (meter_ExchangeSlice){twice, 2}, (meter_MutableIntSlice){cells, 2});
+  assert(result.kind == meter_ReportOrProblem_failed && cells[0] == 10 && cells[1] == 13);
+  assert(result.failed.kind == meter_Problem_bad_exchange && result.failed.bad_exchange == 1);
+}
+
 // The report is the only memory that grows with the number of rows.
 static void test_no_room_for_report(void) {
   enum { ROWS = 10000, COLUMNS = 49 };
@@ -70,6 +82,7 @@ static void test_batches_on_one_heap(void) {
 }
 
 int main(void) {
+  test_bad_exchange();
   test_no_room_for_report();
   test_batches_on_one_heap();
 
