@@ -253,3 +253,79 @@ test "a row with an impossible step is billed as though its nines hadn't arrived
     expect verdict == if readings[at] == nines { :rejected } else { expected.verdicts[at] }
   }
 }
+
+// What one of a household's meters goes through, and what the fitter writes down for it.
+data History { digits: Digits, max_usage: MaxUsage, episodes: Episodes, first: Entry, final: Entry }
+type Entry = as_sent | blank | zero | all_nines | mistyped | too_long
+type Episodes = List<Episode> where it.size <= 6
+type Histories = List<History> where 1 <= it.size <= 4
+
+fn History.meter(self) -> Meter { Meter { digits: @digits, max_usage: @max_usage } }
+
+// Returns the meter's readings, from its first recorded one to its final one.
+fn History.readings(self, edit rng: random.Rng) -> List<Int> {
+  var readings = readings_from(@meter(), @episodes, edit rng)
+  while readings.size < 2 { readings.push(-1) }
+  dial_size = 10.pow(@digits)
+  for (at, entry) in [(0, @first), (readings.size - 1, @final)] {
+    readings[at] = match entry {
+      :as_sent => readings[at]
+      :blank => -1
+      :zero => 0
+      :all_nines => dial_size - 1
+      :mistyped => rng.below(dial_size)
+      :too_long => dial_size
+    }
+  }
+
+  readings
+}
+
+// One meter's part of a row. Its verdicts include its recorded readings'.
+data Share { usage: List<Int>, flags: List<Flag>, verdicts: List<Verdict> }
+
+// Repairs a row that has these meters in turn, with an exchange at both ends of each.
+fn repair_in_turn(meters: [Meter], series: [List<Int>], exchange_cell: Int) -> List<Share> {
+  var cells: List<Int> = [exchange_cell], exchanges: List<Exchange> = [record(0, 0)]
+  for at, readings in series {
+    exchanges[at] = Exchange { ..exchanges[at], first_reading: readings[0], new_meter: meters[at] }
+    cells += readings[1..readings.size - 1] + [exchange_cell]
+    exchanges.push(record(0, cells.size - 1, readings[readings.size - 1]))
+  }
+
+  report = repair_with_exchanges([house], weekdays(cells.size), exchanges, edit cells)
+  List.filled_by(series.size, at => {
+    (from, to) = (exchanges[at].column, exchanges[at + 1].column)
+    (first, final) = (report.exchanges[at].first_reading, report.exchanges[at + 1].final_reading)
+    verdicts = [first][..] + report.verdicts[from + 1..to] + [final]
+    Share { usage: cells[from..to], flags: report.flags[from..to], verdicts }
+  })
+}
+
+fn Share.exact_total(self) -> i128 {
+  var total: i128 = 0
+  for at, flag in @flags {
+    if flag is :measured | :spread { total += @usage[at] }
+  }
+
+  total
+}
+
+test "a meter's verdicts and exact total owe nothing to the row's other meters, or an exchange's cell" (
+  histories: Histories,
+  exchange_cell: Int,
+  seed: u32,
+) {
+  var rng = random.new(seed)
+  meters = histories.map(history => history.meter())
+  series = histories.map(history => history.readings(edit rng))
+  for at, share in repair_in_turn(meters, series, exchange_cell) {
+    (meter, readings) = (meters[at], series[at])
+    alone = repair_in_turn([meter], [readings], -1)[0]
+    expect share.verdicts == alone.verdicts and share.exact_total() == alone.exact_total()
+    expect share.usage.all(amount => 0 <= amount <= meter.max_usage)
+    for end in [0, readings.size - 1] {
+      expect share.verdicts[end].is_trusted() == (0 <= readings[end] < 10.pow(meter.digits))
+    }
+  }
+}
