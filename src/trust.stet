@@ -55,6 +55,16 @@ spec fn are_in_order(runs: [Run]) -> Bool {
   }
 }
 
+spec fn begins_like(chain: [Run], runs: [Run]) -> Bool {
+  runs.is_empty()
+    or (chain.size > 0 and chain[0].first == runs[0].first and chain[0].value == runs[0].value)
+}
+
+spec fn ends_like(chain: [Run], runs: [Run]) -> Bool {
+  end = runs.last() else return true
+  chain.last() is some(run) and run.last == end.last and run.value == end.value
+}
+
 // Says that each reading that the dial can show could follow the last one that it can.
 pub spec fn only_has_gaps(register: Register, readings: [Int]) -> Bool {
   every to in 0..readings.size {
@@ -125,6 +135,9 @@ fn search(register: Register, readings: [Int], recorded: Recorded) -> List<Bool>
   chain = without_detours(register, live)
   var trusted = List.filled(readings.size, false)
   for at, run in chain {
+    invariant if recorded_runs.first and at > 0 { trusted[0] }
+    invariant if recorded_runs.final and at == chain.size { trusted[readings.size - 1] }
+
     is_stuck = chain.get(at + 1) is some(next) and was_stuck(register, readings, run, next)
     last = if is_stuck { run.first } else { run.last }
     for column in run.first..=last { trusted[column] = readings[column] == run.value }
@@ -154,14 +167,28 @@ fn is_clean(register: Register, readings: [Int]) -> Bool {
 
 fn find_runs(register: Register, readings: [Int]) -> List<Run> {
   claim are_within(register, result, readings.size) and are_in_order(result)
+  claim cover_ends(register, result, readings)
 
   var runs = List<Run>()
   for column, value in readings {
+    invariant cover_ends(register, runs, readings[..column])
+
     if not register.can_show(value) { continue }
     add_run(edit runs, Run { value, first: column, last: column, count: 1 })
   }
 
   runs
+}
+
+// Says that the reading at each end is in the run at that end, if the dial can show it.
+spec fn cover_ends(register: Register, runs: [Run], readings: [Int]) -> Bool {
+  if readings.is_empty() { return true }
+
+  end = readings.size - 1
+  covers_first = runs.first() is some(run) and run.first == 0 and run.value == readings[0]
+  covers_last = runs.last() is some(run) and run.last == end and run.value == readings[end]
+  (covers_first or not register.can_show(readings[0]))
+    and (covers_last or not register.can_show(readings[end]))
 }
 
 // Repeats of one value are one standstill, whatever was passed over between them.
@@ -243,9 +270,15 @@ spec fn are_open(chains: [OpenChain], run_count: Int) -> Bool {
   }
 }
 
+spec fn has_best_last(chains: [OpenChain]) -> Bool {
+  chains.last() is some(best) and every chain in chains { chain.score <= best.score }
+}
+
 fn best_chain(register: Register, runs: [Run], recorded: Recorded) -> List<Run> {
   proved require are_in_order(runs), every run in runs { run.is_on(register) }
   claim are_in_order(result) and every run in result { runs.has(run) }
+  claim if recorded.first { begins_like(result, runs) }
+  claim if recorded.final { ends_like(result, runs) }
 
   var predecessors = List<Int?>()
   var open = List<OpenChain>()  // The best is last.
@@ -255,8 +288,20 @@ fn best_chain(register: Register, runs: [Run], recorded: Recorded) -> List<Run> 
       if each is some(before) { 0 <= before < end }
     }
 
+    invariant at == 0 or has_best_last(open)
+    invariant if recorded.final and at > 0 and at == runs.size { open[open.size - 1].end == at - 1 }
+
+    // The best chain can pay for any link, so no other begins afresh.
+    invariant if recorded.first and at > 0 {
+      open[open.size - 1].score >= recorded_credit
+        and every end in 1..at { predecessors[end] is not none }
+    }
+
     var score = 0, predecessor: Int? = none
-    for chain in reverse open {
+    for place, chain in reverse open {
+      invariant place == open.size or score > open[open.size - 1].score - recorded_credit
+      invariant score == 0 or predecessor is not none
+
       if chain.score <= score { break }
       linked = chain.score - link_cost(register, runs[chain.end], runs[chain.end + 1..at], run)
       if linked > score { (score, predecessor) = (linked, chain.end) }
@@ -273,6 +318,11 @@ fn best_chain(register: Register, runs: [Run], recorded: Recorded) -> List<Run> 
       0 <= end < runs.size and every run in best { runs[end].last < run.first }
     }
 
+    invariant if recorded.first and next is none and runs.size > 0 { best.last() == runs[0] }
+    invariant if recorded.final and runs.size > 0 {
+      if best.is_empty() { next == runs.size - 1 } else { best[0] == runs[runs.size - 1] }
+    }
+
     decreases (next else -1) + 1
 
     best.push(runs[at])
@@ -285,19 +335,34 @@ fn best_chain(register: Register, runs: [Run], recorded: Recorded) -> List<Run> 
 
 fn keep_open(edit open: List<OpenChain>, chain: OpenChain) {
   proved require are_open(open, chain.end), chain.score <= max_credit * (chain.end + 1)
+  proved require open.is_empty() or has_best_last(open)
+
+  spec best = if (old open).last() is some(last) and last.score > chain.score {
+    last
+  } else {
+    chain
+  }
+
   claim are_open(open, chain.end + 1)
+  claim has_best_last(open) and open.last() == best
 
   open.insert(open.count(other => other.score <= chain.score), chain)
+  prove open.last() == best
 
   // The best chain can go on to any run by a reset, so one that's that far behind can't overtake
   // it.
   hopeless = open[open.size - 1].score - reset_cost - max_skip_cost
-  while open[0].score <= hopeless { _ = open.remove(0) }
+  while open[0].score <= hopeless {
+    invariant has_best_last(open) and open.last() == best
+
+    _ = open.remove(0)
+  }
 
   if open.size > max_open_chains {
-    // The chains end at different runs, so they can't all be among the newest.
-    proof if open.all(other => other.end > chain.end - newest_chains) {
-      pigeonhole_in_range(open, other => other.end, chain.end - newest_chains + 1, chain.end + 1)
+    // The chains end at different runs, so those below the best can't all be among the newest.
+    spec others = open[..open.size - 1]
+    proof if others.all(other => other.end > chain.end - newest_chains) {
+      pigeonhole_in_range(others, other => other.end, chain.end - newest_chains + 1, chain.end + 1)
     }
 
     worst_old = open.find_where(other => other.end <= chain.end - newest_chains)
@@ -311,9 +376,13 @@ fn keep_open(edit open: List<OpenChain>, chain: OpenChain) {
 fn without_strays(register: Register, readings: [Int], chain: [Run]) -> List<Run> {
   proved require are_within(register, chain, readings.size), are_in_order(chain)
   claim are_within(register, result, readings.size) and are_in_order(result)
+  claim begins_like(result, chain) and ends_like(result, chain)
 
   var kept = List<Run>()
   for at, run in chain {
+    invariant if at == 0 { kept.is_empty() } else { begins_like(kept, chain) }
+    invariant at < chain.size or ends_like(kept, chain)
+
     if kept.last() is some(last)
         and chain.get(at + 1) is some(next)
         and is_stray(register, readings, last, run, next) {
@@ -353,10 +422,17 @@ fn has_burst(register: Register, readings: [Int], from: Run, to: Run) -> Bool {
 // zero.
 fn without_dead_zeros(register: Register, chain: [Run], recorded: Recorded) -> List<Run> {
   proved require are_in_order(chain), every run in chain { run.is_on(register) }
-  claim are_in_order(result) and every run in result { chain.has(run) }
+  claim are_in_order(result) and are_within(register, result, end_of(chain))
+  claim recorded.first or every run in result { chain.has(run) }
+  claim if recorded.first { begins_like(result, chain) }
+  claim if recorded.final { ends_like(result, chain) }
 
   var kept = List<Run>()
   for at, run in chain {
+    invariant are_in_order(kept) and are_within(register, kept, end_of(chain[..at]))
+    invariant if at == 0 { kept.is_empty() } else { not recorded.first or begins_like(kept, chain) }
+    invariant if recorded.final and at == chain.size { ends_like(kept, chain) }
+
     is_dead = run.value == 0 and match chain.get(at + 1) {
       some(next) => not can_follow(register, run, next)
       none => not recorded.final and kept.last() is some(last) and is_reset(register, last, run)
@@ -378,13 +454,18 @@ fn without_dead_zeros(register: Register, chain: [Run], recorded: Recorded) -> L
 fn without_detours(register: Register, chain: [Run]) -> List<Run> {
   proved require are_in_order(chain), every run in chain { run.is_on(register) }
   claim are_in_order(result) and are_within(register, result, end_of(chain))
+  claim begins_like(result, chain) and ends_like(result, chain)
 
   var kept = List<Run>(), departures = List<Departure>()
-  for run in chain {
-    invariant every each in departures { each.is_on(register) }
+  for at, run in chain {
+    invariant every each in departures { each.is_on(register) and each.kept_size > 0 }
+    invariant if at == 0 { kept.is_empty() } else { begins_like(kept, chain) }
+    invariant ends_like(kept, chain[..at])
 
     // Detours may be nested, so the end of one can be the end of another too.
     while kept.last() is some(last) and is_jump(register, last, run) {
+      invariant if at == 0 { kept.is_empty() } else { begins_like(kept, chain) }
+      invariant every each in departures { each.is_on(register) and each.kept_size > 0 }
       decreases departures.size
 
       departures.retain(each => run.first - each.left.last <= max_detour)

@@ -40,6 +40,9 @@ pub data Recorded { first: Bool = false, final: Bool = false }
 
 // Says whether a position, among size of them, is at a recorded end.
 pub fn Recorded.covers(self, at: Int, size: Size) -> Bool {
+  // Other claims rely on this meaning.
+  claim result == ((at == 0 and @first) or (at + 1 == size and @final))
+
   (@first and at == 0) or (@final and at == size - 1)
 }
 
@@ -52,7 +55,7 @@ pub spec fn is_span(verdicts: [Verdict], from: Int, to: Int) -> Bool {
 }
 
 // Says that a reading is taken as what the register showed, even if it had stopped counting.
-pub spec fn Verdict.is_accepted(self) -> Bool { self is not :missing | :rejected }
+pub spec fn Verdict.is_accepted(self) -> Bool { self is not :missing | :rejected | :superseded }
 
 // Says that from and to are trusted or stopped readings, with no other between them.
 pub spec fn is_step(verdicts: [Verdict], from: Int, to: Int) -> Bool {
