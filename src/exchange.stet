@@ -51,6 +51,17 @@ fn stint_at(given: Register, exchanges: [Exchange], width: Size, at: Int) -> Sti
   }
 }
 
+// Says that the stints follow one another across the row, with an exchange between each two.
+spec fn fill_row(stints: [Stint], width: Int) -> Bool {
+  stints.size > 0 and every at, stint in stints {
+    (stint.first_reading is none) == (at == 0)
+      and (stint.final_reading is none) == (at == stints.size - 1)
+      and stint.from == (if at == 0 { 0 } else { stints[at - 1].to })
+      and (if stint.final_reading is none { stint.to == width } else { stint.to < width })
+      and every before in 0..at { stints[before].to <= stint.from }
+  }
+}
+
 fn Stint.recorded(self) -> Recorded {
   Recorded { first: @first_reading is not none, final: @final_reading is not none }
 }
@@ -180,13 +191,32 @@ pub fn repair(
   (by_meter, pattern) = assess(stints, slots, cells)
   verdicts = cell_verdicts(stints, by_meter, cells)
   flags = convert(stints, slots, by_meter, pattern, edit cells)
-  (verdicts, flags, exchange_verdicts(by_meter))
+  recorded = exchange_verdicts(by_meter)
+  prove every at, stint in stints { stint.verdicts(at, verdicts, recorded) == by_meter[at] }
+  (verdicts, flags, recorded)
+}
+
+spec fn are_assessed(stints: [Stint], readings: [Int], by_meter: [List<Verdict>]) -> Bool {
+  by_meter.size == stints.size
+    and every at, stint in stints { stint.is_assessed(readings, by_meter[at]) }
+}
+
+spec fn have_evidence(by_meter: [List<Verdict>]) -> Bool {
+  any verdicts in by_meter { row.has_evidence(verdicts, verdicts.size) }
 }
 
 // Returns the verdicts of each meter's readings, and the usual day that they all teach.
 fn assess(stints: [Stint], slots: [Slot], cells: [Int]) -> (List<List<Verdict>>, Pattern) {
+  proved require fill_row(stints, cells.size), cells.size == slots.size
+  claim are_assessed(stints, cells, result.0)
+  claim result.1.is_empty() == not have_evidence(result.0)
+
   var by_meter = List<List<Verdict>>(), pattern = Pattern()
-  for stint in stints {
+  for at, stint in stints {
+    invariant are_assessed(stints[..at], cells, by_meter)
+    invariant pattern.is_empty() == not have_evidence(by_meter)
+    invariant at == stints.size or pattern.half_hours_seen() <= stints[at].from
+
     readings = stint.readings(cells)
     verdicts = row.assess(stint.register, readings, stint.recorded())
     own_slots = slots[stint.from..stint.from + readings.size]
@@ -197,9 +227,34 @@ fn assess(stints: [Stint], slots: [Slot], cells: [Int]) -> (List<List<Verdict>>,
   (by_meter, pattern)
 }
 
+// Says that this stint's cells have its meter's verdicts, apart from the exchange's own cell.
+spec fn Stint.is_reported(
+  self,
+  own_verdicts: [Verdict],
+  readings: [Int],
+  verdicts: [Verdict],
+) -> Bool {
+  @to <= min(readings.size, verdicts.size)
+    and @to - @from <= own_verdicts.size
+    and every column in @from..@to {
+      if column == @from and @first_reading is not none {
+        verdicts[column] == if readings[column] == no_reading { :missing } else { :superseded }
+      } else {
+        verdicts[column] == own_verdicts[column - @from]
+      }
+    }
+}
+
 fn cell_verdicts(stints: [Stint], by_meter: [List<Verdict>], cells: [Int]) -> List<Verdict> {
+  proved require fill_row(stints, cells.size), are_assessed(stints, cells, by_meter)
+  claim result.size == cells.size
+  claim every at, stint in stints { stint.is_reported(by_meter[at], cells, result) }
+
   var verdicts = List<Verdict>()
   for at, stint in stints {
+    invariant verdicts.size == if at == 0 { 0 } else { stints[at - 1].to }
+    invariant every done in 0..at { stints[done].is_reported(by_meter[done], cells, verdicts) }
+
     verdicts.extend(by_meter[at][..stint.to - stint.from])
     if at > 0 {
       verdicts[stint.from] = if cells[stint.from] == no_reading { :missing } else { :superseded }
@@ -210,6 +265,8 @@ fn cell_verdicts(stints: [Stint], by_meter: [List<Verdict>], cells: [Int]) -> Li
 }
 
 fn exchange_verdicts(by_meter: [List<Verdict>]) -> List<ExchangeVerdicts> {
+  proved require by_meter.size > 0, every verdicts in by_meter { verdicts.size > 0 }
+
   List.filled_by(by_meter.size - 1, at => {
     removed = by_meter[at]
     ExchangeVerdicts {
@@ -226,16 +283,60 @@ fn convert(
   pattern: Pattern,
   edit cells: [Int],
 ) -> List<Flag> {
+  spec row_has_evidence = have_evidence(by_meter)
+
+  proved require fill_row(stints, cells.size), cells.size == slots.size
+  proved require are_assessed(stints, cells, by_meter), pattern.is_empty() == not row_has_evidence
+  claim result.size == cells.size
+  claim every at, stint in stints {
+    stint.is_converted(old cells, by_meter[at], row_has_evidence, cells, result)
+  }
+
   var flags = List<Flag>()
   for at, stint in stints {
+    // The earlier meters' cells hold usage, and the rest still hold readings.
+    invariant flags.size == if at == 0 { 0 } else { stints[at - 1].to }
+    invariant cells[flags.size..] == (old cells)[flags.size..]
+    invariant every done in 0..at {
+      stints[done].is_converted(old cells, by_meter[done], row_has_evidence, cells, flags)
+    }
+
     var usage = stint.readings(cells)
     own_slots = slots[stint.from..stint.from + usage.size]
     own_flags = row.convert(stint.register, own_slots, by_meter[at], pattern, edit usage)
 
     // This leaves out a final reading's closing 0, since that half hour is the next meter's.
     size = stint.to - stint.from
+    spec (cells_before, flags_before) = (cells, flags)
     cells[stint.from..stint.to].copy_from(usage[..size])
     flags.extend(own_flags[..size])
+    prove every done in stints[..at] {
+      cells[done.from..done.to] == cells_before[done.from..done.to]
+        and flags[done.from..done.to] == flags_before[done.from..done.to]
+    }
+
+    prove every done in 0..at {
+      stints[done].is_converted(old cells, by_meter[done], row_has_evidence, cells, flags)
+    }
+
+    prove cells_before[stint.from..stint.to] == (old cells)[stint.from..stint.to]
+    prove if stint.final_reading is none {
+      cells[stint.from..stint.to] == usage and flags[stint.from..stint.to] == own_flags
+    } else {
+      cells[stint.from..stint.to] + [0] == usage
+        and flags[stint.from..stint.to] + [Flag.closing] == own_flags
+    }
+
+    prove row.is_converted(
+      stint.register,
+      with_ends((old cells)[stint.from..stint.to], stint.first_reading, stint.final_reading),
+      stint.recorded(),
+      by_meter[at],
+      row_has_evidence,
+      usage,
+      own_flags,
+    )
+    prove stint.is_converted(old cells, by_meter[at], row_has_evidence, cells, flags)
   }
 
   flags
