@@ -40,6 +40,22 @@ data Stint { register: Register, from: Size, to: Size, first_reading: Int?, fina
 fn stint_at(given: Register, exchanges: [Exchange], width: Size, at: Int) -> Stint {
   proved require fit_row(exchanges, width), 0 <= at <= exchanges.size
 
+  // Other claims rely on this meaning.
+  claim if at == 0 {
+    result.register == given and result.from == 0 and result.first_reading is none
+  } else {
+    Exchange { column, first_reading, new_meter, .. } = exchanges[at - 1]
+    result.register == new_meter.register()
+      and result.from == column
+      and result.first_reading == first_reading
+  }
+
+  claim if at == exchanges.size {
+    result.to == width and result.final_reading is none
+  } else {
+    result.to == exchanges[at].column and result.final_reading == exchanges[at].final_reading
+  }
+
   fitting = exchanges.get(at - 1)
   removal = exchanges.get(at)
   Stint {
@@ -63,6 +79,8 @@ spec fn fill_row(stints: [Stint], width: Int) -> Bool {
 }
 
 fn Stint.recorded(self) -> Recorded {
+  claim result.first != (@first_reading is none) and result.final != (@final_reading is none)
+
   Recorded { first: @first_reading is not none, final: @final_reading is not none }
 }
 
@@ -213,8 +231,6 @@ fn assess(stints: [Stint], slots: [Slot], cells: [Int]) -> (List<List<Verdict>>,
 
   var by_meter = List<List<Verdict>>(), pattern = Pattern()
   for at, stint in stints {
-    invariant are_assessed(stints[..at], cells, by_meter)
-    invariant pattern.is_empty() == not have_evidence(by_meter)
     invariant at == stints.size or pattern.half_hours_seen() <= stints[at].from
 
     readings = stint.readings(cells)
@@ -301,25 +317,16 @@ fn convert(
       stints[done].is_converted(old cells, by_meter[done], row_has_evidence, cells, flags)
     }
 
+    prove cells[stint.from..stint.to] == (old cells)[stint.from..stint.to]
     var usage = stint.readings(cells)
     own_slots = slots[stint.from..stint.from + usage.size]
     own_flags = row.convert(stint.register, own_slots, by_meter[at], pattern, edit usage)
 
     // This leaves out a final reading's closing 0, since that half hour is the next meter's.
     size = stint.to - stint.from
-    spec (cells_before, flags_before) = (cells, flags)
     cells[stint.from..stint.to].copy_from(usage[..size])
     flags.extend(own_flags[..size])
-    prove every done in stints[..at] {
-      cells[done.from..done.to] == cells_before[done.from..done.to]
-        and flags[done.from..done.to] == flags_before[done.from..done.to]
-    }
 
-    prove every done in 0..at {
-      stints[done].is_converted(old cells, by_meter[done], row_has_evidence, cells, flags)
-    }
-
-    prove cells_before[stint.from..stint.to] == (old cells)[stint.from..stint.to]
     prove if stint.final_reading is none {
       cells[stint.from..stint.to] == usage and flags[stint.from..stint.to] == own_flags
     } else {
@@ -336,7 +343,6 @@ fn convert(
       usage,
       own_flags,
     )
-    prove stint.is_converted(old cells, by_meter[at], row_has_evidence, cells, flags)
   }
 
   flags

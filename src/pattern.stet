@@ -98,6 +98,12 @@ pub fn Pattern.weights(self, slots: [Slot]) -> List<u32> {
   means = slots.map(slot => @usual(slot))
   var peak: i128 = 1
   for mean in means { peak = max(peak, mean) }
+
+  // This keeps each weight within a u32.
+  prove every mean in means {
+    0 <= mean <= peak and mean * peak_weight / peak <= peak_weight
+  }
+
   means.map(mean => max(u32(mean * peak_weight / peak), 1))
 }
 

@@ -270,7 +270,6 @@ pub fn learn(
   for to in 1..readings.size {
     invariant 0 <= from < to and every at in from + 1..to { not verdicts[at].is_trusted() }
     invariant from == 0 or ends_stretch(verdicts, from)
-    invariant pattern.half_hours_seen() <= (old pattern).half_hours_seen() + from
 
     // Every exact total is observed, which is what tells projected usage from unknown.
     invariant pattern.is_empty() == ((old pattern).is_empty() and not has_evidence(verdicts, to))

@@ -171,8 +171,6 @@ fn find_runs(register: Register, readings: [Int]) -> List<Run> {
 
   var runs = List<Run>()
   for column, value in readings {
-    invariant cover_ends(register, runs, readings[..column])
-
     if not register.can_show(value) { continue }
     add_run(edit runs, Run { value, first: column, last: column, count: 1 })
   }
@@ -289,7 +287,6 @@ fn best_chain(register: Register, runs: [Run], recorded: Recorded) -> List<Run> 
     }
 
     invariant at == 0 or has_best_last(open)
-    invariant if recorded.final and at > 0 and at == runs.size { open[open.size - 1].end == at - 1 }
 
     // The best chain can pay for any link, so no other begins afresh.
     invariant if recorded.first and at > 0 {
@@ -352,11 +349,7 @@ fn keep_open(edit open: List<OpenChain>, chain: OpenChain) {
   // The best chain can go on to any run by a reset, so one that's that far behind can't overtake
   // it.
   hopeless = open[open.size - 1].score - reset_cost - max_skip_cost
-  while open[0].score <= hopeless {
-    invariant has_best_last(open) and open.last() == best
-
-    _ = open.remove(0)
-  }
+  while open[0].score <= hopeless { _ = open.remove(0) }
 
   if open.size > max_open_chains {
     // The chains end at different runs, so those below the best can't all be among the newest.
@@ -380,9 +373,6 @@ fn without_strays(register: Register, readings: [Int], chain: [Run]) -> List<Run
 
   var kept = List<Run>()
   for at, run in chain {
-    invariant if at == 0 { kept.is_empty() } else { begins_like(kept, chain) }
-    invariant at < chain.size or ends_like(kept, chain)
-
     if kept.last() is some(last)
         and chain.get(at + 1) is some(next)
         and is_stray(register, readings, last, run, next) {
@@ -429,10 +419,6 @@ fn without_dead_zeros(register: Register, chain: [Run], recorded: Recorded) -> L
 
   var kept = List<Run>()
   for at, run in chain {
-    invariant are_in_order(kept) and are_within(register, kept, end_of(chain[..at]))
-    invariant if at == 0 { kept.is_empty() } else { not recorded.first or begins_like(kept, chain) }
-    invariant if recorded.final and at == chain.size { ends_like(kept, chain) }
-
     is_dead = run.value == 0 and match chain.get(at + 1) {
       some(next) => not can_follow(register, run, next)
       none => not recorded.final and kept.last() is some(last) and is_reset(register, last, run)
@@ -458,14 +444,12 @@ fn without_detours(register: Register, chain: [Run]) -> List<Run> {
 
   var kept = List<Run>(), departures = List<Departure>()
   for at, run in chain {
+    // No detour takes the first run with it.
     invariant every each in departures { each.is_on(register) and each.kept_size > 0 }
-    invariant if at == 0 { kept.is_empty() } else { begins_like(kept, chain) }
-    invariant ends_like(kept, chain[..at])
 
     // Detours may be nested, so the end of one can be the end of another too.
     while kept.last() is some(last) and is_jump(register, last, run) {
       invariant if at == 0 { kept.is_empty() } else { begins_like(kept, chain) }
-      invariant every each in departures { each.is_on(register) and each.kept_size > 0 }
       decreases departures.size
 
       departures.retain(each => run.first - each.left.last <= max_detour)
