@@ -27,7 +27,7 @@
 - A few lone readings that agree are billed, so two nonsense values can set a silent row's usage. The report shows it as a row with nothing `measured`.
 - A batch that runs out of memory needn't be left unchanged, so the caller has to reload its readings.
 - A reset needs a recorded reading or about three agreeing ones on each side, and more if there's nonsense between them. Fewer are rejected, so a replacement at the very end of a batch only shows in the next one.
-- A few readings that a burst of nonsense cuts off at either end of a row are rejected with it. Five rising readings that continue the count are enough to be kept. Unbroken repeats of one value count as at most three, however long they last.
+- A few readings that a burst of nonsense cuts off at either end of a row are rejected with it. Five rising readings that continue the count are enough to be kept, or three if a recorded reading is at the burst's other end. Unbroken repeats of one value count as at most three, however long they last.
 - A lone reading with a reset on one side, and three or more nonsense readings on the other, is rejected with them. Nonsense nearer than that to a good reading is trusted if the meter could have sent it.
 - Zeros are rejected as a dead meter's if the next trusted reading isn't a possible step from them, or if they follow a reset and end the row. A new meter that stays at 0 to the end of the batch is therefore projected, and not measured. Four true readings outweigh the zeros around them.
 - Other repeats are measured as no usage, unless the register then has to catch up, or is reset. That includes a standstill that a reset begins, a row of nothing but zeros, and zeros that a count near 0, or a gap, leads on from. Nonsense among repeats doesn't end the standstill.
@@ -43,7 +43,7 @@
 - A share of a gap that would be over the maximum goes to the gap's other half hours, in proportion.
 - The rules above apply to each of a row's meters by itself, with its recorded readings at its ends.
 - A recorded first reading of 0 doesn't vouch for zeros that are sent after it, and a recorded reading of all nines doesn't vouch for a faulty meter's other nines. An impossible step to or from a recorded reading makes a meter faulty, like any other.
-- A mistyped record is billed if the meter could have reached it, as over a gap or a standstill. One that's only a little out costs the sent reading or two beside it, and isn't a reset.
+- A mistyped record is billed if the meter could have reached it, as over a gap or a standstill. One that's only a little out may cost a sent reading or two beside it, and then isn't a reset.
 - A replacement with no record is guessed from the readings. These are billed too high, and each has a `reset` to check:
   - another meter's readings over a replacement, or for more than a week;
   - another meter's whose count is within one maximum of this one's, or nearer than what's used meanwhile;

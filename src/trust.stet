@@ -28,6 +28,10 @@ const max_skip_cost = 5 * reading_credit - 1
 const recorded_credit = max_skip_cost + reset_cost + 1
 const max_credit = max(recorded_credit, max_credited_repeats * reading_credit)
 
+// So if a burst cuts readings off from a record, it's they that would be dropped. Three that agree
+// with the record are enough to keep them.
+const max_skip_cost_to_record = 3 * reading_credit - 1
+
 // Only this many chains are kept open, so that a long burst of nonsense takes linear time. The
 // newest are always among them, or a series that resumes could be dropped before it earned
 // anything.
@@ -234,7 +238,13 @@ fn was_stuck(register: Register, readings: [Int], from: Run, to: Run) -> Bool {
 }
 
 // Returns the cost of trusting two runs and none of those between them.
-fn link_cost(register: Register, from: Run, skipped: [Run], to: Run) -> Int {
+fn link_cost(
+  register: Register,
+  from: Run,
+  skipped: [Run],
+  to: Run,
+  has_record: Bool = false,
+) -> Int {
   proved require from.is_on(register), to.is_on(register)
   proved require every run in skipped { run.is_on(register) }
   claim 0 <= result <= max_skip_cost + reset_cost
@@ -246,7 +256,8 @@ fn link_cost(register: Register, from: Run, skipped: [Run], to: Run) -> Int {
       or is_between(register, from, skipped[skipped.size - 1], to))
 
   // The more is skipped, the likelier it is that two values only agree by chance.
-  skip_cost = min(skipped.size * cost_per_skipped_run, max_skip_cost)
+  limit = if has_record { max_skip_cost_to_record } else { max_skip_cost }
+  skip_cost = min(skipped.size * cost_per_skipped_run, limit)
   if from.value == 0 and to.value == 0 { return skip_cost + repeated_zero_cost }
   if can_follow(register, from, to) and not makes_time { return skip_cost }
   skip_cost + if can_rise(register, from, to) { catch_up_cost } else { reset_cost }
@@ -294,18 +305,21 @@ fn best_chain(register: Register, runs: [Run], recorded: Recorded) -> List<Run> 
         and every end in 1..at { predecessors[end] is not none }
     }
 
+    is_recorded = recorded.covers(at, runs.size)
     var score = 0, predecessor: Int? = none
     for place, chain in reverse open {
       invariant place == open.size or score > open[open.size - 1].score - recorded_credit
       invariant score == 0 or predecessor is not none
 
       if chain.score <= score { break }
-      linked = chain.score - link_cost(register, runs[chain.end], runs[chain.end + 1..at], run)
+      has_record = is_recorded or (recorded.first and chain.end == 0)
+      skipped = runs[chain.end + 1..at]
+      linked = chain.score - link_cost(register, runs[chain.end], skipped, run, has_record)
       if linked > score { (score, predecessor) = (linked, chain.end) }
     }
 
     predecessors.push(predecessor)
-    credit = if recorded.covers(at, runs.size) { recorded_credit } else { run.credit() }
+    credit = if is_recorded { recorded_credit } else { run.credit() }
     keep_open(edit open, OpenChain { end: at, score: score + credit })
   }
 

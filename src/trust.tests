@@ -179,6 +179,14 @@ test "a recorded reading is kept beyond any burst of nonsense" {
   expect drawn([5000][..] + noise + rising(5100, 5), fitted) == "T{".".repeat(100)}TTTTT"
 }
 
+test "three readings that agree with a record are kept beyond any burst of nonsense" {
+  noise = List.filled_by(100, at => 3000 - at)
+  dots = ".".repeat(100)
+  expect drawn(List.filled(3, 5000) + noise + [5000], removed) == "TTT{dots}T"
+  expect drawn([5000][..] + noise + rising(5100, 3), fitted) == "T{dots}TTT"
+  expect drawn(rising(5000, 2) + noise + [5100], removed) == "..{dots}T"
+}
+
 test "a first reading of 0 can begin a detour, and doesn't vouch for a dead meter's zeros" {
   expect drawn([0][..] + rising(7000, 20) + rising(50, 3), fitted) == "T....................TTT"
   expect drawn([0, 0, 0, 0][..] + rising(each(300, 5000), 3), fitted) == "T...TTT"
