@@ -63,39 +63,41 @@ Pass a record with every batch that has its cell, even in the first or last colu
 
 ## What's proved
 
-For every call of `meter_repair`:
+These hold for each meter, in every call of `meter_repair` or `meter_repair_with_exchanges`. A meter's readings are its recorded ones and those that it sent between them, and are judged by its own dial and maximum.
 
-- Usage between two trusted readings with no reset between them adds up to exactly their difference, plus one turn of the dial for each rollover.
-- A drop between trusted readings is a rollover if its load is possible, and otherwise a reset. After `stopped` readings, the load is judged from the last of them.
-- From the first trusted reading of a standstill to a reset that ends it, no half hour is `measured` or `spread`.
-- A `stopped` reading repeats the last trusted one, and the next trusted one is a reset.
-- No half hour is negative or above its meter's maximum.
-- A half hour is flagged `measured` just when it has a trusted reading at each end and no reset.
-- Any other half hour is flagged `spread` just when it's in a gap between trusted readings with no reset. The rest are `projected`, or `unknown` if the row has nothing that's measured or spread.
+- Usage between two of its trusted readings with no reset between them adds up to exactly their difference, plus one turn of the dial for each rollover.
+- A drop between trusted readings is a rollover if its load is possible, and otherwise a reset. After `stopped` readings, the load is judged from the last of them. A meter's first trusted reading is neither.
+- A recorded reading is trusted if its dial can show it, and is otherwise `missing` or `rejected`.
+- From the first trusted reading of a standstill to a reset that ends it, no half hour is `measured` or `spread`. The same goes for one that's ended by an exchange with no trusted final reading.
+- A `stopped` reading repeats the last trusted one. The meter's next trusted one is a reset, or else it's exchanged with no more.
+- No half hour is negative or above the maximum of the meter then in place.
+- A half hour is flagged `measured` just when it has a trusted reading of that meter at each end and no reset.
+- Any other half hour is flagged `spread` just when it's in a gap between trusted readings of that meter with no reset. So no difference between two meters' readings is measured or spread across a recorded exchange. The rest are `projected`, or `unknown` if none of the row's meters has anything that's measured or spread.
 - An `unknown` cell is 0. So is the last of each row, which alone is `closing`.
-- A reading is called `missing` just when it was `meter_no_reading`.
-- If a row has every reading, and each step is possible, all of its half hours are measured.
-- If a row's only fault is readings that are missing or that the dial can't show, and each step between the rest is possible, then all its others are trusted, and none is a reset. So the first rule holds from its first good reading to its last.
-- If a row has an impossible step between successive readings that its dial can show, every reading of all nines in it is `rejected`.
-- A batch is refused only for a wrong size or a meter or slot that's out of range, and it's then left unchanged. The problem names the first of those, in that order, with the first bad row or column.
-- The call ends, and no reading, meter or slot can make it panic.
+- A reading is called `missing` just when it was `meter_no_reading`, and `superseded` just when it's any other in an exchange's cell.
+- If a meter has every reading, and each step is possible, all of its half hours are measured.
+- If a meter's only fault is readings that are missing or that the dial can't show, and each step between the rest is possible, then none is a reset, and all its others are trusted, apart from repeats that an exchange leaves `stopped`. So the first rule holds from its first trusted reading to its last.
+- If a meter has an impossible step between successive readings that its dial can show, every reading of all nines that it sent is `rejected`.
+- A batch is refused just for a wrong size, a meter or slot that's out of range, or a bad record, and it's then left unchanged. The problem names the first of those, in that order, with the first bad row, column or record.
+- The call ends, and no reading, meter, slot or record can make it panic.
 
 ## Where the proofs stop
 
-- **Memory.** Running out aborts the process, unless the call is inside `meter_TRY(&heap, …)`. In that case, call `meter_drop_Report` inside a `meter_TRY` with the same heap, or it corrupts memory. The report (two bytes a cell) is allocated before any cell changes. But each row also needs working memory, so an abort can still leave the rows above it converted.
+- **Memory.** Running out aborts the process, unless the call is inside `meter_TRY(&heap, …)`. In that case, call `meter_drop_Report` inside a `meter_TRY` with the same heap, or it corrupts memory. The report (two bytes for each cell and each record) is allocated before any cell changes. But each row also needs working memory, so an abort can still leave the rows above it converted.
 - **The caller's C.** Pointers and sizes have to be true. Two things are checked at run time, and abort in the same way: cells that overlap another argument, and a byte given to `meter_Verdict_is_trusted` that isn't a verdict.
-- **What was really used.** A total is exact for the readings that were trusted, and those can be wrong. Nonsense that the meter could have sent is billed, and a stopped meter's repeats are `measured` as 0 until a batch shows its reset. A second turn of the dial within one gap isn't counted.
+- **What was really used.** A total is exact for the readings that were trusted, and those can be wrong. Nonsense that the meter could have sent is billed, and a stopped meter's repeats are `measured` as 0 until a batch shows its reset or exchange, or for good if its final reading is passed. A second turn of the dial within one gap isn't counted.
 
 ## What's only tested
 
-Apart from its nines, which readings get trusted in a row that has an impossible jump is a judgment, and is only tested. That includes which of a stopped meter's repeats are `rejected` along with nonsense, and so aren't `stopped`. How closely estimates follow the usual day is only tested too. Nothing is proved about how long a call takes.
+Apart from nines and recorded readings, which readings get trusted from a meter that has an impossible jump is a judgment, and is only tested. That includes which of a stopped meter's repeats are `rejected` along with nonsense, and so aren't `stopped`. How the usual day is learned, and how closely estimates follow it, is only tested too. Nothing is proved about how long a call takes.
 
-`src/row.tests` draws rows with two faults that meet, and compares them with their true usage: a stuck register, a stopped meter or zeros that are interrupted, and another meter's readings beside an outage. `meter.tests` draws rows with any faults, and checks that one with an impossible step is billed as though its nines were missing.
+`src/row.tests` draws rows with two faults that meet, and compares them with their true usage: a stuck register, a stopped meter or zeros that are interrupted, and another meter's readings beside an outage. `meter.tests` draws rows with any faults, and checks that one with an impossible step is billed as though its nines were missing. It also draws rows of several meters, with true, missing and mistyped records, and checks that no meter's verdicts or exact total depend on another's, or on an exchange's cell.
 
 `test/hosts.sh` runs the callers in C:
 
 - `batch_test` damages the readings of 20,000 simulated households, and compares the result with their true usage.
 - `faults_test` does that for watt-hour registers and coarse ones (5 digits, at most 12 units a half hour). It puts a rollover or a replacement inside or beside a gap, spikes, noise, zeros, a stuck register or another meter's readings. Some of those pairs can't be told from something else, and it checks what's billed for them instead.
-- `refusal_test` passes bad sizes, meters and slots, and a batch whose report doesn't fit in memory. It also shows how to use `meter_TRY`.
+- `exchange_test` records an exchange inside a fortnight of silence, nines, zeros or a stuck register, or four days of another meter's readings, for 20,000 households on 4-digit kWh dials. Each month's bill has to be exact.
+- `refusal_test` passes bad sizes, meters, slots and records, and a batch whose report doesn't fit in memory. It also shows how to use `meter_TRY`.
 
-Nothing has been tried on real meters' data. [NOTES.md](NOTES.md) has the open question and the finer rules.
+Nothing has been tried on real meters' data. [NOTES.md](NOTES.md) has the open questions and the finer rules.

@@ -7,7 +7,7 @@ export const no_reading = -1
 
 // What was decided about a reading. The first three cases are trusted.
 pub type Verdict =
-  // It's the first trusted reading, or a possible rise from the last one.
+  // It's a meter's first trusted reading, or a possible rise from the last one.
   | normal
   // It's below the last trusted reading, and going around the dial implies a possible load.
   | rollover
