@@ -1,23 +1,24 @@
 # Notes
 
 ## Open questions
-- **Does a final reading of 0 confirm zeros that follow a reset?** It's taken to, like any final reading that repeats a standstill. So `5000 5010 5020 0 0 0` and a final 0 is measured as 0 from the first zero, and a dead meter's final reading has to be passed as missing.
-- **Should one or two sent readings stand against a record that they can't reach?** They're rejected, since a reset still needs about three on the side that has no record. So `100 120` and a mistyped final 7000 is projected, and shows no `reset`.
+- **Where should a gap's energy go if its unmarked half hours can't hold it?** The ticket gives a marked half hour 0, but that would break rule 1 or 3, so they win. The unmarked ones get the maximum, and just the rest is spread over the marked ones, by the usual day. So `100 - 250` with column 0 marked gives `50s 100s`, and `100 - 140` with both marked gives `20s 20s`. The other choice is to ignore that gap's marks, since they or the readings are wrong.
 
 ## Rules that always hold
 1. My usage between two trusted readings of one meter, recorded or sent, with no reset between them, adds up to exactly their difference, allowing for rollover on its own dial.
 2. A drop is billed as a rollover only if my meter could have carried that load.
 3. No half hour is negative, or above the maximum of the meter then in place.
-4. Every estimate is marked. A half hour is called measured only if it's the difference of trusted readings at its two ends.
+4. Every estimate is flagged. A half hour is called measured only if it's the difference of trusted readings at its two ends.
 5. If nothing is wrong with my readings, nothing is estimated. If some are just missed, no reset is found, and all the others are trusted, apart from an exchange's cell and the repeats in rule 10.
 6. A batch that's refused is left as it was, and the refusal names its first problem.
 7. An estimate is called spread just when it's a share of an exact total. Nothing is charged for a half hour that's unknown, or for the closing column.
 8. A reading is called missing just when it didn't arrive.
-9. No reading, meter, slot or record can make a batch abort or hang.
+9. No reading, meter, slot, record or mark can make a batch abort or hang.
 10. A standstill that a reset ends is never called measured or spread, and neither is one that an exchange with no trusted final reading ends. Only their repeats are called stopped.
 11. If a meter has an impossible step, no reading of all nines that it sent is trusted.
 12. A recorded reading that its dial can show is always trusted.
 13. No difference between two meters' readings is billed across a recorded exchange, and the reading in its cell is never used.
+14. Nothing is projected into a half hour that's marked as a power cut.
+15. A row with no half hour marked gets the same answer as in a batch with no marks.
 
 ## Other rules
 - The maximum load is in the register's own units per half hour, so no reading is multiplied or rounded.
@@ -41,8 +42,13 @@
 - An outage may make time for one of those two jumps. It's still a detour if that jump passes over the count at the other end. But after such a rise, a drop to what a new meter could show is a replacement.
 - The usual usage is the mean of what's measured at that half hour on that kind of day, by any of the row's meters. Failing that, it's from other days off (for a day off), then any day, and then the row's overall mean.
 - A share of a gap that would be over the maximum goes to the gap's other half hours, in proportion.
+- Marking a projected half hour changes no other, even by rounding.
+- Marks don't change the usual day. So a 0 that's measured in a power cut lowers it, and so do a gap's marked half hours where the row's overall mean is used.
+- Marks don't change which loads are possible, so a power cut can make time for a rollover, like any gap.
 - The rules above apply to each of a row's meters by itself, with its recorded readings at its ends.
 - A recorded first reading of 0 doesn't vouch for zeros that are sent after it, and a recorded reading of all nines doesn't vouch for a faulty meter's other nines. An impossible step to or from a recorded reading makes a meter faulty, like any other.
+- A final reading of 0 confirms zeros that follow a reset, like any final reading that repeats a standstill. So `5000 5010 5020 0 0 0` and a final 0 is measured as 0 from the first zero.
+- One or two sent readings that can't reach a record are rejected. So `100 120` and a mistyped final 7000 is projected, and shows no `reset`.
 - A mistyped record is billed if the meter could have reached it, as over a gap or a standstill. One that's only a little out may cost a sent reading or two beside it, and then isn't a reset.
 - A replacement with no record is guessed from the readings. These are billed too high, and each has a `reset` to check:
   - another meter's readings over a replacement, or for more than a week;
