@@ -1,0 +1,82 @@
+// Keeps estimates out of the half hours when the supply was off. Each half hour has a mark, which
+// is 0 unless it was off throughout.
+
+import ./calendar { Slot }
+import ./pattern { Pattern }
+import ./register { MaxUsage }
+import ./spread { spread }
+
+// Shares a gap's energy among its unmarked half hours, by the usual day. The total has to be exact
+// even if the marks are wrong, so the marked ones share what the others can't hold.
+pub fn spread_around(
+  marks: [u8],
+  energy: Int,
+  pattern: Pattern,
+  slots: [Slot],
+  max_usage: MaxUsage,
+  edit usage: [Int],
+) {
+  require usage.size == slots.size, marks.size == slots.size, usage.size > 0
+  proved require not pattern.is_empty(), 0 <= energy <= usage.size * max_usage
+  claim usage.sum() == energy
+  claim every share in usage { 0 <= share <= max_usage }
+
+  // Most gaps have no mark, and needn't be split.
+  if marks.all(mark => mark == 0) {
+    spread(energy, pattern.weights(slots), max_usage, edit usage)
+    return
+  }
+
+  var on = List<Slot>(), off = List<Slot>()
+  for at, slot in slots {
+    if marks[at] == 0 { on.push(slot) } else { off.push(slot) }
+  }
+
+  held = Int(min(i128(energy), i128(on.size) * i128(max_usage)))
+  while_on = shares(held, pattern, on, max_usage)
+  while_off = shares(energy - held, pattern, off, max_usage)
+  merge(marks, while_on, while_off, edit usage)
+}
+
+fn shares(energy: Int, pattern: Pattern, slots: [Slot], max_usage: MaxUsage) -> List<Int> {
+  proved require not pattern.is_empty(), 0 <= energy <= slots.size * max_usage
+
+  var usage = List.filled(slots.size, 0)
+  if energy > 0 {
+    spread(energy, pattern.weights(slots), max_usage, edit usage)
+  }
+
+  usage
+}
+
+// Puts the shares of the unmarked and the marked half hours back in order of time.
+fn merge(marks: [u8], while_on: [Int], while_off: [Int], edit usage: [Int]) {
+  var on = 0, off = 0
+  for at, mark in marks {
+    if mark == 0 {
+      usage[at] = while_on[on]
+      on += 1
+    } else {
+      usage[at] = while_off[off]
+      off += 1
+    }
+  }
+}
+
+// Projects the usual day into the unmarked half hours. The marked ones are projected too and then
+// dropped, so that the others are rounded as they would be with no marks.
+pub fn project_around(
+  marks: [u8],
+  pattern: Pattern,
+  slots: [Slot],
+  max_usage: MaxUsage,
+  edit usage: [Int],
+) {
+  require usage.size == slots.size, marks.size == slots.size, not pattern.is_empty()
+  claim every amount in usage { 0 <= amount <= max_usage }
+
+  pattern.project(slots, max_usage, edit usage)
+  for at, mark in marks {
+    if mark != 0 { usage[at] = 0 }
+  }
+}
