@@ -102,6 +102,7 @@ export fn repair_with_exchanges(
   if find_bad_exchange(exchanges, meters.size, width) is some(at) { fail :bad_exchange(at) }
 
   checked_slots = slots.map(slot => slot.checked())
+  unmarked = List.filled(width, u8(0))
 
   // If there's no memory for the report, that has to show before any row is overwritten.
   var report = Report { verdicts: [], flags: [], exchanges: [] }
@@ -117,8 +118,13 @@ export fn repair_with_exchanges(
     start = at * width
     pending = exchanges[report.exchanges.size..]
     own = pending[..pending.find_where(record => record.row > at) else pending.size]
-    (verdicts, flags, recorded) =
-      exchange.repair(meter.register(), own, checked_slots, edit cells[start..start + width])
+    (verdicts, flags, recorded) = exchange.repair(
+      meter.register(),
+      own,
+      checked_slots,
+      unmarked,
+      edit cells[start..start + width],
+    )
     report.verdicts.append(verdicts)
     report.flags.append(flags)
     report.exchanges.append(recorded)

@@ -190,9 +190,10 @@ pub fn repair(
   given: Register,
   exchanges: [Exchange],
   slots: [Slot],
+  marks: [u8],
   edit cells: [Int],
 ) -> (List<Verdict>, List<Flag>, List<ExchangeVerdicts>) {
-  require cells.size == slots.size
+  require cells.size == slots.size, marks.size == slots.size
   proved require fit_row(exchanges, cells.size)
   claim result.0.size == cells.size
     and result.1.size == cells.size
@@ -201,14 +202,14 @@ pub fn repair(
 
   // Most rows have one meter, whose readings needn't be copied.
   if exchanges.is_empty() {
-    (verdicts, flags) = row.repair(given, slots, edit cells)
+    (verdicts, flags) = row.repair(given, slots, marks, edit cells)
     return (verdicts, flags, [])
   }
 
   stints = List.filled_by(exchanges.size + 1, at => stint_at(given, exchanges, slots.size, at))
   (by_meter, pattern) = assess(stints, slots, cells)
   verdicts = cell_verdicts(stints, by_meter, cells)
-  flags = convert(stints, slots, by_meter, pattern, edit cells)
+  flags = convert(stints, slots, marks, by_meter, pattern, edit cells)
   recorded = exchange_verdicts(by_meter)
   prove every at, stint in stints { stint.verdicts(at, verdicts, recorded) == by_meter[at] }
   (verdicts, flags, recorded)
@@ -295,13 +296,14 @@ fn exchange_verdicts(by_meter: [List<Verdict>]) -> List<ExchangeVerdicts> {
 fn convert(
   stints: [Stint],
   slots: [Slot],
+  marks: [u8],
   by_meter: [List<Verdict>],
   pattern: Pattern,
   edit cells: [Int],
 ) -> List<Flag> {
   spec row_has_evidence = have_evidence(by_meter)
 
-  proved require fill_row(stints, cells.size), cells.size == slots.size
+  proved require fill_row(stints, cells.size), cells.size == slots.size, marks.size == slots.size
   proved require are_assessed(stints, cells, by_meter), pattern.is_empty() == not row_has_evidence
   claim result.size == cells.size
   claim every at, stint in stints {
@@ -320,7 +322,8 @@ fn convert(
     prove cells[stint.from..stint.to] == (old cells)[stint.from..stint.to]
     var usage = stint.readings(cells)
     own_slots = slots[stint.from..stint.from + usage.size]
-    own_flags = row.convert(stint.register, own_slots, by_meter[at], pattern, edit usage)
+    own_marks = marks[stint.from..stint.from + usage.size]
+    own_flags = row.convert(stint.register, own_slots, own_marks, by_meter[at], pattern, edit usage)
 
     // This leaves out a final reading's closing 0, since that half hour is the next meter's.
     size = stint.to - stint.from

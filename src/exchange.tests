@@ -7,7 +7,7 @@ fn parse_reading(word: Str) -> Int {
   if word == "-" { no_reading } else { word.to_int() else panic("{word} isn't a reading") }
 }
 
-table mark(flag: Flag) -> Str {
+table suffix(flag: Flag) -> Str {
   :measured  => ""
   :spread    => "s"
   :projected => "p"
@@ -17,8 +17,8 @@ table mark(flag: Flag) -> Str {
 
 // Repairs a row such as "10 - [30/5]27 45", where - is missing. The third column has an exchange
 // whose final reading is 30 and whose first is 5, and its cell is 27, or missing if that's left
-// out.
-fn repaired(line: Str, new_meter: Meter = house) -> Outcome {
+// out. The columns in cut are marked as a power cut.
+fn repaired(line: Str, new_meter: Meter = house, cut: [Int] = []) -> Outcome {
   var readings = List<Int>(), exchanges = List<Exchange>()
   for column, word in line.words().list() {
     if word.strip_prefix("[") is some(rest)
@@ -34,7 +34,8 @@ fn repaired(line: Str, new_meter: Meter = house) -> Outcome {
 
   var usage = copy readings
   slots = List.filled_by(usage.size, column => Slot { day: :weekday, half_hour: column % 48 })
-  (verdicts, flags, recorded) = repair(house.register(), exchanges, slots, edit usage)
+  marks: List<u8> = List.filled_by(usage.size, column => if cut.has(column) { 1 } else { 0 })
+  (verdicts, flags, recorded) = repair(house.register(), exchanges, slots, marks, edit usage)
 
   var judged = List<(Int, Verdict)>()
   for column, reading in readings {
@@ -50,7 +51,7 @@ fn repaired(line: Str, new_meter: Meter = house) -> Outcome {
   expect judged.all(((reading, verdict)) => (verdict is :missing) == (reading == no_reading))
   judged.retain(((_, verdict)) => verdict is not :normal | :missing)
   Outcome {
-    bill: List.filled_by(usage.size, at => "{usage[at]}{mark(flags[at])}").join(" "),
+    bill: List.filled_by(usage.size, at => "{usage[at]}{suffix(flags[at])}").join(" "),
     verdicts: judged.map(((reading, verdict)) => "{reading} {verdict.name}").join(", "),
   }
 }
@@ -138,4 +139,58 @@ test "a mistyped record makes a reset, if enough readings agree against it" {
 test "a record that's only a little out costs the reading beside it" {
   expect repaired("4870 4910 4950 4990 [4970/0] 40")
     == Outcome { bill: "40 40 10s 10s 40", verdicts: "4990 rejected" }
+}
+
+// Repairs a row with these columns marked, which mustn't change a verdict.
+fn with_cut(line: Str, cut: [Int]) -> Outcome {
+  outcome = repaired(line, cut: cut)
+  expect outcome.verdicts == repaired(line).verdicts
+  outcome
+}
+
+test "nothing is projected into a power cut, at either end of a row or across a reset" {
+  expect with_cut("100 120 140 - - -", [3]).bill == "20 20 20p 0p 20p"
+  expect with_cut("- - 100 120 140", [0]).bill == "0p 20p 20 20"
+  expect with_cut("4870 4910 4950 - - 10 50 90", [2, 3])
+    == Outcome { bill: "40 40 0p 0p 40p 40 40", verdicts: "10 reset" }
+}
+
+test "a rollover or a stuck register's leap is spread around a power cut" {
+  expect with_cut("9960 9980 - - 40 60", [1])
+    == Outcome { bill: "20 0s 30s 30s 20", verdicts: "40 rollover" }
+  expect with_cut("4870 4910 4950 4950 4950 4950 5190 5230 5270", [3]) == Outcome {
+    bill: "40 40 80s 0s 80s 80s 40 40",
+    verdicts: "4950 rejected, 4950 rejected, 4950 rejected",
+  }
+}
+
+test "each meter's gap is spread around a power cut at its exchange" {
+  line = "9700 9720 9740 - - [9800/0] - 40 60"
+  expect with_cut(line, [4, 5]).bill == "20 20 30s 30s 0s 0s 40s 20"
+
+  // The mark in the exchange's own column is the new meter's.
+  expect with_cut(line, [5]).bill == "20 20 20s 20s 20s 0s 40s 20"
+}
+
+test "the half hours around a power cut share its gap by the usual day" {
+  rising = List.filled_by(46, at => "{90 + 20 * at}").join(" ")
+  expect with_cut("0 10 60 {rising} - - 1070", [49]).bill == "10 50 30 {"20 ".repeat(45)}20s 0s 60s"
+}
+
+test "a mark doesn't change a half hour that's measured or unknown" {
+  expect with_cut("100 120 120 140", [1, 3]).bill == "20 0 20"
+  expect with_cut("100 120 120 140", [0, 2]).bill == "20 0 20"
+  expect with_cut("- - -", [0]).bill == "0? 0?"
+}
+
+test "a gap adds up under its own meter's maximum, even if its marks leave too little room" {
+  expect with_cut("100 - 250", [0]).bill == "50s 100s"
+  expect with_cut("100 - 140", [0, 1]).bill == "20s 20s"
+  expect repaired("100 - [180/0] - 80", Meter { ..house, max_usage: 50 }, [1, 2]).bill
+    == "80s 0s 30s 50s"
+}
+
+test "a power cut teaches the usual day as it would unmarked" {
+  expect with_cut("100 120 120 -", [1]).bill == "20 0 10p"
+  expect with_cut("100 - 120 -", [1]).bill == "20s 0s 10p"
 }

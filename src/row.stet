@@ -2,8 +2,8 @@
 
 import ./calendar { Slot }
 import ./pattern { Pattern }
+import ./power_cut
 import ./register { MaxUsage, Register }
-import ./spread { spread }
 import ./trust
 import ./verdict {
   Recorded, Verdict, difference, explains_jumps, is_span, is_step, judge, marks_missing,
@@ -219,14 +219,19 @@ pub spec fn is_repaired(
 }
 
 // Replaces each reading with the usage in the half hour that it begins.
-pub fn repair(register: Register, slots: [Slot], edit cells: [Int]) -> (List<Verdict>, List<Flag>) {
-  require cells.size == slots.size
+pub fn repair(
+  register: Register,
+  slots: [Slot],
+  marks: [u8],
+  edit cells: [Int],
+) -> (List<Verdict>, List<Flag>) {
+  require cells.size == slots.size, marks.size == slots.size
   claim is_repaired(register, old cells, cells, result.0, result.1)
 
   verdicts = assess(register, cells, Recorded {})
   var pattern = Pattern()
   learn(register, slots, cells, verdicts, edit pattern)
-  flags = convert(register, slots, verdicts, pattern, edit cells)
+  flags = convert(register, slots, marks, verdicts, pattern, edit cells)
   (verdicts, flags)
 }
 
@@ -286,11 +291,12 @@ pub fn learn(
 pub fn convert(
   register: Register,
   slots: [Slot],
+  marks: [u8],
   verdicts: [Verdict],
   pattern: Pattern,
   edit cells: [Int],
 ) -> List<Flag> {
-  require cells.size == slots.size
+  require cells.size == slots.size, marks.size == slots.size
   proved require explains_jumps(register, cells, verdicts)
   proved require if has_evidence(verdicts, verdicts.size) { not pattern.is_empty() }
   claim adds_up(register, old cells, verdicts, cells)
@@ -322,7 +328,14 @@ pub fn convert(
     }
 
     spec done = cells[..from]
-    flag = fill(total, pattern, slots[from..to], register.max_usage, edit cells[from..to])
+    flag = fill(
+      total,
+      pattern,
+      slots[from..to],
+      marks[from..to],
+      register.max_usage,
+      edit cells[from..to],
+    )
     flags.grow_to(to, flag)
     proof next_stretch_adds_up(register, old cells, verdicts, done, cells[from..to])
     from = to
@@ -338,10 +351,11 @@ fn fill(
   total: Int?,
   pattern: Pattern,
   slots: [Slot],
+  marks: [u8],
   max_usage: MaxUsage,
   edit usage: [Int],
 ) -> Flag {
-  require usage.size == slots.size, usage.size > 0
+  require usage.size == slots.size, marks.size == slots.size, usage.size > 0
   proved require total is none or not pattern.is_empty()
   proved require if total is some(energy) { 0 <= energy <= usage.size * max_usage }
   claim if total is some(energy) { usage.sum() == energy }
@@ -360,7 +374,7 @@ fn fill(
       :measured
     }
     some(energy) => {
-      spread(energy, pattern.weights(slots), max_usage, edit usage)
+      power_cut.spread_around(marks, energy, pattern, slots, max_usage, edit usage)
       :spread
     }
     none if pattern.is_empty() => {
@@ -368,7 +382,7 @@ fn fill(
       :unknown
     }
     none => {
-      pattern.project(slots, max_usage, edit usage)
+      power_cut.project_around(marks, pattern, slots, max_usage, edit usage)
       :projected
     }
   }

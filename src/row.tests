@@ -14,7 +14,8 @@ fn slot_at(column: Int) -> Slot {
 fn repaired(readings: [Int], digits: Int = 4) -> Repaired {
   var usage = copy readings
   slots = List.filled_by(readings.size, column => slot_at(column))
-  (verdicts, flags) = repair(Register(digits, 100), slots, edit usage)
+  (verdicts, flags) =
+    repair(Register(digits, 100), slots, List.filled(slots.size, u8(0)), edit usage)
   Repaired { usage, verdicts, flags }
 }
 
