@@ -30,7 +30,8 @@ pub data Report {
 
 // Why a batch was refused. Of several problems it's the first below, at its first row or column.
 pub type Problem =
-  // The matrix doesn't have a row for each meter and a column for each slot.
+  // The matrix doesn't have a row for each meter and a column for each slot, or the marks don't
+  // number the same as its cells.
   | wrong_size
   // The meter in this row has digits or max_usage out of range.
   | bad_meter(Int)
@@ -95,12 +96,73 @@ export fn repair_with_exchanges(
       and rows_are_repaired(meters, slots.size, exchanges, old cells, cells, result)
   }
 
+  check_batch(meters, slots, exchanges, cells.size)
+  repair_rows(meters, slots, exchanges, none, edit cells)
+}
+
+// Does the same as repair_with_exchanges, and keeps estimates out of power cuts. marks has a byte
+// for each cell. Any but 0 means that the row's supply was off for the whole half hour that the
+// cell begins.
+export fn repair_with_power_cuts(
+  meters: [Meter],
+  slots: [Slot],
+  exchanges: [Exchange],
+  marks: [u8],
+  edit cells: [Int],
+) -> Report fails Problem {
+  spec size_fits = cells.size == meters.size * slots.size and marks.size == cells.size
+  spec matrix_is_good =
+    size_fits and first_bad_meter(meters) is none and first_bad_slot(slots) is none
+
+  claim succeeds == (matrix_is_good and are_good(exchanges, meters.size, slots.size))
+  claim if fails :wrong_size { not size_fits }
+  claim if fails :bad_meter(at) { size_fits and first_bad_meter(meters) == at }
+  claim if fails :bad_slot(at) {
+    size_fits and first_bad_meter(meters) is none and first_bad_slot(slots) == at
+  }
+
+  claim if fails :bad_exchange(at) {
+    matrix_is_good
+      and 0 <= at < exchanges.size
+      and are_good(exchanges[..at], meters.size, slots.size)
+      and not are_good(exchanges[..=at], meters.size, slots.size)
+  }
+
+  claim if fails { cells == old cells }
+  claim if succeeds {
+    result.exchanges.size == exchanges.size
+      and rows_are_repaired(meters, slots.size, exchanges, old cells, cells, result)
+  }
+
+  if marks.size != cells.size { fail :wrong_size }
+  check_batch(meters, slots, exchanges, cells.size)
+  repair_rows(meters, slots, exchanges, marks, edit cells)
+}
+
+fn check_batch(meters: [Meter], slots: [Slot], exchanges: [Exchange], cell_count: Size)
+    fails Problem {
   width = slots.size
-  if meters.size.checked_mul(width) != cells.size { fail :wrong_size }
+  if meters.size.checked_mul(width) != cell_count { fail :wrong_size }
   if meters.find_where(meter => not meter.is_valid()) is some(at) { fail :bad_meter(at) }
   if slots.find_where(slot => not slot.is_valid()) is some(at) { fail :bad_slot(at) }
   if find_bad_exchange(exchanges, meters.size, width) is some(at) { fail :bad_exchange(at) }
+}
 
+fn repair_rows(
+  meters: [Meter],
+  slots: [Slot],
+  exchanges: [Exchange],
+  marks: [u8]?,
+  edit cells: [Int],
+) -> Report {
+  proved require cells.size == meters.size * slots.size
+  proved require if marks is some(all) { all.size == cells.size }
+  proved require first_bad_meter(meters) is none, first_bad_slot(slots) is none
+  proved require are_good(exchanges, meters.size, slots.size)
+  claim result.exchanges.size == exchanges.size
+  claim rows_are_repaired(meters, slots.size, exchanges, old cells, cells, result)
+
+  width = slots.size
   checked_slots = slots.map(slot => slot.checked())
   unmarked = List.filled(width, u8(0))
 
@@ -118,11 +180,12 @@ export fn repair_with_exchanges(
     start = at * width
     pending = exchanges[report.exchanges.size..]
     own = pending[..pending.find_where(record => record.row > at) else pending.size]
+    own_marks = if marks is some(all) { all[start..start + width] } else { unmarked[..] }
     (verdicts, flags, recorded) = exchange.repair(
       meter.register(),
       own,
       checked_slots,
-      unmarked,
+      own_marks,
       edit cells[start..start + width],
     )
     report.verdicts.append(verdicts)

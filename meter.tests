@@ -148,6 +148,41 @@ test "a later row's record may have an earlier column" {
   expect report.exchanges.size == 2
 }
 
+test "each row has its own marks, and any byte but 0 is one" {
+  var cells = [100, 120, -1, -1, -1, 200, 220].repeat(2)
+  var unmarked = copy cells
+  marks: [u8] = [0, 0, 0, 0, 0, 0, 0, 0, 0, 1, 255, 0, 0, 0]
+  report = repair_with_power_cuts([house; 2], weekdays(7), [], marks, edit cells)
+  expect cells[..7] == [20, 20, 20, 20, 20, 20, 0]
+  expect cells[7..] == [20, 40, 0, 0, 40, 20, 0]
+
+  flags = [Flag.measured][..] + [Flag.spread; 4] + [:measured, :closing]
+  expect report.flags == flags + flags
+  expect report == repair([house; 2], weekdays(7), edit unmarked)
+}
+
+test "a mark in the last column does nothing, to its own row or the next" {
+  var cells = [100, -1, 140, -1, 100, 120, 100, 120, -1]
+  _ = repair_with_power_cuts([house; 3], weekdays(3), [], [0, 0, 1, 0, 0, 1, 0, 0, 1], edit cells)
+  expect cells == [20, 20, 0].repeat(3)
+}
+
+test "marks that don't number the same as the cells are refused untouched, before other problems" {
+  readings = List.filled_by(12, at => 100 + at)
+  var cells = copy readings
+  marks = List.filled(each(0, 6, 11, 13), u8(0))
+  meters = [house, each(house, Meter { ..house, digits: 0 })]
+  expect repair_with_power_cuts(meters, weekdays(6), [], marks, edit cells) fails :wrong_size
+  expect cells == readings
+}
+
+test "an empty batch takes no marks" {
+  var cells = List<Int>()
+  expect repair_with_power_cuts([], weekdays(3), [], [], edit cells).flags == []
+  expect repair_with_power_cuts([house], [], [], [], edit cells).flags == []
+  expect repair_with_power_cuts([house], [], [], [0], edit cells) fails :wrong_size
+}
+
 type Episode = working | flat_out | idle | silent | stuck | noisy | sending(Int) | nines | replaced
 
 // Returns what a meter sends as it goes through the episodes, each of a random length.
@@ -284,8 +319,8 @@ fn History.readings(self, edit rng: random.Rng) -> List<Int> {
 // One meter's part of a row. Its verdicts include its recorded readings'.
 data Share { usage: List<Int>, flags: List<Flag>, verdicts: List<Verdict> }
 
-// Repairs a row that has these meters in turn, with an exchange at both ends of each.
-fn repair_in_turn(meters: [Meter], series: [List<Int>], exchange_cell: Int) -> List<Share> {
+// Returns a row that has these meters in turn, with an exchange at both ends of each.
+fn row_of(meters: [Meter], series: [List<Int>], exchange_cell: Int) -> (List<Int>, List<Exchange>) {
   var cells: List<Int> = [exchange_cell], exchanges: List<Exchange> = [record(0, 0)]
   for at, readings in series {
     exchanges[at] = Exchange { ..exchanges[at], first_reading: readings[0], new_meter: meters[at] }
@@ -293,6 +328,12 @@ fn repair_in_turn(meters: [Meter], series: [List<Int>], exchange_cell: Int) -> L
     exchanges.push(record(0, cells.size - 1, readings[readings.size - 1]))
   }
 
+  (cells, exchanges)
+}
+
+fn repair_in_turn(meters: [Meter], series: [List<Int>], exchange_cell: Int) -> List<Share> {
+  (readings, exchanges) = row_of(meters, series, exchange_cell)
+  var cells = readings
   report = repair_with_exchanges([house], weekdays(cells.size), exchanges, edit cells)
   List.filled_by(series.size, at => {
     (from, to) = (exchanges[at].column, exchanges[at + 1].column)
@@ -328,4 +369,68 @@ test "a meter's verdicts and exact total owe nothing to the row's other meters, 
       expect share.verdicts[end].is_trusted() == (0 <= readings[end] < 10.pow(meter.digits))
     }
   }
+}
+
+// Returns marks for power cuts that are short, long or the whole row.
+fn random_marks(count: Size, edit rng: random.Rng) -> List<u8> {
+  usual_length = 2.pow(1 + rng.below(7))
+  var is_off = rng.below(2) == 0, marks = List<u8>()
+  for _ in 0..count {
+    if rng.below(usual_length) == 0 { is_off = not is_off }
+    marks.push(if is_off { u8(1 + rng.below(255)) } else { 0 })
+  }
+
+  marks
+}
+
+test "marks only drop their own projections, and move energy within their own gaps" (
+  histories: Histories,
+  has_records: Bool,
+  seed: u32,
+) {
+  var rng = random.new(seed)
+  meters = histories.map(history => history.meter())
+  (readings, records) = row_of(meters, histories.map(history => history.readings(edit rng)), -1)
+  exchanges = if has_records { records[..] } else { [] }
+  (slots, marks) = (weekdays(readings.size), random_marks(readings.size, edit rng))
+  var before = copy readings, after = copy readings
+  report = repair_with_exchanges(meters[..1], slots, exchanges, edit before)
+  expect repair_with_power_cuts(meters[..1], slots, exchanges, marks, edit after) == report
+
+  var from = 0
+  for at, flag in report.flags {
+    if flag is not :spread {
+      expect after[at] == if flag is :projected and marks[at] != 0 { 0 } else { before[at] }
+    }
+
+    if report.verdicts[at].is_trusted() or exchanges.any(exchange => exchange.column == at) {
+      if report.flags[from] is :spread { expect after[from..at].sum() == before[from..at].sum() }
+      if marks[from..at].all(mark => mark == 0) { expect after[from..at] == before[from..at] }
+      from = at
+    }
+  }
+}
+
+test "a row with no half hour marked gets the same answer as in a batch with no marks" (
+  histories: Histories,
+  has_records: Bool,
+  last_mark: u8,
+  seed: u32,
+) {
+  var rng = random.new(seed)
+  meters = histories.map(history => history.meter())
+  (readings, records) = row_of(meters, histories.map(history => history.readings(edit rng)), -1)
+  exchanges = if has_records { records.map(each => Exchange { ..each, row: 1 }) } else { [] }
+
+  // It's the middle row of three, and the others have power cuts.
+  width = readings.size
+  var marks = random_marks(3 * width, edit rng)
+  marks[width..2 * width].fill(0)
+  marks[2 * width - 1] = last_mark
+
+  (first_meters, slots) = ([meters[0]; 3], weekdays(width))
+  var before = readings.repeat(3), after = readings.repeat(3)
+  report = repair_with_exchanges(first_meters, slots, exchanges, edit before)
+  expect repair_with_power_cuts(first_meters, slots, exchanges, marks, edit after) == report
+  expect after[width..2 * width] == before[width..2 * width]
 }
