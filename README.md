@@ -1,6 +1,6 @@
 # meter
 
-A library for C that turns cumulative electricity meter readings into half-hourly usage, in place. It tells rollovers from resets and nonsense, spreads the energy of a gap by that meter's usual day, bills a meter exchange from the fitter's record, and flags each estimate.
+A library for C that turns cumulative electricity meter readings into half-hourly usage, in place. It tells rollovers from resets and nonsense, spreads the energy of a gap by that meter's usual day, bills a meter exchange from the fitter's record, keeps estimates out of power cuts, and flags each estimate.
 
 ## Build it and run the demo
 
@@ -10,12 +10,13 @@ A library for C that turns cumulative electricity meter readings into half-hourl
 
 [hosts/c/demo.c](hosts/c/demo.c) is a whole caller to start from. It prints this, where `s` marks spread usage and `p` projected:
 
-    rollover  20   20   25   25   20   20   total 130
-    replaced  20   20   26p  30   30   30   total 156
-    spike     10   15s  15s  10   10   10   total 70
-    gap       10   33s  34s  33s  10   24p  total 144
-    stuck     40   40s  40s  40s  40   40   total 240
-    exchange  40   40   30   40   40   40   total 230
+    rollover   20   20   25   25   20   20   total 130
+    replaced   20   20   26p  30   30   30   total 156
+    spike      10   15s  15s  10   10   10   total 70
+    gap        10   33s  34s  33s  10   24p  total 144
+    stuck      40   40s  40s  40s  40   40   total 240
+    exchange   40   40   30   40   40   40   total 230
+    power cut  20   20s   0s   0s  20s  20   total 80
 
 ## Calling it
 
@@ -57,9 +58,17 @@ A record that's outside the matrix, out of range or out of order has the batch r
 
 Each meter's readings, with its recorded ones, are judged like a row of their own, so one meter's impossible step doesn't reject another's nines. But a recorded reading that its dial can show is always trusted, even 0 or all nines. If it's mistyped, an impossible jump between it and the meter's other trusted readings is a `reset`, and a possible one is billed.
 
-A final reading that repeats a standstill confirms it, so an empty house is measured as 0. Therefore **pass the final reading of a meter that was found stopped as `meter_no_reading`**. With no trusted final reading, the exchange ends a standstill as a reset does: its repeats are `stopped`, and it's projected.
+A final reading that repeats a standstill confirms it, so an empty house is measured as 0. A final reading of 0 likewise confirms zeros after a reset. Therefore **pass the final reading of a meter that was found stopped or dead as `meter_no_reading`**. With no trusted final reading, the exchange ends a standstill as a reset does: its repeats are `stopped`, and it's projected.
 
 Pass a record with every batch that has its cell, even in the first or last column, numbered by that batch's own rows and columns.
+
+## Power cuts
+
+A meter is silent in a power cut, which its readings can't tell from any other gap. If you know when the supply was off, call `meter_repair_with_power_cuts(meters, slots, exchanges, marks, cells)`, with an empty list of exchanges if you have none. **marks** has one byte for each cell, and any other number of them, even none, is refused as `wrong_size`. Any byte but 0 means that the row's supply was off for the whole half hour that the cell begins. **Leave a half hour unmarked if the supply was on for any of it.**
+
+A marked half hour that's `projected` or `spread` gets 0, and keeps its flag. A gap's energy goes to its other half hours, by the usual day, and what would have been projected is dropped. Marks don't change the verdicts, the usual day or anything that's `measured`, and one in the last column does nothing.
+
+A gap still has to add up, with no half hour over the maximum. So **if its unmarked half hours can't hold its energy, the marked ones share the rest**, which is all of it if the whole gap is marked. The marks or the readings are then wrong. Billing can find those rows by a marked half hour that isn't 0.
 
 ## What's proved
 

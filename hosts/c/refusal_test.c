@@ -47,6 +47,20 @@ static void test_bad_exchange(void) {
   assert(result.failed.kind == meter_Problem_bad_exchange && result.failed.bad_exchange == 1);
 }
 
+static void test_wrong_number_of_marks(size_t mark_count) {
+  meter_Meter meters[] = {good_meter, good_meter};
+  meter_Slot slots[] = {good_slot, good_slot, good_slot, good_slot, good_slot, good_slot};
+  uint8_t marks[13] = {0};
+  int64_t cells[12];
+  for (int at = 0; at < 12; at++) cells[at] = 10 + at;
+  meter_ReportOrProblem result = meter_repair_with_power_cuts(
+    (meter_MeterSlice){meters, 2}, (meter_SlotSlice){slots, 6}, (meter_ExchangeSlice){NULL, 0},
+    (meter_Bytes){marks, mark_count}, (meter_MutableIntSlice){cells, 12});
+  assert(result.kind == meter_ReportOrProblem_failed);
+  assert(result.failed.kind == meter_Problem_wrong_size);
+  for (int at = 0; at < 12; at++) assert(cells[at] == 10 + at);
+}
+
 // The report is the only memory that grows with the number of rows.
 static void test_no_room_for_report(void) {
   enum { ROWS = 10000, COLUMNS = 49 };
@@ -83,6 +97,9 @@ static void test_batches_on_one_heap(void) {
 
 int main(void) {
   test_bad_exchange();
+  test_wrong_number_of_marks(0);
+  test_wrong_number_of_marks(11);
+  test_wrong_number_of_marks(13);
   test_no_room_for_report();
   test_batches_on_one_heap();
 
