@@ -58,7 +58,7 @@ export fn repair(meters: [Meter], slots: [Slot], edit cells: [Int]) -> Report fa
 
   claim if fails { cells == old cells }
   claim if succeeds {
-    rows_are_repaired(meters, slots.size, [], old cells, cells, result)
+    rows_are_repaired(meters, slots.size, [], none, old cells, cells, result)
   }
 
   repair_with_exchanges(meters, slots, [], edit cells)
@@ -93,7 +93,7 @@ export fn repair_with_exchanges(
   claim if fails { cells == old cells }
   claim if succeeds {
     result.exchanges.size == exchanges.size
-      and rows_are_repaired(meters, slots.size, exchanges, old cells, cells, result)
+      and rows_are_repaired(meters, slots.size, exchanges, none, old cells, cells, result)
   }
 
   check_batch(meters, slots, exchanges, cells.size)
@@ -131,7 +131,7 @@ export fn repair_with_power_cuts(
   claim if fails { cells == old cells }
   claim if succeeds {
     result.exchanges.size == exchanges.size
-      and rows_are_repaired(meters, slots.size, exchanges, old cells, cells, result)
+      and rows_are_repaired(meters, slots.size, exchanges, marks, old cells, cells, result)
   }
 
   if marks.size != cells.size { fail :wrong_size }
@@ -160,7 +160,7 @@ fn repair_rows(
   proved require first_bad_meter(meters) is none, first_bad_slot(slots) is none
   proved require are_good(exchanges, meters.size, slots.size)
   claim result.exchanges.size == exchanges.size
-  claim rows_are_repaired(meters, slots.size, exchanges, old cells, cells, result)
+  claim rows_are_repaired(meters, slots.size, exchanges, marks, old cells, cells, result)
 
   width = slots.size
   checked_slots = slots.map(slot => slot.checked())
@@ -174,7 +174,7 @@ fn repair_rows(
 
   for at, meter in meters {
     // The rows above are repaired, and the rest are untouched.
-    invariant rows_are_repaired(meters[..at], width, exchanges, old cells, cells, report)
+    invariant rows_are_repaired(meters[..at], width, exchanges, marks, old cells, cells, report)
     invariant cells[at * width..] == (old cells)[at * width..]
 
     start = at * width
@@ -258,6 +258,7 @@ spec fn rows_are_repaired(
   meters: [Meter],
   width: Int,
   exchanges: [Exchange],
+  marks: [u8]?,
   readings: [Int],
   usage: [Int],
   report: Report,
@@ -271,10 +272,12 @@ spec fn rows_are_repaired(
       meter.is_valid()
         and 0 <= first <= next <= report.exchanges.size
         and 0 <= start <= end <= min(readings.size, usage.size)
+        and if marks is some(all) { end <= all.size }
         and exchange.is_repaired(
           meter.register(),
           exchanges[first..next],
           readings[start..end],
+          if marks is some(all) { all[start..end] } else { List.filled(width, u8(0)) },
           usage[start..end],
           report.verdicts[start..end],
           report.flags[start..end],

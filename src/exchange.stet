@@ -121,17 +121,21 @@ spec fn Stint.verdicts(
 spec fn Stint.is_converted(
   self,
   readings: [Int],
+  marks: [u8],
   own_verdicts: [Verdict],
   row_has_evidence: Bool,
   usage: [Int],
   flags: [Flag],
 ) -> Bool {
   is_removed = @final_reading is not none
+  end = if is_removed { @to + 1 } else { @to }
   @to <= min(readings.size, min(usage.size, flags.size))
+    and end <= marks.size
     and row.is_converted(
       @register,
       with_ends(readings[@from..@to], @first_reading, @final_reading),
       @recorded(),
+      marks[@from..end],
       own_verdicts,
       row_has_evidence,
       if is_removed { usage[@from..@to] + [0] } else { usage[@from..@to] },
@@ -154,13 +158,14 @@ pub spec fn is_repaired(
   given: Register,
   exchanges: [Exchange],
   readings: [Int],
+  marks: [u8],
   usage: [Int],
   verdicts: [Verdict],
   flags: [Flag],
   recorded: [ExchangeVerdicts],
 ) -> Bool {
   if exchanges.is_empty() {
-    return row.is_repaired(given, readings, usage, verdicts, flags)
+    return row.is_repaired(given, readings, marks, usage, verdicts, flags)
   }
 
   width = readings.size
@@ -181,7 +186,7 @@ pub spec fn is_repaired(
       stint = stint_at(given, exchanges, width, at)
       own = stint.verdicts(at, verdicts, recorded)
       stint.is_assessed(readings, own)
-        and stint.is_converted(readings, own, row_has_evidence, usage, flags)
+        and stint.is_converted(readings, marks, own, row_has_evidence, usage, flags)
     }
 }
 
@@ -198,7 +203,7 @@ pub fn repair(
   claim result.0.size == cells.size
     and result.1.size == cells.size
     and result.2.size == exchanges.size
-  claim is_repaired(given, exchanges, old cells, cells, result.0, result.1, result.2)
+  claim is_repaired(given, exchanges, old cells, marks, cells, result.0, result.1, result.2)
 
   // Most rows have one meter, whose readings needn't be copied.
   if exchanges.is_empty() {
@@ -307,7 +312,7 @@ fn convert(
   proved require are_assessed(stints, cells, by_meter), pattern.is_empty() == not row_has_evidence
   claim result.size == cells.size
   claim every at, stint in stints {
-    stint.is_converted(old cells, by_meter[at], row_has_evidence, cells, result)
+    stint.is_converted(old cells, marks, by_meter[at], row_has_evidence, cells, result)
   }
 
   var flags = List<Flag>()
@@ -316,7 +321,7 @@ fn convert(
     invariant flags.size == if at == 0 { 0 } else { stints[at - 1].to }
     invariant cells[flags.size..] == (old cells)[flags.size..]
     invariant every done in 0..at {
-      stints[done].is_converted(old cells, by_meter[done], row_has_evidence, cells, flags)
+      stints[done].is_converted(old cells, marks, by_meter[done], row_has_evidence, cells, flags)
     }
 
     prove cells[stint.from..stint.to] == (old cells)[stint.from..stint.to]
@@ -341,6 +346,7 @@ fn convert(
       stint.register,
       with_ends((old cells)[stint.from..stint.to], stint.first_reading, stint.final_reading),
       stint.recorded(),
+      own_marks,
       by_meter[at],
       row_has_evidence,
       usage,

@@ -6,6 +6,15 @@ import ./pattern { Pattern }
 import ./register { MaxUsage }
 import ./spread { spread }
 
+// Says that a marked half hour has no usage, unless all the unmarked ones are full.
+pub spec fn fills_unmarked_first(marks: [u8], max_usage: Int, usage: [Int]) -> Bool {
+  marks.size == usage.size and every off in 0..marks.size {
+    every on in 0..marks.size {
+      if marks[off] != 0 and marks[on] == 0 { usage[off] == 0 or usage[on] == max_usage }
+    }
+  }
+}
+
 // Shares a gap's energy among its unmarked half hours, by the usual day. The total has to be exact
 // even if the marks are wrong, so the marked ones share what the others can't hold.
 pub fn spread_around(
@@ -20,6 +29,7 @@ pub fn spread_around(
   proved require not pattern.is_empty(), 0 <= energy <= usage.size * max_usage
   claim usage.sum() == energy
   claim every share in usage { 0 <= share <= max_usage }
+  claim fills_unmarked_first(marks, max_usage, usage)
 
   // Most gaps have no mark, and needn't be split.
   if marks.all(mark => mark == 0) {
@@ -29,6 +39,8 @@ pub fn spread_around(
 
   var on = List<Slot>(), off = List<Slot>()
   for at, slot in slots {
+    invariant on.size == marks[..at].count_of(0) and on.size + off.size == at
+
     if marks[at] == 0 { on.push(slot) } else { off.push(slot) }
   }
 
@@ -40,6 +52,15 @@ pub fn spread_around(
 
 fn shares(energy: Int, pattern: Pattern, slots: [Slot], max_usage: MaxUsage) -> List<Int> {
   proved require not pattern.is_empty(), 0 <= energy <= slots.size * max_usage
+  claim result.size == slots.size and result.sum() == energy
+  claim every share in result { 0 <= share <= max_usage }
+  claim if energy == 0 {
+    every share in result { share == 0 }
+  }
+
+  claim if energy == slots.size * max_usage {
+    every share in result { share == max_usage }
+  }
 
   var usage = List.filled(slots.size, 0)
   if energy > 0 {
@@ -51,8 +72,18 @@ fn shares(energy: Int, pattern: Pattern, slots: [Slot], max_usage: MaxUsage) -> 
 
 // Puts the shares of the unmarked and the marked half hours back in order of time.
 fn merge(marks: [u8], while_on: [Int], while_off: [Int], edit usage: [Int]) {
+  proved require usage.size == marks.size, while_on.size + while_off.size == marks.size
+  proved require while_on.size == marks.count_of(0)
+  claim usage.sum() == while_on.sum() + while_off.sum()
+  claim every at, mark in marks {
+    if mark == 0 { while_on.has(usage[at]) } else { while_off.has(usage[at]) }
+  }
+
   var on = 0, off = 0
   for at, mark in marks {
+    invariant on == marks[..at].count_of(0) and on + off == at
+    invariant usage[..at].sum() == while_on[..on].sum() + while_off[..off].sum()
+
     if mark == 0 {
       usage[at] = while_on[on]
       on += 1
@@ -74,6 +105,7 @@ pub fn project_around(
 ) {
   require usage.size == slots.size, marks.size == slots.size, not pattern.is_empty()
   claim every amount in usage { 0 <= amount <= max_usage }
+  claim every at, mark in marks { mark == 0 or usage[at] == 0 }
 
   pattern.project(slots, max_usage, edit usage)
   for at, mark in marks {

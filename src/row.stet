@@ -108,6 +108,29 @@ pub spec fn blanks_are_zero(usage: [Int], flags: [Flag]) -> Bool {
   }
 }
 
+// Says that nothing is projected into a power cut.
+spec fn projects_around_cuts(marks: [u8], usage: [Int], flags: [Flag]) -> Bool {
+  flags.size <= min(marks.size, usage.size) and every at, flag in flags {
+    if flag is :projected and marks[at] != 0 { usage[at] == 0 }
+  }
+}
+
+// Says that a power cut gets none of a gap's energy, unless the gap's other half hours are full.
+spec fn spreads_around_cuts(
+  register: Register,
+  marks: [u8],
+  verdicts: [Verdict],
+  usage: [Int],
+) -> Bool {
+  usage.size <= marks.size and every to in 0..=usage.size {
+    every from in 0..to {
+      if is_exact_span(verdicts, from, to) {
+        power_cut.fills_unmarked_first(marks[from..to], register.max_usage, usage[from..to])
+      }
+    }
+  }
+}
+
 pub spec fn is_faultless(register: Register, readings: [Int]) -> Bool {
   every reading in readings { 0 <= reading < register.dial_size } and every at in 1..readings.size {
     difference(register, readings[at - 1], readings[at]) <= register.max_usage
@@ -189,6 +212,7 @@ pub spec fn is_converted(
   register: Register,
   readings: [Int],
   recorded: Recorded,
+  marks: [u8],
   verdicts: [Verdict],
   row_has_evidence: Bool,
   usage: [Int],
@@ -203,19 +227,31 @@ pub spec fn is_converted(
     and doubts_standstills(readings, verdicts, flags)
     and doubts_unconfirmed_standstill(readings, recorded, verdicts, flags)
     and blanks_are_zero(usage, flags)
+    and projects_around_cuts(marks, usage, flags)
+    and spreads_around_cuts(register, marks, verdicts, usage)
 }
 
 // All that NOTES.md promises of a row that has no recorded exchange.
 pub spec fn is_repaired(
   register: Register,
   readings: [Int],
+  marks: [u8],
   usage: [Int],
   verdicts: [Verdict],
   flags: [Flag],
 ) -> Bool {
   row_has_evidence = has_evidence(verdicts, verdicts.size)
   is_assessed(register, readings, Recorded {}, verdicts)
-    and is_converted(register, readings, Recorded {}, verdicts, row_has_evidence, usage, flags)
+    and is_converted(
+      register,
+      readings,
+      Recorded {},
+      marks,
+      verdicts,
+      row_has_evidence,
+      usage,
+      flags,
+    )
 }
 
 // Replaces each reading with the usage in the half hour that it begins.
@@ -226,7 +262,7 @@ pub fn repair(
   edit cells: [Int],
 ) -> (List<Verdict>, List<Flag>) {
   require cells.size == slots.size, marks.size == slots.size
-  claim is_repaired(register, old cells, cells, result.0, result.1)
+  claim is_repaired(register, old cells, marks, cells, result.0, result.1)
 
   verdicts = assess(register, cells, Recorded {})
   var pattern = Pattern()
@@ -303,6 +339,8 @@ pub fn convert(
   claim every amount in cells { 0 <= amount <= register.max_usage }
   claim result.size == cells.size and marks_estimates(verdicts, result)
   claim names_estimates(verdicts, result, not pattern.is_empty()) and blanks_are_zero(cells, result)
+  claim projects_around_cuts(marks, cells, result)
+  claim spreads_around_cuts(register, marks, verdicts, cells)
 
   if cells.is_empty() { return [] }
 
@@ -319,6 +357,8 @@ pub fn convert(
     invariant flags.size == from and marks_estimates(verdicts, flags)
     invariant names_estimates(verdicts, flags, not pattern.is_empty())
       and blanks_are_zero(cells, flags)
+    invariant projects_around_cuts(marks, cells, flags)
+    invariant spreads_around_cuts(register, marks, verdicts, cells[..from])
 
     if not ends_stretch(verdicts, to) { continue }
     total = if has_known_total(verdicts, from, to) {
@@ -360,6 +400,11 @@ fn fill(
   proved require if total is some(energy) { 0 <= energy <= usage.size * max_usage }
   claim if total is some(energy) { usage.sum() == energy }
   claim every amount in usage { 0 <= amount <= max_usage }
+  claim total is none or power_cut.fills_unmarked_first(marks, max_usage, usage)
+  claim if total is none {
+    every at, mark in marks { mark == 0 or usage[at] == 0 }
+  }
+
   claim match result {
     :measured => total is not none and usage.size == 1
     :spread => total is not none and usage.size != 1
