@@ -357,7 +357,6 @@ pub fn convert(
     invariant flags.size == from and marks_estimates(verdicts, flags)
     invariant names_estimates(verdicts, flags, not pattern.is_empty())
       and blanks_are_zero(cells, flags)
-    invariant projects_around_cuts(marks, cells, flags)
     invariant spreads_around_cuts(register, marks, verdicts, cells[..from])
 
     if not ends_stretch(verdicts, to) { continue }
