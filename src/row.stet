@@ -375,7 +375,9 @@ pub fn convert(
       register.max_usage,
       edit cells[from..to],
     )
-    flags.grow_to(to, flag)
+
+    // Most stretches are one half hour, and push is much cheaper for those.
+    if to == from + 1 { flags.push(flag) } else { flags.grow_to(to, flag) }
     proof next_stretch_adds_up(register, old cells, verdicts, done, cells[from..to])
     from = to
   }
