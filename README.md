@@ -72,7 +72,7 @@ A gap still has to add up, with no half hour over the maximum. So **if its unmar
 
 ## What's proved
 
-These hold for each meter, in every call of `meter_repair` or `meter_repair_with_exchanges`. A meter's readings are its recorded ones and those that it sent between them, and are judged by its own dial and maximum.
+These hold for each meter, in every call of `meter_repair`, `meter_repair_with_exchanges` or `meter_repair_with_power_cuts`. A meter's readings are its recorded ones and those that it sent between them, and are judged by its own dial and maximum.
 
 - Usage between two of its trusted readings with no reset between them adds up to exactly their difference, plus one turn of the dial for each rollover.
 - A drop between trusted readings is a rollover if its load is possible, and otherwise a reset. After `stopped` readings, the load is judged from the last of them. A meter's first trusted reading is neither.
@@ -83,12 +83,13 @@ These hold for each meter, in every call of `meter_repair` or `meter_repair_with
 - A half hour is flagged `measured` just when it has a trusted reading of that meter at each end and no reset.
 - Any other half hour is flagged `spread` just when it's in a gap between trusted readings of that meter with no reset. So no difference between two meters' readings is measured or spread across a recorded exchange. The rest are `projected`, or `unknown` if none of the row's meters has anything that's measured or spread.
 - An `unknown` cell is 0. So is the last of each row, which alone is `closing`.
+- A marked half hour that's `projected` is 0. So is one that's `spread`, unless every unmarked half hour of its gap is at the maximum, or there are none.
 - A reading is called `missing` just when it was `meter_no_reading`, and `superseded` just when it's any other in an exchange's cell.
 - If a meter has every reading, and each step is possible, all of its half hours are measured.
 - If a meter's only fault is readings that are missing or that the dial can't show, and each step between the rest is possible, then none is a reset, and all its others are trusted, apart from repeats that an exchange leaves `stopped`. So the first rule holds from its first trusted reading to its last.
 - If a meter has an impossible step between successive readings that its dial can show, every reading of all nines that it sent is `rejected`.
 - A batch is refused just for a wrong size, a meter or slot that's out of range, or a bad record, and it's then left unchanged. The problem names the first of those, in that order, with the first bad row, column or record.
-- The call ends, and no reading, meter, slot or record can make it panic.
+- The call ends, and no reading, meter, slot, record or mark can make it panic.
 
 ## Where the proofs stop
 
@@ -98,15 +99,16 @@ These hold for each meter, in every call of `meter_repair` or `meter_repair_with
 
 ## What's only tested
 
-Apart from nines and recorded readings, which readings get trusted from a meter that has an impossible jump is a judgment, and is only tested. That includes which of a stopped meter's repeats are `rejected` along with nonsense, and so aren't `stopped`. How the usual day is learned, and how closely estimates follow it, is only tested too. Nothing is proved about how long a call takes.
+Apart from nines and recorded readings, which readings get trusted from a meter that has an impossible jump is a judgment, and is only tested. That includes which of a stopped meter's repeats are `rejected` along with nonsense, and so aren't `stopped`. How the usual day is learned, and how closely estimates follow it, is only tested too. So is all that marks leave alone: the verdicts, the flags, the unmarked projections, and the whole answer for a row with no half hour marked. Nothing is proved about how long a call takes.
 
-`src/row.tests` draws rows with two faults that meet, and compares them with their true usage: a stuck register, a stopped meter or zeros that are interrupted, and another meter's readings beside an outage. `meter.tests` draws rows with any faults, and checks that one with an impossible step is billed as though its nines were missing. It also draws rows of several meters, with true, missing and mistyped records, and checks that no meter's verdicts or exact total depend on another's, or on an exchange's cell.
+`src/row.tests` draws rows with two faults that meet, and compares them with their true usage: a stuck register, a stopped meter or zeros that are interrupted, and another meter's readings beside an outage. `meter.tests` draws rows with any faults, and checks that one with an impossible step is billed as though its nines were missing. It also draws rows of several meters, with true, missing and mistyped records, and checks that no meter's verdicts or exact total depend on another's, or on an exchange's cell. It repairs such rows with and without marks too, and compares the answers.
 
 `test/hosts.sh` runs the callers in C:
 
 - `batch_test` damages the readings of 20,000 simulated households, and compares the result with their true usage.
 - `faults_test` does that for watt-hour registers and coarse ones (5 digits, at most 12 units a half hour). It puts a rollover or a replacement inside or beside a gap, spikes, noise, zeros, a stuck register or another meter's readings. Some of those pairs can't be told from something else, and it checks what's billed for them instead.
 - `exchange_test` records an exchange inside a fortnight of silence, nines, zeros or a stuck register, or four days of another meter's readings, for 20,000 households on 4-digit kWh dials. Each month's bill has to be exact.
+- `power_cut_test` marks a three-day cut at the start, inside or at the end of 20,000 households' months. Nothing may be charged for it, and a month with one inside has to be exact.
 - `refusal_test` passes bad sizes, meters, slots and records, and a batch whose report doesn't fit in memory. It also shows how to use `meter_TRY`.
 
 Nothing has been tried on real meters' data. [NOTES.md](NOTES.md) has the open questions and the finer rules.
