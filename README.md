@@ -72,22 +72,36 @@ A gap still has to add up, with no half hour over the maximum. So **if its unmar
 
 ## What's proved
 
-These hold for each meter, in every call of `meter_repair`, `meter_repair_with_exchanges` or `meter_repair_with_power_cuts`. A meter's readings are its recorded ones and those that it sent between them, and are judged by its own dial and maximum.
+These hold for each meter, in every call of `meter_repair`, `meter_repair_with_exchanges` or `meter_repair_with_power_cuts`. A meter's readings are its recorded ones and those that it sent between them. A step from one reading to another is *possible* if that meter could have made it in the time at its maximum load, rolling over if it's a drop. A *standstill* is a series of readings of one value.
 
-- Usage between two of its trusted readings with no reset between them adds up to exactly their difference, plus one turn of the dial for each rollover.
-- A drop between trusted readings is a rollover if its load is possible, and otherwise a reset. After `stopped` readings, the load is judged from the last of them. A meter's first trusted reading is neither.
-- A recorded reading is trusted if its dial can show it, and is otherwise `missing` or `rejected`.
-- From the first trusted reading of a standstill to a reset that ends it, no half hour is `measured` or `spread`. The same goes for one that's ended by an exchange with no trusted final reading.
-- A `stopped` reading repeats the last trusted one. The meter's next trusted one is a reset, or else it's exchanged with no more.
+**It isn't proved that the right readings are trusted.** Once a meter has an impossible step, the choice is only tested, apart from nines and recorded readings. A wrong choice can give a bill that's far out, and still meets every rule below.
+
+Usage:
+
+- Usage between two of a meter's trusted readings with no reset between them adds up to exactly their difference, plus one turn of the dial for each rollover.
 - No half hour is negative or above the maximum of the meter then in place.
-- A half hour is flagged `measured` just when it has a trusted reading of that meter at each end and no reset.
-- Any other half hour is flagged `spread` just when it's in a gap between trusted readings of that meter with no reset. So no difference between two meters' readings is measured or spread across a recorded exchange. The rest are `projected`, or `unknown` if none of the row's meters has anything that's measured or spread.
+- A marked half hour that's `projected` is 0. So is one that's `spread`, unless its gap's unmarked half hours can't hold the energy.
 - An `unknown` cell is 0. So is the last of each row, which alone is `closing`.
-- A marked half hour that's `projected` is 0. So is one that's `spread`, unless every unmarked half hour of its gap is at the maximum, or there are none.
-- A reading is called `missing` just when it was `meter_no_reading`, and `superseded` just when it's any other in an exchange's cell.
-- If a meter has every reading, and each step is possible, all of its half hours are measured.
-- If a meter's only fault is readings that are missing or that the dial can't show, and each step between the rest is possible, then none is a reset, and all its others are trusted, apart from repeats that an exchange leaves `stopped`. So the first rule holds from its first trusted reading to its last.
-- If a meter has an impossible step between successive readings that its dial can show, every reading of all nines that it sent is `rejected`.
+
+Flags:
+
+- A half hour is `measured` just when it has a trusted reading of one meter at each end, and no reset.
+- Any other is `spread` just when it's in a gap between trusted readings of one meter, with no reset. So nothing is measured or spread across a recorded exchange.
+- The rest are `projected`, or `unknown` if nothing in the row is measured or spread.
+- A standstill that a reset ends is never `measured` or `spread`, from its first trusted reading on. Nor is one that's ended by an exchange with no trusted final reading.
+
+Verdicts:
+
+- A drop from one trusted reading to the next is a `rollover` if it's possible, and otherwise a `reset`. After `stopped` readings, the time is counted from the last of them. A meter's first trusted reading is `normal`.
+- A recorded reading is trusted if its dial can show it, and is otherwise `missing` or `rejected`.
+- If a meter has every reading, its dial can show them, and each step is possible, all of its half hours are measured.
+- If each step between the readings that its dial can show is possible, none of them is a reset. They're all trusted, apart from repeats that an exchange leaves `stopped`.
+- If any of those steps is impossible, every reading of all nines that the meter sent is `rejected`.
+- A `stopped` reading repeats the last trusted one. Either the meter's next trusted reading is a reset, or it's exchanged without another.
+- A reading is `missing` just when it was `meter_no_reading`, and `superseded` just when it's any other in an exchange's cell.
+
+The call:
+
 - A batch is refused just for a wrong size, a meter or slot that's out of range, or a bad record, and it's then left unchanged. The problem names the first of those, in that order, with the first bad row, column or record.
 - The call ends, and no reading, meter, slot, record or mark can make it panic.
 
@@ -95,11 +109,15 @@ These hold for each meter, in every call of `meter_repair`, `meter_repair_with_e
 
 - **Memory.** Running out aborts the process, unless the call is inside `meter_TRY(&heap, …)`. In that case, call `meter_drop_Report` inside a `meter_TRY` with the same heap, or it corrupts memory. The report (two bytes for each cell and each record) is allocated before any cell changes. But each row also needs working memory, so an abort can still leave the rows above it converted.
 - **The caller's C.** Pointers and sizes have to be true. Two things are checked at run time, and abort in the same way: cells that overlap another argument, and a byte given to `meter_Verdict_is_trusted` that isn't a verdict.
-- **What was really used.** A total is exact for the readings that were trusted, and those can be wrong. Nonsense that the meter could have sent is billed, and a stopped meter's repeats are `measured` as 0 until a batch shows its reset or exchange, or for good if its final reading is passed. A second turn of the dial within one gap isn't counted.
+- **What was really used.** A total is exact for the readings that were trusted, and those can be wrong. Nonsense that the meter could have sent is billed. After a gap that's long enough for a whole turn at full load, every step is possible, even if the gap is marked as a power cut. So **a reading that's a little low there can be billed as nearly a whole turn**. A stopped meter's repeats are `measured` as 0 until a batch shows its reset or exchange, or for good if its final reading is passed. A second turn of the dial within one gap isn't counted.
 
 ## What's only tested
 
-Apart from nines and recorded readings, which readings get trusted from a meter that has an impossible jump is a judgment, and is only tested. That includes which of a stopped meter's repeats are `rejected` along with nonsense, and so aren't `stopped`. How the usual day is learned, and how closely estimates follow it, is only tested too. So is all that marks leave alone: the verdicts, the flags, the unmarked projections, and the whole answer for a row with no half hour marked. Nothing is proved about how long a call takes.
+- Which readings are trusted from a meter that has an impossible step, including which of its repeats are `stopped` and which are `rejected`. [REVIEWS.md](REVIEWS.md) has rows where that went wrong.
+- How the usual day is learned, and how closely estimates follow it.
+- That marks don't change the verdicts, the flags, the unmarked projections, or the answer for a row with no half hour marked.
+
+Nothing is proved about how long a call takes.
 
 `src/row.tests` draws rows with two faults that meet, and compares them with their true usage: a stuck register, a stopped meter or zeros that are interrupted, and another meter's readings beside an outage. `meter.tests` draws rows with any faults, and checks that one with an impossible step is billed as though its nines were missing. It also draws rows of several meters, with true, missing and mistyped records, and checks that no meter's verdicts or exact total depend on another's, or on an exchange's cell. It repairs such rows with and without marks too, and compares the answers.
 
