@@ -45,3 +45,47 @@ README.md or NOTES.md allows each of these, but each could hurt a customer or th
 7. **Some rows are billed too low, with no `reset`.**
    - A power cut lowers a daily-read meter's projections. `0 -*47 960 -*47 960 -*47 1920 -*48`, with its second day marked, gets 640 for its last day, and not 960.
    - A replacement at a low count passes for a detour. `460 480 500 0 20 40 60 -*24 560 580 600` is billed 140, and not about 660.
+
+## 2027-01-08, at fd14578
+
+A second review of the same code found two more bugs, again in how readings are judged. The notation is as above, and `0..80+40` is readings that rise by 40.
+
+### What was tried
+All of it went through the released C library.
+- 132,000 months built from known usage, for four kinds of household on five kinds of meter. The faults included replayed, swapped and reversed days, flipped bits, wrong scales, a second register's readings, and noise or zeros scattered over the month. Another 12,000 had a stuck day and five gaps.
+- About 60 rows made by hand, including a fault that comes twice, records that are dated wrongly or given twice, and wrong digits or maximums.
+
+Nothing was wrong in these:
+- README.md's way of keeping totals exact between batches, on 3,000 months with one fault each, billed daily.
+- 2,000 rows with a known usual day, and a gap over a clock change and a holiday. Every estimate was exact.
+- Eight threads at once, with and without `meter_TRY`, reports freed on another thread, a batch against its rows one at a time, empty batches with null pointers, and about 2,000 limits on the heap. Memory didn't grow.
+
+### Bugs
+**1. A short fault at one rollover, and a small gap before the next, lose a whole turn of the dial.**
+- Input: `9000..9840+40 9840*4 40..9800+40 -*2 9920 9960`, to `meter_repair`. The house uses 40 in every half hour. Its register sticks for two hours as it rolls over, and five days later two readings are missed.
+- Right answer: 10,960, which is 274 half hours of 40. The 245 readings from 40 to 9800 are all true, and each is a possible step from the one before. The program does give 10,960 with either fault alone.
+- What it did: it billed **960**, and rejected those 245 readings. No reading is a `reset` or `stopped`, and the five days are flagged `spread`, as shares of an exact total of 80. It's also billed 960 with `0*4` in place of `9840*4`.
+- NOTES.md's rule on outages and detours can be read to allow this. But it names just one case that's billed too low with no `reset`, a replacement at a low count, and this meter was never replaced.
+- How often: of 4,000 months at about 40 a half hour, with one stuck day and five six-hour gaps at random places, 69 lost a turn, all with no `reset`. At 32 a half hour, 43 did. At 20, where a turn takes over a week, none did.
+
+**2. An empty house that gets another meter's readings twice is billed for that meter's usage in between, and more.**
+- Input: a kWh meter's month of `20000*300 23000..23003 20000*800 23800..23803 20000*381`, to `meter_repair`. Those are two spells of two hours, 17 days apart.
+- Right answer: 0, with the eight readings rejected. Each time, the register "jumps away by more than the maximum and resumes its old count within a week", so NOTES.md has both spells rejected. The program does give 0 with either spell alone.
+- What it did: it billed **3,803**. It trusted all eight, and rejected 1,099 true readings. It does show a `reset`. Three readings in each spell are enough, and unlike the first review's bug 1, it takes no other nonsense.
+- Other inputs that break the same rule, on a kWh meter:
+  - A count that's far out of reach: `20000*300 70000..70003 20000*800 70800..70803 20000*381` used 0, and is billed 805.
+  - A household that's away for 17 days: `19700..19999 20000*100 23000..23003 20000*600 23600..23603 20000*100 20001..20381` used 681, and is billed 1,375.
+
+### Known gaps, for the owner to decide
+The rules in README.md or NOTES.md allow each of these, and the first review doesn't list them. The worst are first.
+
+1. **A batch that begins in a recurring fault is billed from the fault, with no `reset`.** The true readings are taken as the detours.
+   - A kWh meter's month is `20000..21488`, but from 23:00 to 01:00 each night, its five readings come from another register, as 70000 plus an eighth of the column. It's billed 186, and not 1,488, with all 1,333 true readings rejected. With the same fault at midday, the bill is exact.
+   - The day `7777*3 100..940+20 7777*3` is billed 0.
+2. **An unrecorded replacement can lose days of true readings at any count, with no `reset`.** NOTES.md only warns of a low one.
+   - `5000..6000+20 0..5940+20 -*5 6060..7000+20` is replaced at 6000, on a dial of 10,000. It's billed 2,000, and not about 8,000.
+   - The gap can come first, if the new meter isn't at 0: `0..1000+20 -*10 1220..5000+20 1100..2000+20` is billed 2,000, and not about 5,900.
+3. **Three readings that are 1 low get a holiday charged.** On a kWh meter, `19300..19999 20000*400 19999*3 20000*386` is billed 958, and not 700. The dip is a `reset`, so the eight idle days before it are projected, though the register comes back. With a deeper dip, to 19987, the bill is exact.
+4. **A record with true readings and the wrong date is billed wrongly.** Each of these shows a `reset`, but in the second it's only in the report's `exchanges`.
+   - Dated a day and a half early, in a gap: `4000..5000+20 [6480/0] -*69 6420 6440 6460 0..1000+20` is billed 8,500, and not 3,480.
+   - Dated a day early, with no gap: `4000..5000+20 [5980/0] 5040..5960+20 0..1000+20` is billed 2,020, and not 2,980.
