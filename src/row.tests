@@ -12,10 +12,15 @@ fn slot_at(column: Int) -> Slot {
 }
 
 fn repaired(readings: [Int], digits: Int = 4) -> Repaired {
-  var usage = copy readings
+  repaired_on(Register(digits, 100), readings)
+}
+
+// The columns in cut are marked as a power cut.
+fn repaired_on(register: Register, readings: [Int], cut: [Int] = []) -> Repaired {
+  var usage = copy readings, marks = List.filled(readings.size, u8(0))
+  for column in cut { marks[column] = 1 }
   slots = List.filled_by(readings.size, column => slot_at(column))
-  (verdicts, flags) =
-    repair(Register(digits, 100), slots, List.filled(slots.size, u8(0)), edit usage)
+  (verdicts, flags) = repair(register, slots, marks, edit usage)
   Repaired { usage, verdicts, flags }
 }
 
@@ -321,4 +326,64 @@ test "a register that resumes its count is billed what it used, however the deto
 
   row = repaired(readings, large_dial)
   expect row.usage.sum() == truth[299] - truth[0] and not row.verdicts.has(:reset)
+}
+
+const four_digits = Register(4, 100)
+
+fn number(text: Str) -> Int { text.to_int() else panic("{text} isn't a number") }
+
+// Reads a row such as "5*700 - 10..19 0..80+40". That's 700 readings of 5, a missing one, readings
+// that rise by 1, and readings that rise by 40.
+fn parse(line: Str) -> List<Int> {
+  line.words().list().flat_map(word => {
+    if word.cut_text("..") is (first, some(rest)) {
+      (last, rise) = rest.cut('+')
+      (from, step) = (number(first), number(rise else "1"))
+      return List.filled_by((number(last) - from) / step + 1, at => from + at * step)
+    }
+
+    (value, times) = word.cut('*')
+    List.filled(number(times else "1"), if value == "-" { -1 } else { number(value) })
+  })
+}
+
+fn Repaired.columns(self, verdict: Verdict) -> List<Int> {
+  List.filled_by(@verdicts.size, at => at).filter(at => @verdicts[at] == verdict)
+}
+
+test "a meter that comes back from a power cut reset is charged nothing for the cut" {
+  readings = parse("5000 5020 5040 -*143 0 20 40")
+  row = repaired_on(four_digits, readings, parse("2..145"))
+  expect row.bill() == "20 20 {"0p ".repeat(144)}20 20" and row.columns(:reset) == [146]
+
+  unmarked = repaired(readings)
+  expect unmarked.usage.sum() == 5040 and unmarked.columns(:rollover) == [146]
+}
+
+test "a reading that's a little low after a power cut isn't a turn of the dial" {
+  row = repaired_on(four_digits, parse("5000 5020 5040 -*143 5039 5059 5079"), parse("2..145"))
+  expect row.usage.sum() == 79 and row.usage[2..146].sum() == 0
+  expect row.columns(:rejected).size == 1 and not row.verdicts.has(:rollover)
+}
+
+test "a drop has only its unmarked half hours, or one if all are marked" {
+  readings = parse("9560 9580 9600 - - - - 0 20 40")
+  enough = repaired_on(four_digits, readings, [2])
+  expect enough.bill() == "20 20 0s 100s 100s 100s 100s 20 20" and enough.columns(:rollover) == [7]
+
+  too_few = repaired_on(four_digits, readings, [2, 3])
+  expect too_few.bill() == "20 20 0p 0p 20p 20p 20p 20 20" and too_few.columns(:reset) == [7]
+
+  all_marked = repaired_on(four_digits, parse("9940 9960 9980 - 20 40 60"), [2, 3])
+  expect all_marked.bill() == "20 20 20s 20s 20 20" and all_marked.columns(:rollover) == [4]
+}
+
+test "a rise has all of its half hours, marked or not" {
+  expect repaired_on(four_digits, parse("100 - 250"), [0]).bill() == "50s 100s"
+  expect repaired_on(four_digits, parse("100 - 250"), [0, 1]).bill() == "75s 75s"
+}
+
+test "a drop that a power cut leaves no time for gets a row's nines rejected" {
+  row = repaired_on(four_digits, parse("9979 9999 19..59+20 -*143 0 20 40"), parse("4..147"))
+  expect row.verdicts[1] is :rejected
 }
