@@ -112,3 +112,28 @@ pub fn project_around(
     if mark != 0 { usage[at] = 0 }
   }
 }
+
+// The marked half hours get nothing from a gap whose energy the others can hold.
+pub proof fn overflow_is_last_resort(marks: [u8], max_usage: Int, usage: [Int]) {
+  require fills_unmarked_first(marks, max_usage, usage), every share in usage { share >= 0 }
+  claim if usage.sum() <= marks.count_of(0) * max_usage {
+    every at, mark in marks { mark == 0 or usage[at] == 0 }
+  }
+
+  if every at, mark in marks { mark != 0 or usage[at] == max_usage } {
+    total_when_full(marks, max_usage, usage)
+  }
+}
+
+proof fn total_when_full(marks: [u8], max_usage: Int, usage: [Int]) {
+  require marks.size == usage.size, every share in usage { share >= 0 }
+  require every at, mark in marks { mark != 0 or usage[at] == max_usage }
+  claim usage.sum() >= marks.count_of(0) * max_usage
+  claim every at, mark in marks {
+    mark == 0 or usage.sum() >= marks.count_of(0) * max_usage + usage[at]
+  }
+
+  if marks.size > 0 {
+    total_when_full(marks[..marks.size - 1], max_usage, usage[..usage.size - 1])
+  }
+}

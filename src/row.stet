@@ -514,3 +514,29 @@ spec fn previous_trusted(verdicts: [Verdict], from: Int, to: Int) -> Int {
 
   if verdicts[to - 1].is_trusted() { to - 1 } else { previous_trusted(verdicts, from, to - 1) }
 }
+
+// A rollover charges nothing to a power cut. If its whole gap is marked, the marks are wrong, and
+// it still charges no more than one half hour can hold.
+pub proof fn rollover_spares_cut(
+  register: Register,
+  readings: [Int],
+  marks: [u8],
+  usage: [Int],
+  verdicts: [Verdict],
+  from: Int,
+  to: Int,
+) {
+  require explains_jumps(register, readings, verdicts), adds_up(register, readings, verdicts, usage)
+  require usage.size == readings.size, every amount in usage { amount >= 0 }
+  require spreads_around_cuts(register, marks, verdicts, usage)
+  require is_span(verdicts, from, to), verdicts[to] is :rollover
+  claim if marks[from..to].has(0) {
+    every at in from..to { marks[at] == 0 or usage[at] == 0 }
+  } else {
+    usage[from..to].sum() <= register.max_usage
+  }
+
+  prove is_step(verdicts, from, to) and is_exact_span(verdicts, from, to)
+
+  power_cut.overflow_is_last_resort(marks[from..to], register.max_usage, usage[from..to])
+}
