@@ -1,14 +1,14 @@
 # Notes
 
 ## Open questions
-- **Where should a gap's energy go if its unmarked half hours can't hold it?** The ticket gives a marked half hour 0, but that would break rule 1 or 3, so they win. The unmarked ones get the maximum, and just the rest is spread over the marked ones, by the usual day. So `100 - 250` with column 0 marked gives `50s 100s`, and `100 - 140` with both marked gives `20s 20s`. The other choice is to ignore that gap's marks, since they or the readings are wrong.
+None.
 
 ## Rules that always hold
 1. My usage between two trusted readings of one meter, recorded or sent, with no reset between them, adds up to exactly their difference, allowing for rollover on its own dial.
-2. A drop is billed as a rollover only if my meter could have carried that load.
+2. A drop is billed as a rollover only if my meter could have carried that load in the half hours that aren't marked as a power cut, or in one if they all are.
 3. No half hour is negative, or above the maximum of the meter then in place.
 4. Every estimate is flagged. A half hour is called measured only if it's the difference of trusted readings at its two ends.
-5. If nothing is wrong with my readings, nothing is estimated. If some are just missed, no reset is found, and all the others are trusted, apart from an exchange's cell and the repeats in rule 10.
+5. If nothing is wrong with my readings, nothing is estimated. If some are just missed, no reset is found, and all the others are trusted, apart from an exchange's cell and the repeats in rule 10. A drop that rule 2 leaves too little time for is an impossible step, and not just missed readings.
 6. A batch that's refused is left as it was, and the refusal names its first problem.
 7. An estimate is called spread just when it's a share of an exact total. Nothing is charged for a half hour that's unknown, or for the closing column.
 8. A reading is called missing just when it didn't arrive.
@@ -44,7 +44,7 @@
 - A share of a gap that would be over the maximum goes to the gap's other half hours, in proportion.
 - Marking a projected half hour changes no other, even by rounding.
 - Marks don't change the usual day. So a 0 that's measured in a power cut lowers it, and so do a gap's marked half hours where the row's overall mean is used.
-- Marks don't change which loads are possible, so a power cut can make time for a rollover, like any gap.
+- A rise has all of its half hours to happen in, marked or not. The marked ones share only what the others can't hold, so `100 - 250` with column 0 marked gives `50s 100s`.
 - The rules above apply to each of a row's meters by itself, with its recorded readings at its ends.
 - A recorded first reading of 0 doesn't vouch for zeros that are sent after it, and a recorded reading of all nines doesn't vouch for a faulty meter's other nines. An impossible step to or from a recorded reading makes a meter faulty, like any other.
 - A final reading of 0 confirms zeros that follow a reset, like any final reading that repeats a standstill. So `5000 5010 5020 0 0 0` and a final 0 is measured as 0 from the first zero.

@@ -383,19 +383,53 @@ fn random_marks(count: Size, edit rng: random.Rng) -> List<u8> {
   marks
 }
 
-test "marks only drop their own projections, and move energy within their own gaps" (
+// Says whether the meter could roll over from one of its readings to a later value by some column,
+// but for the marks.
+fn rules_out_drop(meter: Meter, readings: [Int], marks: [u8]) -> Bool {
+  register = meter.register()
+  for from, high in readings {
+    var lows = List<Int>(), unmarked = 0
+    for to in from + 1..readings.size {
+      if marks[to - 1] == 0 { unmarked += 1 }
+      if 0 <= readings[to] < high < register.dial_size { lows.push(readings[to]) }
+      if lows.any(low => {
+        register.can_reach(high, low, to - from)
+          and not register.can_reach(high, low, max(unmarked, 1))
+      }) {
+        return true
+      }
+    }
+  }
+
+  false
+}
+
+test "unless they decide a drop, marks only remove their own projections, and move energy in their gaps" (
   histories: Histories,
   has_records: Bool,
   seed: u32,
 ) {
   var rng = random.new(seed)
   meters = histories.map(history => history.meter())
-  (readings, records) = row_of(meters, histories.map(history => history.readings(edit rng)), -1)
+  series = histories.map(history => history.readings(edit rng))
+  (readings, records) = row_of(meters, series, -1)
   exchanges = if has_records { records[..] } else { [] }
   (slots, marks) = (weekdays(readings.size), random_marks(readings.size, edit rng))
   var before = copy readings, after = copy readings
   report = repair_with_exchanges(meters[..1], slots, exchanges, edit before)
-  expect repair_with_power_cuts(meters[..1], slots, exchanges, marks, edit after) == report
+  if repair_with_power_cuts(meters[..1], slots, exchanges, marks, edit after) != report {
+    expect if has_records {
+      List
+        .filled_by(series.size, at => {
+          rules_out_drop(meters[at], series[at], marks[records[at].column..])
+        })
+        .has(true)
+    } else {
+      rules_out_drop(meters[0], readings, marks)
+    }
+
+    return
+  }
 
   var from = 0
   for at, flag in report.flags {
@@ -431,6 +465,9 @@ test "a row with no half hour marked gets the same answer as in a batch with no 
   (first_meters, slots) = ([meters[0]; 3], weekdays(width))
   var before = readings.repeat(3), after = readings.repeat(3)
   report = repair_with_exchanges(first_meters, slots, exchanges, edit before)
-  expect repair_with_power_cuts(first_meters, slots, exchanges, marks, edit after) == report
+  marked = repair_with_power_cuts(first_meters, slots, exchanges, marks, edit after)
+  expect marked.verdicts[width..2 * width] == report.verdicts[width..2 * width]
+  expect marked.flags[width..2 * width] == report.flags[width..2 * width]
+  expect marked.exchanges == report.exchanges
   expect after[width..2 * width] == before[width..2 * width]
 }

@@ -143,12 +143,15 @@ spec fn Stint.is_converted(
     )
 }
 
-spec fn Stint.is_assessed(self, readings: [Int], own_verdicts: [Verdict]) -> Bool {
+spec fn Stint.is_assessed(self, readings: [Int], marks: [u8], own_verdicts: [Verdict]) -> Bool {
+  end = if @final_reading is none { @to } else { @to + 1 }
   @to <= readings.size
+    and end <= marks.size
     and row.is_assessed(
       @register,
       with_ends(readings[@from..@to], @first_reading, @final_reading),
       @recorded(),
+      marks[@from..end],
       own_verdicts,
     )
 }
@@ -185,7 +188,7 @@ pub spec fn is_repaired(
     and every at in 0..=exchanges.size {
       stint = stint_at(given, exchanges, width, at)
       own = stint.verdicts(at, verdicts, recorded)
-      stint.is_assessed(readings, own)
+      stint.is_assessed(readings, marks, own)
         and stint.is_converted(readings, marks, own, row_has_evidence, usage, flags)
     }
 }
@@ -212,7 +215,7 @@ pub fn repair(
   }
 
   stints = List.filled_by(exchanges.size + 1, at => stint_at(given, exchanges, slots.size, at))
-  (by_meter, pattern) = assess(stints, slots, cells)
+  (by_meter, pattern) = assess(stints, slots, marks, cells)
   verdicts = cell_verdicts(stints, by_meter, cells)
   flags = convert(stints, slots, marks, by_meter, pattern, edit cells)
   recorded = exchange_verdicts(by_meter)
@@ -220,9 +223,14 @@ pub fn repair(
   (verdicts, flags, recorded)
 }
 
-spec fn are_assessed(stints: [Stint], readings: [Int], by_meter: [List<Verdict>]) -> Bool {
+spec fn are_assessed(
+  stints: [Stint],
+  readings: [Int],
+  marks: [u8],
+  by_meter: [List<Verdict>],
+) -> Bool {
   by_meter.size == stints.size
-    and every at, stint in stints { stint.is_assessed(readings, by_meter[at]) }
+    and every at, stint in stints { stint.is_assessed(readings, marks, by_meter[at]) }
 }
 
 spec fn have_evidence(by_meter: [List<Verdict>]) -> Bool {
@@ -230,9 +238,14 @@ spec fn have_evidence(by_meter: [List<Verdict>]) -> Bool {
 }
 
 // Returns the verdicts of each meter's readings, and the usual day that they all teach.
-fn assess(stints: [Stint], slots: [Slot], cells: [Int]) -> (List<List<Verdict>>, Pattern) {
-  proved require fill_row(stints, cells.size), cells.size == slots.size
-  claim are_assessed(stints, cells, result.0)
+fn assess(
+  stints: [Stint],
+  slots: [Slot],
+  marks: [u8],
+  cells: [Int],
+) -> (List<List<Verdict>>, Pattern) {
+  proved require fill_row(stints, cells.size), cells.size == slots.size, marks.size == slots.size
+  claim are_assessed(stints, cells, marks, result.0)
   claim result.1.is_empty() == not have_evidence(result.0)
 
   var by_meter = List<List<Verdict>>(), pattern = Pattern()
@@ -240,8 +253,9 @@ fn assess(stints: [Stint], slots: [Slot], cells: [Int]) -> (List<List<Verdict>>,
     invariant at == stints.size or pattern.half_hours_seen() <= stints[at].from
 
     readings = stint.readings(cells)
-    verdicts = row.assess(stint.register, readings, stint.recorded())
     own_slots = slots[stint.from..stint.from + readings.size]
+    own_marks = marks[stint.from..stint.from + readings.size]
+    verdicts = row.assess(stint.register, readings, stint.recorded(), own_marks)
     row.learn(stint.register, own_slots, readings, verdicts, edit pattern)
     by_meter.push(verdicts)
   }
@@ -268,7 +282,8 @@ spec fn Stint.is_reported(
 }
 
 fn cell_verdicts(stints: [Stint], by_meter: [List<Verdict>], cells: [Int]) -> List<Verdict> {
-  proved require fill_row(stints, cells.size), are_assessed(stints, cells, by_meter)
+  proved require fill_row(stints, cells.size), by_meter.size == stints.size
+  proved require every at, stint in stints { stint.to - stint.from <= by_meter[at].size }
   claim result.size == cells.size
   claim every at, stint in stints { stint.is_reported(by_meter[at], cells, result) }
 
@@ -309,7 +324,8 @@ fn convert(
   spec row_has_evidence = have_evidence(by_meter)
 
   proved require fill_row(stints, cells.size), cells.size == slots.size, marks.size == slots.size
-  proved require are_assessed(stints, cells, by_meter), pattern.is_empty() == not row_has_evidence
+  proved require are_assessed(stints, cells, marks, by_meter),
+    pattern.is_empty() == not row_has_evidence
   claim result.size == cells.size
   claim every at, stint in stints {
     stint.is_converted(old cells, marks, by_meter[at], row_has_evidence, cells, result)

@@ -172,6 +172,13 @@ test "each meter's gap is spread around a power cut at its exchange" {
   expect with_cut(line, [5]).bill == "20 20 20s 20s 20s 0s 40s 20"
 }
 
+test "each meter's drop is judged by its own half hours' marks" {
+  line = "9810 9830 9850 - [20/9850] - 20 40 60"
+  expect repaired(line).verdicts == "20 rollover, 20 rollover"
+  expect repaired(line, cut: [3]).verdicts == "20 reset, 20 rollover"
+  expect repaired(line, cut: [4]).verdicts == "20 rollover, 20 reset"
+}
+
 test "the half hours around a power cut share its gap by the usual day" {
   rising = List.filled_by(46, at => "{90 + 20 * at}").join(" ")
   expect with_cut("0 10 60 {rising} - - 1070", [49]).bill == "10 50 30 {"20 ".repeat(45)}20s 0s 60s"

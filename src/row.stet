@@ -188,9 +188,10 @@ pub spec fn is_assessed(
   register: Register,
   readings: [Int],
   recorded: Recorded,
+  marks: [u8],
   verdicts: [Verdict],
 ) -> Bool {
-  explains_jumps(register, readings, verdicts)
+  explains_jumps(register, readings, marks, verdicts)
     and marks_missing(readings, verdicts)
     and not verdicts.has(:superseded)
     and only_repeats_are_stopped(readings, recorded, verdicts)
@@ -200,7 +201,7 @@ pub spec fn is_assessed(
     and if is_faultless(register, readings) {
       every each in verdicts { each.is_trusted() }
     }
-    and if trust.only_has_gaps(register, readings) {
+    and if trust.only_has_gaps(register, readings, marks) {
       counts_all_shown(register, readings, recorded, verdicts)
     } else {
       rejects_nines(register, readings, recorded, verdicts)
@@ -241,7 +242,7 @@ pub spec fn is_repaired(
   flags: [Flag],
 ) -> Bool {
   row_has_evidence = has_evidence(verdicts, verdicts.size)
-  is_assessed(register, readings, Recorded {}, verdicts)
+  is_assessed(register, readings, Recorded {}, marks, verdicts)
     and is_converted(
       register,
       readings,
@@ -264,18 +265,25 @@ pub fn repair(
   require cells.size == slots.size, marks.size == slots.size
   claim is_repaired(register, old cells, marks, cells, result.0, result.1)
 
-  verdicts = assess(register, cells, Recorded {})
+  verdicts = assess(register, cells, Recorded {}, marks)
   var pattern = Pattern()
   learn(register, slots, cells, verdicts, edit pattern)
   flags = convert(register, slots, marks, verdicts, pattern, edit cells)
   (verdicts, flags)
 }
 
-pub fn assess(register: Register, readings: [Int], recorded: Recorded) -> List<Verdict> {
-  claim is_assessed(register, readings, recorded, result)
+pub fn assess(
+  register: Register,
+  readings: [Int],
+  recorded: Recorded,
+  marks: [u8],
+) -> List<Verdict> {
+  require marks.size == readings.size
+  claim is_assessed(register, readings, recorded, marks, result)
 
-  verdicts = judge(register, readings, trust.choose(register, readings, recorded), recorded)
-  proof gaps_are_not_resets(register, readings, recorded, verdicts)
+  trusted = trust.choose(register, readings, marks, recorded)
+  verdicts = judge(register, readings, marks, trusted, recorded)
+  proof gaps_are_not_resets(register, readings, recorded, marks, verdicts)
   verdicts
 }
 
@@ -301,7 +309,11 @@ pub fn learn(
   edit pattern: Pattern,
 ) {
   require readings.size == slots.size
-  proved require explains_jumps(register, readings, verdicts)
+  proved require verdicts.size == readings.size
+  proved require every at, each in verdicts {
+    not each.is_trusted() or register.can_show(readings[at])
+  }
+
   proved require pattern.half_hours_seen() + readings.size <= Size.largest()
   claim pattern.half_hours_seen() <= (old pattern).half_hours_seen() + max(readings.size - 1, 0)
   claim pattern.is_empty()
@@ -333,7 +345,7 @@ pub fn convert(
   edit cells: [Int],
 ) -> List<Flag> {
   require cells.size == slots.size, marks.size == slots.size
-  proved require explains_jumps(register, cells, verdicts)
+  proved require explains_jumps(register, cells, marks, verdicts)
   proved require if has_evidence(verdicts, verdicts.size) { not pattern.is_empty() }
   claim adds_up(register, old cells, verdicts, cells)
   claim every amount in cells { 0 <= amount <= register.max_usage }
@@ -438,16 +450,17 @@ proof fn gaps_are_not_resets(
   register: Register,
   readings: [Int],
   recorded: Recorded,
+  marks: [u8],
   verdicts: [Verdict],
 ) {
-  require explains_jumps(register, readings, verdicts),
+  require explains_jumps(register, readings, marks, verdicts),
     only_repeats_are_stopped(readings, recorded, verdicts)
 
   spec all_accepted = every at, each in verdicts {
     each.is_accepted() == register.can_show(readings[at])
   }
 
-  claim if trust.only_has_gaps(register, readings) and all_accepted {
+  claim if trust.only_has_gaps(register, readings, marks) and all_accepted {
     counts_all_shown(register, readings, recorded, verdicts)
   }
 
@@ -483,12 +496,14 @@ proof fn next_stretch_adds_up(
 pub proof fn bill_matches_dial(
   register: Register,
   readings: [Int],
+  marks: [u8],
   usage: [Int],
   verdicts: [Verdict],
   from: Int,
   to: Int,
 ) {
-  require explains_jumps(register, readings, verdicts), adds_up(register, readings, verdicts, usage)
+  require explains_jumps(register, readings, marks, verdicts),
+    adds_up(register, readings, verdicts, usage)
   require usage.size == readings.size
   require 0 <= from <= to < readings.size, verdicts[from].is_trusted(), verdicts[to].is_trusted()
   require every at in from + 1..=to { verdicts[at] is not :reset }
@@ -500,7 +515,7 @@ pub proof fn bill_matches_dial(
 
   if from < to {
     previous = previous_trusted(verdicts, from, to)
-    bill_matches_dial(register, readings, usage, verdicts, from, previous)
+    bill_matches_dial(register, readings, marks, usage, verdicts, from, previous)
     prove is_span(verdicts, previous, to)
     prove usage[previous..to].sum() == difference(register, readings[previous], readings[to])
     prove verdicts[previous + 1..to].count_of(:rollover) == 0
@@ -526,7 +541,8 @@ pub proof fn rollover_spares_cut(
   from: Int,
   to: Int,
 ) {
-  require explains_jumps(register, readings, verdicts), adds_up(register, readings, verdicts, usage)
+  require explains_jumps(register, readings, marks, verdicts),
+    adds_up(register, readings, verdicts, usage)
   require usage.size == readings.size, every amount in usage { amount >= 0 }
   require spreads_around_cuts(register, marks, verdicts, usage)
   require is_span(verdicts, from, to), verdicts[to] is :rollover

@@ -258,7 +258,7 @@ test "a stopped meter is billed its usual usage until it's replaced, whatever in
   expect row.verdicts[stops] is :normal and row.verdicts[replaced] is :reset
 
   // Repeats that a burst of nonsense cuts off may be rejected with it, and then stay so.
-  for at, is_chosen in trust.choose(Register(large_dial, 100), readings) {
+  for at, is_chosen in trust.choose(Register(large_dial, 100), readings, [0; 300]) {
     is_repeat = at > stops and readings[at] == readings[stops]
     expect (row.verdicts[at] is :stopped) == (is_repeat and is_chosen)
   }
@@ -334,7 +334,7 @@ fn number(text: Str) -> Int { text.to_int() else panic("{text} isn't a number") 
 
 // Reads a row such as "5*700 - 10..19 0..80+40". That's 700 readings of 5, a missing one, readings
 // that rise by 1, and readings that rise by 40.
-fn parse(line: Str) -> List<Int> {
+fn parse(line: Text) -> List<Int> {
   line.words().list().flat_map(word => {
     if word.cut_text("..") is (first, some(rest)) {
       (last, rise) = rest.cut('+')

@@ -6,7 +6,7 @@
 
 import ./calendar { half_hours_per_day }
 import ./register { Register }
-import ./verdict { Recorded, difference, no_reading }
+import ./verdict { Recorded, can_step, is_possible_step, no_reading }
 
 const reading_credit = 10
 const max_credited_repeats = 3
@@ -43,7 +43,27 @@ const max_detour = 7 * half_hours_per_day
 
 // Readings of one value, from the column first to the column last. They're weighed together, since
 // a faulty meter can repeat itself any number of times.
-data Run { value: Int, first: Size, last: Size, count: Int } where 1 <= count <= last - first + 1
+data Run {
+  value: Int,
+  first: Size,
+  last: Size,
+  count: Int,
+  // How many of the half hours before each of those columns aren't marked as a power cut.
+  unmarked_to_first: Size,
+  unmarked_to_last: Size,
+} where 1 <= count <= last - first + 1
+
+// Returns a run of one reading.
+fn Run.new(value: Int, column: Size, unmarked: Size) -> Run {
+  Run {
+    value,
+    first: column,
+    last: column,
+    count: 1,
+    unmarked_to_first: unmarked,
+    unmarked_to_last: unmarked,
+  }
+}
 
 spec fn Run.is_on(self, register: Register) -> Bool { register.can_show(@value) }
 
@@ -70,13 +90,13 @@ spec fn ends_like(chain: [Run], runs: [Run]) -> Bool {
 }
 
 // Says that each reading that the dial can show could follow the last one that it can.
-pub spec fn only_has_gaps(register: Register, readings: [Int]) -> Bool {
+pub spec fn only_has_gaps(register: Register, readings: [Int], marks: [u8]) -> Bool {
   every to in 0..readings.size {
     every from in 0..to {
       if register.can_show(readings[from])
           and register.can_show(readings[to])
           and every at in from + 1..to { not register.can_show(readings[at]) } {
-        difference(register, readings[from], readings[to]) <= (to - from) * register.max_usage
+        is_possible_step(register, readings, marks, from, to)
       }
     }
   }
@@ -94,9 +114,15 @@ spec fn keeps_recorded(
 }
 
 // Says for each reading whether it's trusted.
-pub fn choose(register: Register, readings: [Int], recorded: Recorded = Recorded {}) -> List<Bool> {
+pub fn choose(
+  register: Register,
+  readings: [Int],
+  marks: [u8],
+  recorded: Recorded = Recorded {},
+) -> List<Bool> {
+  require marks.size == readings.size
   claim result.size == readings.size
-  claim if only_has_gaps(register, readings) {
+  claim if only_has_gaps(register, readings, marks) {
     every at, is_trusted in result { is_trusted == register.can_show(readings[at]) }
   } else {
     every at, is_trusted in result {
@@ -108,22 +134,25 @@ pub fn choose(register: Register, readings: [Int], recorded: Recorded = Recorded
 
   claim keeps_recorded(register, readings, recorded, result)
 
-  if is_clean(register, readings) { return readings.map(reading => register.can_show(reading)) }
+  if is_clean(register, readings, marks) {
+    return readings.map(reading => register.can_show(reading))
+  }
 
   // Some meters send all nines as a filler, and enough of those would outweigh the true readings.
   nines = register.dial_size - 1
-  if not readings.has(nines) { return search(register, readings, recorded) }
+  if not readings.has(nines) { return search(register, readings, marks, recorded) }
 
   others = List.filled_by(readings.size, at => {
     is_filler = readings[at] == nines and not recorded.covers(at, readings.size)
     if is_filler { no_reading } else { readings[at] }
   })
 
-  if is_clean(register, others) { return others.map(reading => register.can_show(reading)) }
-  search(register, others, recorded)
+  if is_clean(register, others, marks) { return others.map(reading => register.can_show(reading)) }
+  search(register, others, marks, recorded)
 }
 
-fn search(register: Register, readings: [Int], recorded: Recorded) -> List<Bool> {
+fn search(register: Register, readings: [Int], marks: [u8], recorded: Recorded) -> List<Bool> {
+  proved require marks.size == readings.size
   claim result.size == readings.size
   claim every at, is_trusted in result { not is_trusted or register.can_show(readings[at]) }
   claim keeps_recorded(register, readings, recorded, result)
@@ -134,7 +163,7 @@ fn search(register: Register, readings: [Int], recorded: Recorded) -> List<Bool>
     final: recorded.final and readings.last() is some(final) and register.can_show(final),
   }
 
-  best = best_chain(register, find_runs(register, readings), recorded_runs)
+  best = best_chain(register, find_runs(register, readings, marks), recorded_runs)
   live = without_dead_zeros(register, without_strays(register, readings, best), recorded_runs)
   chain = without_detours(register, live)
   var trusted = List.filled(readings.size, false)
@@ -150,8 +179,9 @@ fn search(register: Register, readings: [Int], recorded: Recorded) -> List<Bool>
   trusted
 }
 
-fn is_clean(register: Register, readings: [Int]) -> Bool {
-  claim result == only_has_gaps(register, readings)
+fn is_clean(register: Register, readings: [Int], marks: [u8]) -> Bool {
+  proved require marks.size == readings.size
+  claim result == only_has_gaps(register, readings, marks)
 
   var last_shown: Int? = none
   for to, reading in readings {
@@ -159,7 +189,7 @@ fn is_clean(register: Register, readings: [Int]) -> Bool {
     invariant every at in (last_shown else -1) + 1..to { not register.can_show(readings[at]) }
 
     if not register.can_show(reading) { continue }
-    if last_shown is some(from) and not register.can_reach(readings[from], reading, to - from) {
+    if last_shown is some(from) and not can_step(register, readings, marks, from, to) {
       return false
     }
 
@@ -169,14 +199,15 @@ fn is_clean(register: Register, readings: [Int]) -> Bool {
   true
 }
 
-fn find_runs(register: Register, readings: [Int]) -> List<Run> {
+fn find_runs(register: Register, readings: [Int], marks: [u8]) -> List<Run> {
+  proved require marks.size == readings.size
   claim are_within(register, result, readings.size) and are_in_order(result)
   claim cover_ends(register, result, readings)
 
-  var runs = List<Run>()
+  var runs = List<Run>(), unmarked = 0
   for column, value in readings {
-    if not register.can_show(value) { continue }
-    add_run(edit runs, Run { value, first: column, last: column, count: 1 })
+    if register.can_show(value) { add_run(edit runs, Run(value, column, unmarked)) }
+    if marks[column] == 0 { unmarked += 1 }
   }
 
   runs
@@ -202,7 +233,12 @@ fn add_run(edit runs: List<Run>, run: Run) {
   claim runs[..runs.size - 1] == (old runs)[..runs.size - 1]
 
   if edit runs.last() is some(previous) and previous.value == run.value {
-    previous = Run { ..previous, last: run.last, count: previous.count + run.count }
+    previous = Run {
+      ..previous,
+      last: run.last,
+      count: previous.count + run.count,
+      unmarked_to_last: run.unmarked_to_last,
+    }
   } else {
     runs.push(run)
   }
@@ -214,10 +250,13 @@ fn Run.credit(self) -> Int {
   reading_credit * if @value == 0 { 1 } else { min(@count, max_credited_repeats) }
 }
 
+// This is can_step for runs, which may be too far apart to count the marks between them each time.
 fn can_follow(register: Register, from: Run, to: Run) -> Bool {
   proved require from.is_on(register), to.is_on(register)
 
-  register.can_reach(from.value, to.value, to.first - from.last)
+  unmarked = to.unmarked_to_first - from.unmarked_to_last
+  half_hours = if to.value < from.value { max(unmarked, 1) } else { to.first - from.last }
+  register.can_reach(from.value, to.value, half_hours)
 }
 
 // Says whether there's time for a rise, counting from when the earlier value first appeared.
@@ -442,7 +481,7 @@ fn without_dead_zeros(register: Register, chain: [Run], recorded: Recorded) -> L
       kept.push(run)
     } else if recorded.first and at == 0 {
       // The meter really was fitted at 0, whatever it sent afterward.
-      kept.push(Run { ..run, last: run.first, count: 1 })
+      kept.push(Run(0, run.first, run.unmarked_to_first))
     }
   }
 
@@ -510,7 +549,7 @@ fn resumes(register: Register, departure: Departure, last: Run, run: Run) -> Boo
     // It may have rolled over meanwhile. But if a rollover would reach the value that it jumped to
     // as well, those are likelier to be two new meters, which both start low.
     (true, true) => can_rise(register, left, run)
-      or not register.can_reach(left.value, jumped_to.value, run.first - left.last)
+      or not can_follow(register, left, Run { ..run, value: jumped_to.value })
   }
 }
 

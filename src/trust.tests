@@ -2,9 +2,11 @@ import random
 
 const four_digits = Register(4, 100)
 
+fn unmarked(size: Size) -> List<u8> { List.filled(size, u8(0)) }
+
 // Draws a T for each trusted reading, and a dot for each other.
 fn drawn(readings: [Int], recorded: Recorded = Recorded {}) -> Text {
-  choose(four_digits, readings, recorded)
+  choose(four_digits, readings, unmarked(readings.size), recorded)
     .map(is_trusted => if is_trusted { "T" } else { "." })
     .join("")
 }
@@ -211,8 +213,21 @@ test "the search agrees with the shortcut for a row that only has gaps" (
     readings.push(if has_arrived { total } else { -1 })
   }
 
-  expect is_clean(register, readings)
-  expect search(register, readings, recorded) == steps.map(step => step.1)
+  expect is_clean(register, readings, unmarked(readings.size))
+  expect search(register, readings, unmarked(readings.size), recorded) == steps.map(step => step.1)
+}
+
+test "the search gives a step the same time as its verdict does" (cells: List<(Usage, Bool)>) {
+  register = Register(1, 2)
+  readings = cells.map(cell => Int(cell.0))
+  marks: List<u8> = cells.map(cell => if cell.1 { 1 } else { 0 })
+  runs = find_runs(register, readings, marks)
+  for at, to in runs {
+    for from in runs[..at] {
+      expect can_follow(register, from, to)
+        == can_step(register, readings, marks, from.last, to.first)
+    }
+  }
 }
 
 fn score_of(runs: [Run], chosen: [Int]) -> Int {
@@ -227,7 +242,8 @@ fn score_of(runs: [Run], chosen: [Int]) -> Int {
 
 test "the search does as well as trying every chain" (seed: u32) {
   var rng = random.new(seed)
-  runs = find_runs(four_digits, List.filled_by(9, _ => (9700 + 50 * rng.below(12)) % 10_000))
+  readings = List.filled_by(9, _ => (9700 + 50 * rng.below(12)) % 10_000)
+  runs = find_runs(four_digits, readings, unmarked(9))
   indexes = List.filled_by(runs.size, at => at)
   scores = List.filled_by(1 << runs.size, mask => {
     score_of(runs, indexes.filter(at => ((mask >> at) & 1) == 1))

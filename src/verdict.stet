@@ -70,9 +70,40 @@ pub spec fn difference(register: Register, from: Int, to: Int) -> Int {
   to - from + if to < from { register.dial_size } else { 0 }
 }
 
+// Says that the meter could have carried the load between the readings in two columns. A drop has
+// only the half hours that aren't marked as a power cut, or one if they all are.
+pub spec fn is_possible_step(
+  register: Register,
+  readings: [Int],
+  marks: [u8],
+  from: Int,
+  to: Int,
+) -> Bool {
+  if not 0 <= from < to < min(readings.size, marks.size) { return false }
+
+  is_drop = readings[to] < readings[from]
+  half_hours = if is_drop { max(marks[from..to].count_of(0), 1) } else { to - from }
+  difference(register, readings[from], readings[to]) <= half_hours * register.max_usage
+}
+
+pub fn can_step(register: Register, readings: [Int], marks: [u8], from: Int, to: Int) -> Bool {
+  proved require 0 <= from < to < readings.size, marks.size == readings.size
+  proved require register.can_show(readings[from]), register.can_show(readings[to])
+  claim result == is_possible_step(register, readings, marks, from, to)
+
+  is_drop = readings[to] < readings[from]
+  half_hours = if is_drop { max(marks[from..to].count(mark => mark == 0), 1) } else { to - from }
+  register.can_reach(readings[from], readings[to], half_hours)
+}
+
 // Says that a jump is a reset just when its load is impossible, and a rollover just when it's any
 // other drop. A stopped meter's jump is timed from its last repeat, and is always a reset.
-pub spec fn explains_jumps(register: Register, readings: [Int], verdicts: [Verdict]) -> Bool {
+pub spec fn explains_jumps(
+  register: Register,
+  readings: [Int],
+  marks: [u8],
+  verdicts: [Verdict],
+) -> Bool {
   verdicts.size == readings.size
     and every at, verdict in verdicts {
       if verdict.is_trusted() { 0 <= readings[at] < register.dial_size }
@@ -92,8 +123,7 @@ pub spec fn explains_jumps(register: Register, readings: [Int], verdicts: [Verdi
     and every to in 0..readings.size {
       every from in 0..to {
         if is_step(verdicts, from, to) {
-          energy = difference(register, readings[from], readings[to])
-          is_possible = energy <= (to - from) * register.max_usage
+          is_possible = is_possible_step(register, readings, marks, from, to)
           (verdicts[to] is :reset) == (not is_possible)
             and (verdicts[to] is :rollover) == (is_possible and readings[to] < readings[from])
         }
@@ -185,11 +215,12 @@ pub spec fn marks_missing(readings: [Int], verdicts: [Verdict]) -> Bool {
 pub fn judge(
   register: Register,
   readings: [Int],
+  marks: [u8],
   trusted: [Bool],
   recorded: Recorded = Recorded {},
 ) -> List<Verdict> {
-  require trusted.size == readings.size
-  claim explains_jumps(register, readings, result)
+  require marks.size == readings.size, trusted.size == readings.size
+  claim explains_jumps(register, readings, marks, result)
   claim marks_missing(readings, result) and not result.has(:superseded)
   claim only_repeats_are_stopped(readings, recorded, result)
   claim trusts_no_stopped_repeat(readings, result)
@@ -206,7 +237,7 @@ pub fn judge(
       still_since <= last and begins_standstill(readings, verdicts, still_since)
     }
 
-    invariant explains_jumps(register, readings[..to], verdicts)
+    invariant explains_jumps(register, readings[..to], marks, verdicts)
     invariant only_repeats_are_stopped(readings[..to], Recorded {}, verdicts)
     invariant trusts_no_stopped_repeat(readings[..to], verdicts)
 
@@ -216,7 +247,7 @@ pub fn judge(
     }
 
     verdict: Verdict = match last_trusted {
-      some(from) if not register.can_reach(readings[from], reading, to - from) => :reset
+      some(from) if not can_step(register, readings, marks, from, to) => :reset
       some(from) if reading < readings[from] => :rollover
       else => :normal
     }
