@@ -387,3 +387,25 @@ test "a drop that a power cut leaves no time for gets a row's nines rejected" {
   row = repaired_on(four_digits, parse("9979 9999 19..59+20 -*143 0 20 40"), parse("4..147"))
   expect row.verdicts[1] is :rejected
 }
+
+test "a turn of the dial isn't a detour because it passes the old count in a gap or a standstill" {
+  row = repaired(parse("9000..9840+40 9840*4 40..9800+40 {each("-*2", "9800*2")} 9920 9960"))
+  expect row.usage == List.filled(274, 40) + [0]
+  expect row.columns(:stopped) == parse("22..25") and row.columns(:reset) == [26]
+  expect not row.verdicts[..271].has(:rejected) and row.verdicts[273..] == [:normal; 2]
+
+  expect repaired(parse("9000..9840+40 0*4 40..9800+40 -*2 9920 9960")).usage.sum() == 10_840
+}
+
+test "readings are no detour if they gained more than a possible step back" {
+  more = repaired(parse("460 480 500 0..280+20 -*11 520 540 560"))
+  expect more.usage.sum() == 620 and more.columns(:reset) == [3]
+
+  as_much = repaired(parse("460 480 500 0..260+20 -*12 520 540 560"))
+  expect as_much.usage.sum() == 100 and as_much.columns(:rejected) == parse("3..16")
+}
+
+test "a reset among a detour's readings gains nothing" {
+  row = repaired(parse("4900..4990+10 1000..1090+10 4000..4090+10 -*20 5400..5490+10"))
+  expect row.usage.sum() == 590 and row.columns(:rejected) == parse("10..29")
+}
