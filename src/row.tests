@@ -409,3 +409,32 @@ test "a reset among a detour's readings gains nothing" {
   row = repaired(parse("4900..4990+10 1000..1090+10 4000..4090+10 -*20 5400..5490+10"))
   expect row.usage.sum() == 590 and row.columns(:rejected) == parse("10..29")
 }
+
+type Restart = sticks_at_rollover | is_replaced
+type Lapse = goes_silent | sticks | sends_filler
+
+test "a meter is billed for all that it counts after a reset, whatever hides it passing its old count" (
+  restart: Restart,
+  lapse: Lapse,
+  seed: u32,
+) {
+  var rng = random.new(seed)
+  usual = 30 + rng.below(40)
+  old_count = if restart is :is_replaced { 3000 + rng.below(2000) } else { 9800 + rng.below(90) }
+  var readings = List.filled_by(40, at => old_count - usual * (39 - at))
+  if restart is :sticks_at_rollover { readings += List.filled(4 + rng.below(20), old_count) }
+  reset_at = readings.size
+  readings += List.filled_by(400, at => (20 + usual * at) % 10_000)
+
+  passes = reset_at + (old_count - 20) / usual
+  from = passes - rng.below(12)
+  sent = match lapse {
+    :goes_silent => -1
+    :sticks => readings[from - 1]
+    :sends_filler => 7777
+  }
+
+  readings[from..passes + 4 + rng.below(12)].fill(sent)
+  row = repaired(readings)
+  expect row.usage.sum() == usual * (readings.size - 1) and row.columns(:reset) == [reset_at]
+}
