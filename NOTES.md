@@ -40,6 +40,7 @@ None.
 - Each verdict keeps its number in C, so a new one goes last.
 - If a register jumps away by more than the maximum and resumes its old count within a week, all that it sent in between is rejected. It may have rolled over meanwhile, unless the value that it jumped to was within reach too, which is taken as two replacements. If it's replaced before it comes back, what it sent is billed, between two resets.
 - An outage may make time for one of those two jumps. It's still a detour if that jump passes over the count at the other end. But after such a rise, a drop to what a new meter could show is a replacement.
+- If the step back to the old count is possible, and smaller than what the readings since the jump gained by possible steps, they're no detour. A stuck register's catch-up counts as a possible step in both.
 - The usual usage is the mean of what's measured at that half hour on that kind of day, by any of the row's meters. Failing that, it's from other days off (for a day off), then any day, and then the row's overall mean.
 - A share of a gap that would be over the maximum goes to the gap's other half hours, in proportion.
 - Marking a projected half hour changes no other, even by rounding.

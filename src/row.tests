@@ -427,14 +427,18 @@ test "a meter is billed for all that it counts after a reset, whatever hides it 
   readings += List.filled_by(400, at => (20 + usual * at) % 10_000)
 
   passes = reset_at + (old_count - 20) / usual
-  from = passes - rng.below(12)
+  (from, end) = (passes - rng.below(12), passes + 4 + rng.below(12))
   sent = match lapse {
     :goes_silent => -1
     :sticks => readings[from - 1]
     :sends_filler => 7777
   }
 
-  readings[from..passes + 4 + rng.below(12)].fill(sent)
+  readings[from..end].fill(sent)
   row = repaired(readings)
-  expect row.usage.sum() == usual * (readings.size - 1) and row.columns(:reset) == [reset_at]
+  expect row.usage.sum() == usual * (readings.size - 1)
+
+  sticks_at_next_rollover = lapse is :sticks and readings[end] < sent
+  expect row.columns(:reset)
+    == if sticks_at_next_rollover { [reset_at, end][..] } else { [reset_at][..] }
 }

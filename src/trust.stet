@@ -495,25 +495,26 @@ fn without_detours(register: Register, chain: [Run]) -> List<Run> {
   claim are_in_order(result) and are_within(register, result, end_of(chain))
   claim begins_like(result, chain) and ends_like(result, chain)
 
-  var kept = List<Run>(), departures = List<Departure>()
+  var kept = List<Run>()
+  var departures = List<Size>()  // The kept runs that the register jumped away from.
   for at, run in chain {
-    // No detour takes the first run with it.
-    invariant every each in departures { each.is_on(register) and each.kept_size > 0 }
+    invariant are_departures(departures, kept.size)
 
     // Detours may be nested, so the end of one can be the end of another too.
     while kept.last() is some(last) and is_jump(register, last, run) {
       invariant if at == 0 { kept.is_empty() } else { begins_like(kept, chain) }
+      invariant are_departures(departures, kept.size)
       decreases departures.size
 
-      departures.retain(each => run.first - each.left.last <= max_detour)
-      resumed = departures.find_last_where(each => resumes(register, each, last, run)) else break
-      kept.truncate(departures[resumed].kept_size)
+      departures.retain(left => run.first - kept[left].last <= max_detour)
+      resumed = departures.find_last_where(
+        left => resumes(register, kept[left], kept[left + 1..], run)
+      ) else break
+      kept.truncate(departures[resumed] + 1)
       departures.truncate(resumed)
     }
 
-    if kept.last() is some(left) and is_jump(register, left, run) {
-      departures.push(Departure { left, jumped_to: run, kept_size: kept.size })
-    }
+    if kept.last() is some(left) and is_jump(register, left, run) { departures.push(kept.size - 1) }
 
     add_run(edit kept, run)
   }
@@ -521,18 +522,20 @@ fn without_detours(register: Register, chain: [Run]) -> List<Run> {
   kept
 }
 
-// A jump that may have begun a detour, and how many runs had been kept before it.
-data Departure { left: Run, jumped_to: Run, kept_size: Size }
-
-spec fn Departure.is_on(self, register: Register) -> Bool {
-  @left.is_on(register) and @jumped_to.is_on(register)
+// Says that these are places among run_count runs, in order, each with a run after it.
+spec fn are_departures(departures: [Size], run_count: Int) -> Bool {
+  every at, left in departures {
+    left + 1 < run_count and every before in 0..at { departures[before] < left }
+  }
 }
 
-// Says whether the jump from last to run goes back to the count that the register left.
-fn resumes(register: Register, departure: Departure, last: Run, run: Run) -> Bool {
-  proved require departure.is_on(register), last.is_on(register), run.is_on(register)
+// Says whether a run goes back to the count that the register left, after the runs that it sent
+// while it was away.
+fn resumes(register: Register, left: Run, away: [Run], run: Run) -> Bool {
+  proved require left.is_on(register), run.is_on(register)
+  proved require away.size > 0, every each in away { each.is_on(register) }
 
-  Departure { left, jumped_to, .. } = departure
+  (jumped_to, last) = (away[0], away[away.size - 1])
   if is_reset(register, left, run) { return false }
 
   // An outage can make time for one of a detour's jumps, so that only the other is a reset. That
@@ -540,6 +543,7 @@ fn resumes(register: Register, departure: Departure, last: Run, run: Run) -> Boo
   match (is_reset(register, left, jumped_to), is_reset(register, last, run)) {
     (false, false) => false
     (true, false) => is_between(register, last, left, run)
+      and not outruns_step(register, away, register.distance(last.value, run.value))
     (false, true) => {
       could_be_new = register.can_reach(0, run.value, run.first - last.last)
       register.distance(left.value, run.value) < register.distance(left.value, jumped_to.value)
@@ -551,6 +555,21 @@ fn resumes(register: Register, departure: Departure, last: Run, run: Run) -> Boo
     (true, true) => can_rise(register, left, run)
       or not can_follow(register, left, Run { ..run, value: jumped_to.value })
   }
+}
+
+// Says whether runs gained more than this step, by possible steps of their own. The step is then
+// likelier to be more of the same count, which just happens to pass an old one.
+fn outruns_step(register: Register, runs: [Run], step: Int) -> Bool {
+  proved require step >= 0, every run in runs { run.is_on(register) }
+
+  var to_gain = step
+  for at in 1..runs.size {
+    if is_reset(register, runs[at - 1], runs[at]) { continue }
+    to_gain -= register.distance(runs[at - 1].value, runs[at].value)
+    if to_gain < 0 { return true }
+  }
+
+  false
 }
 
 // Says whether a register moved further than it can in one half hour.
