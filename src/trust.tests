@@ -231,7 +231,7 @@ test "the search gives a step the same time as its verdict does" (cells: List<(U
 }
 
 fn score_of(runs: [Run], chosen: [Int]) -> Int {
-  var score = chosen.sum(at => runs[at].credit())
+  var score = chosen.sum(at => credit_for(runs[at]))
   for at in 1..chosen.size {
     (from, to) = (chosen[at - 1], chosen[at])
     score -= link_cost(four_digits, runs[from], runs[from + 1..to], runs[to])
