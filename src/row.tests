@@ -329,6 +329,7 @@ test "a register that resumes its count is billed what it used, however the deto
 }
 
 const four_digits = Register(4, 100)
+const kwh = Register(5, 12)
 
 fn number(text: Str) -> Int { text.to_int() else panic("{text} isn't a number") }
 
@@ -441,4 +442,47 @@ test "a meter is billed for all that it counts after a reset, whatever hides it 
   sticks_at_next_rollover = lapse is :sticks and readings[end] < sent
   expect row.columns(:reset)
     == if sticks_at_next_rollover { [reset_at, end][..] } else { [reset_at][..] }
+}
+
+// Checks a row's total, that just these columns are rejected, and that all the others are normal.
+fn Repaired.expect_bill(self, total: Int, rejected: [Int]) {
+  expect @usage.sum() == total
+  expect @columns(:rejected) == rejected
+  expect @verdicts.all(verdict => verdict is :normal | :rollover | :rejected | :missing)
+}
+
+test "a burst of nonsense beside a standstill is rejected, and the days on each side are trusted" {
+  repaired_on(kwh, parse("20000*700 27000 27001 27002 55555 20000*785"))
+    .expect_bill(0, parse("700..703"))
+  repaired_on(kwh, parse("19300..19999 20000*336 23000 23001 23002 55555 20000*449"))
+    .expect_bill(700, parse("1036..1039"))
+  repaired_on(kwh, parse("20000*700 55555 70000..70009 20000..20777"))
+    .expect_bill(777, parse("700..710"))
+  repaired_on(Register(4, 12), parse("1379*700 9411 9423 1451 1701 2953 3664 5912 898 1379*781"))
+    .expect_bill(0, parse("700..707"))
+}
+
+test "an empty house isn't billed for another meter's readings that come twice" {
+  other = each(23_000, 70_000)
+  twice = "20000*300 {other}..{other + 3} 20000*800 {other + 800}..{other + 803} 20000*381"
+  repaired_on(kwh, parse(twice)).expect_bill(0, parse("300..303 1104..1107"))
+
+  away = "19700..19999 20000*100 23000..23003 20000*600 23600..23603 20000*100 20001..20381"
+  repaired_on(kwh, parse(away)).expect_bill(681, parse("400..403 1004..1007"))
+}
+
+test "a possible leap and then what a new meter could show is a replacement, even at the old count" {
+  row = repaired_on(kwh, parse("5*700 7000..7003 5*785"))
+  expect row.usage.sum() == 6998 and row.columns(:reset) == [704]
+}
+
+test "zeros or nines aren't an empty house's count to come back to" {
+  filler = each(0, 99_999)
+  row = repaired_on(kwh, parse("{filler}*700 70000..70009 {filler}*779"))
+  expect row.columns(:normal) == parse("700..709")
+}
+
+test "a filler that comes twice isn't an empty house, however few true readings are between" {
+  row = repaired_on(kwh, parse("20000..20099 77777*200 20300..20303 77777*200 20504..20603"))
+  row.expect_bill(603, parse("100..299 304..503"))
 }
