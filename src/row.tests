@@ -486,3 +486,96 @@ test "a filler that comes twice isn't an empty house, however few true readings 
   row = repaired_on(kwh, parse("20000..20099 77777*200 20300..20303 77777*200 20504..20603"))
   row.expect_bill(603, parse("100..299 304..503"))
 }
+
+// What a channel sends for a while in place of its own meter's readings.
+type Nonsense = noise | other_meter | nearby_meter | filler | zeros | silence
+type Burst = List<Nonsense> where it.size <= 4
+type Bursts = List<Burst> where 1 <= it.size <= 12
+
+// Returns up to 12 hours of readings, which are all more than margin away from a count.
+fn nonsense(
+  register: Register,
+  burst: Burst,
+  count: Int,
+  margin: Int,
+  edit rng: random.Rng,
+) -> List<Int> {
+  room = register.dial_size - 2 * margin - 10
+  var readings = List<Int>()
+  for kind in burst {
+    start = rng.below(if kind is :nearby_meter { 500 } else { room })
+    for at in 0..=rng.below(6) {
+      offset = match kind {
+        :noise => rng.below(room)
+        :other_meter | :nearby_meter => start + at
+        else => start
+      }
+
+      readings.push(match kind {
+        :zeros => 0
+        :silence => -1
+        else => (count + margin + 1 + offset) % register.dial_size
+      })
+    }
+  }
+
+  readings
+}
+
+fn false_columns(readings: [Int], truth: [Int]) -> List<Int> {
+  List
+    .filled_by(readings.size, at => at)
+    .filter(at => readings[at] != truth[at] and readings[at] != -1)
+}
+
+test "an empty house is billed nothing, whatever it sends for a few hours, and however often" (
+  bursts: Bursts,
+  seed: u32,
+) {
+  var rng = random.new(seed)
+  register = each(kwh, four_digits)
+
+  // No new meter could show this count after 12 hours.
+  count = 3000 + rng.below(6000)
+
+  // One standstill lasts for days, and the others may be as short as one reading.
+  longest = rng.below(bursts.size + 1)
+  var readings = List<Int>()
+  for at in 0..=bursts.size {
+    readings.grow_by(if at == longest { 400 } else { 1 + rng.below(2.pow(rng.below(10))) }, count)
+    if bursts.get(at) is some(burst) {
+      readings += nonsense(register, burst, count, register.max_usage, edit rng)
+    }
+  }
+
+  truth = List.filled(readings.size, count)
+  repaired_on(register, readings).expect_bill(0, false_columns(readings, truth))
+}
+
+// How many half hours a household takes to use a kWh.
+const paces = [1, 10, 50, 100_000]
+
+test "a house is billed what it used around bursts of nonsense, however little that is" (
+  bursts: Bursts,
+  seed: u32,
+) {
+  var rng = random.new(seed)
+  var truth: List<Int> = [20_000], readings: List<Int> = [20_000]
+  for at in 0..=bursts.size {
+    sent = if at == 0 {
+      List<Int>()
+    } else {
+      nonsense(kwh, bursts[at - 1], truth[truth.size - 1], 1000, edit rng)
+    }
+
+    pace = paces[rng.below(paces.size)]
+    for column in 0..sent.size + 48 + rng.below(400) {
+      count = truth[truth.size - 1] + if rng.below(pace) == 0 { 1 } else { 0 }
+      truth.push(count)
+      readings.push(sent.get(column) else count)
+    }
+  }
+
+  used = truth[truth.size - 1] - truth[0]
+  repaired_on(kwh, readings).expect_bill(used, false_columns(readings, truth))
+}
