@@ -634,3 +634,24 @@ test "a new meter isn't a detour's count coming back, just because that could ha
   row = repaired(parse("3300..3399 7000..7009 3410..3459 1..400"))
   expect row.usage.sum() == 559 and row.columns(:rejected) == parse("100..109")
 }
+
+test "a house is billed from its own meter wherever its batch begins and ends in a fault that recurs" (
+  seed: u32,
+) {
+  var rng = random.new(seed)
+  (pace, other_pace) = (each(paces), 1 + rng.below(8))
+  length = 2 + rng.below(20)
+  period = 2 * length + 10 + rng.below(each(40, 250))
+  (phase, other) = (rng.below(period), each(10_000, 70_000))
+  truth = List.filled_by(3 * period + rng.below(700), at => 20_000 + at / pace)
+  readings = List.filled_by(truth.size, at => {
+    if (at + phase) % period < length { other + at / other_pace } else { truth[at] }
+  })
+
+  row = repaired_on(kwh, readings)
+  expect row.columns(:rejected) == false_columns(readings, truth) and not row.verdicts.has(:reset)
+
+  trusted = row.columns(:normal)
+  (first, last) = (trusted[0], trusted[trusted.size - 1])
+  expect row.usage[first..last].sum() == truth[last] - truth[first]
+}
