@@ -471,6 +471,19 @@ test "an empty house isn't billed for another meter's readings that come twice" 
   repaired_on(kwh, parse(away)).expect_bill(681, parse("400..403 1004..1007"))
 }
 
+test "one reading at the end shows that an empty house didn't roll over to zeros" {
+  repaired(parse("8728*400 2948 -*11 0*5 8728")).expect_bill(0, parse("400 412..416"))
+}
+
+test "an empty house is billed nothing for readings that gained more than their step back" {
+  repaired(parse("500*700 0..280+20 -*11 500*700")).expect_bill(0, parse("700..714"))
+  expect repaired(parse("500*700 0..280+20 -*11 500 520 540")).columns(:reset) == [700]
+}
+
+test "a leap that ends in nonsense is no replacement, even at a count that a new meter could show" {
+  repaired_on(kwh, parse("5*700 7000..7002 55555 5*785")).expect_bill(0, parse("700..703"))
+}
+
 test "a possible leap and then what a new meter could show is a replacement, even at the old count" {
   row = repaired_on(kwh, parse("5*700 7000..7003 5*785"))
   expect row.usage.sum() == 6998 and row.columns(:reset) == [704]

@@ -6,6 +6,9 @@ import ./register { Register }
 // After longer than this, a second replacement could too easily pass for the first meter's return.
 pub const max_detour = 7 * half_hours_per_day
 
+// A chain earns credit for no more of a run's readings than this.
+pub const max_credited_repeats = 3
+
 // Readings of one value, from the column first to the column last. They're weighed together, since
 // a faulty meter can repeat itself any number of times.
 pub data Run {
@@ -32,6 +35,12 @@ pub fn Run.new(value: Int, column: Size, unmarked: Size) -> Run {
 
 pub spec fn Run.is_on(self, register: Register) -> Bool { register.can_show(@value) }
 
+pub spec fn are_on(register: Register, runs: [Run]) -> Bool {
+  every run in runs { run.is_on(register) }
+}
+
+pub fn readings_in(runs: [Run]) -> i128 { runs.sum(run => i128(run.count)) }
+
 // This is can_step for runs, which may be too far apart to count the marks between them each time.
 pub fn can_follow(register: Register, from: Run, to: Run) -> Bool {
   proved require from.is_on(register), to.is_on(register)
@@ -54,11 +63,17 @@ pub fn is_between(register: Register, from: Run, middle: Run, to: Run) -> Bool {
   0 < register.distance(from.value, middle.value) <= register.distance(from.value, to.value)
 }
 
+pub fn is_on_way(register: Register, from: Run, middle: Run, to: Run) -> Bool {
+  proved require from.is_on(register), middle.is_on(register), to.is_on(register)
+
+  middle.value == from.value or is_between(register, from, middle, to)
+}
+
 // Says whether a run goes back to the count that the register left, after the runs that it sent
 // while it was away.
 pub fn resumes(register: Register, left: Run, away: [Run], run: Run) -> Bool {
   proved require left.is_on(register), run.is_on(register)
-  proved require away.size > 0, every each in away { each.is_on(register) }
+  proved require away.size > 0, are_on(register, away)
 
   (jumped_to, last) = (away[0], away[away.size - 1])
   if is_reset(register, left, run) { return false }
@@ -67,12 +82,10 @@ pub fn resumes(register: Register, left: Run, away: [Run], run: Run) -> Bool {
   // jump then passes over the count at the detour's far end.
   match (is_reset(register, left, jumped_to), is_reset(register, last, run)) {
     (false, false) => false
-    (true, false) => is_between(register, last, left, run)
-      and not outruns_step(register, away, register.distance(last.value, run.value))
+    (true, false) => is_between(register, last, left, run) and not outruns_step(register, away, run)
     (false, true) => {
-      could_be_new = register.can_reach(0, run.value, run.first - last.last)
       register.distance(left.value, run.value) < register.distance(left.value, jumped_to.value)
-        and not could_be_new
+        and not is_replacement(register, left, away, run)
     }
 
     // It may have rolled over meanwhile. But if a rollover would reach the value that it jumped to
@@ -82,12 +95,28 @@ pub fn resumes(register: Register, left: Run, away: [Run], run: Run) -> Bool {
   }
 }
 
-// Says whether runs gained more than this step, by possible steps of their own. The step is then
-// likelier to be more of the same count, which just happens to pass an old one.
-fn outruns_step(register: Register, runs: [Run], step: Int) -> Bool {
-  proved require step >= 0, every run in runs { run.is_on(register) }
+// Says whether a register left by a possible leap, and was then reset to what a new meter could
+// show.
+pub fn is_replacement(register: Register, left: Run, away: [Run], run: Run) -> Bool {
+  proved require left.is_on(register), run.is_on(register)
+  proved require away.size > 0, are_on(register, away)
 
-  var to_gain = step
+  last = away[away.size - 1]
+  not is_reset(register, left, away[0])
+    and is_reset(register, last, run)
+    and register.can_reach(0, run.value, run.first - last.last)
+}
+
+// Says whether the step from these runs to the next is possible, and smaller than what they gained
+// by possible steps. It's then likelier to be more of their count, which happens to pass an old
+// one.
+pub fn outruns_step(register: Register, runs: [Run], next: Run) -> Bool {
+  proved require runs.size > 0, next.is_on(register), are_on(register, runs)
+
+  last = runs[runs.size - 1]
+  if is_reset(register, last, next) { return false }
+
+  var to_gain = register.distance(last.value, next.value)
   for at in 1..runs.size {
     if is_reset(register, runs[at - 1], runs[at]) { continue }
     to_gain -= register.distance(runs[at - 1].value, runs[at].value)

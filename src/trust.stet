@@ -5,12 +5,16 @@
 // judged by what follows it as well as by what came before.
 
 import ./calendar { half_hours_per_day }
+import ./counts { min_agreeing }
 import ./register { Register }
 import ./verdict { Recorded, can_step, is_possible_step, no_reading }
-import ./steps { Run, can_follow, can_rise, is_between, is_jump, is_reset, max_detour, resumes }
+import ./rivals { Finding }
+import ./steps {
+  Run, are_on, can_follow, can_rise, is_between, is_jump, is_reset, max_credited_repeats,
+  max_detour, readings_in, resumes,
+}
 
 const reading_credit = 10
-const max_credited_repeats = 3
 
 // This is as high as it can be while skipping two spikes still costs less than a reset.
 const cost_per_skipped_run = 4
@@ -135,9 +139,8 @@ fn search(register: Register, readings: [Int], marks: [u8], recorded: Recorded) 
     final: recorded.final and readings.last() is some(final) and register.can_show(final),
   }
 
-  best = best_chain(register, find_runs(register, readings, marks), recorded_runs)
-  live = without_dead_zeros(register, without_strays(register, readings, best), recorded_runs)
-  chain = without_detours(register, live)
+  runs = find_runs(register, readings, marks)
+  chain = explain_and_review(register, readings, runs, recorded_runs)
   var trusted = List.filled(readings.size, false)
   for at, run in chain {
     invariant if recorded_runs.first and at > 0 { trusted[0] }
@@ -149,6 +152,162 @@ fn search(register: Register, readings: [Int], marks: [u8], recorded: Recorded) 
   }
 
   trusted
+}
+
+// Says that a chain is made from these runs, and keeps those that are recorded.
+spec fn is_chain_of(
+  register: Register,
+  runs: [Run],
+  width: Int,
+  recorded: Recorded,
+  chain: [Run],
+) -> Bool {
+  are_within(register, chain, width)
+    and are_in_order(chain)
+    and (not recorded.first or begins_like(chain, runs))
+    and (not recorded.final or ends_like(chain, runs))
+}
+
+fn explain(register: Register, readings: [Int], runs: [Run], recorded: Recorded) -> List<Run> {
+  proved require are_within(register, runs, readings.size), are_in_order(runs)
+  claim is_chain_of(register, runs, readings.size, recorded, result)
+
+  var chain = best_chain(register, runs, recorded)
+  if is_tidy(register, chain) { return chain }
+
+  chain = without_strays(register, readings, chain)
+  chain = without_dead_zeros(register, chain, recorded)
+  without_detours(register, chain)
+}
+
+// Most chains have no reset, no zeros and no standstill in parts, so there's nothing to remove or
+// to join.
+fn is_tidy(register: Register, chain: [Run]) -> Bool {
+  proved require are_on(register, chain)
+
+  for at in 1..chain.size {
+    (from, to) = (chain[at - 1], chain[at])
+    if is_reset(register, from, to) or from.value == 0 or from.value == to.value { return false }
+  }
+
+  true
+}
+
+// A chain gives little credit to a standstill, and takes whichever count comes first for the
+// meter's. If weighing the whole counts disputes it, the row is explained again without their
+// losers.
+fn explain_and_review(
+  register: Register,
+  readings: [Int],
+  runs: [Run],
+  recorded: Recorded,
+) -> List<Run> {
+  proved require are_within(register, runs, readings.size), are_in_order(runs)
+  claim is_chain_of(register, runs, readings.size, recorded, result)
+
+  chain = explain(register, readings, runs, recorded)
+  is_kept = find_kept(chain, runs)
+  if is_plain(register, chain, runs, is_kept) { return chain }
+
+  findings = rivals.review(register, runs, recorded)
+  if not is_disputed(is_kept, findings) { return chain }
+
+  revised =
+    explain(register, readings, without_foreign(register, runs, findings, recorded), recorded)
+  if is_better(register, revised, chain) { revised } else { chain }
+}
+
+// Says for each run whether it's in the chain.
+fn find_kept(chain: [Run], runs: [Run]) -> List<Bool> {
+  claim result.size == runs.size
+
+  var is_kept = List.filled(runs.size, false), next = 0
+  for at, run in runs {
+    link = chain.get(next) else break
+    is_kept[at] = link.first <= run.first and link.value == run.value
+    if link.last == run.last { next += 1 }
+  }
+
+  is_kept
+}
+
+// Says whether a chain has nothing to fear from a review, which spares most faulty rows its cost.
+// It has to leave out only zeros and noise, and show no sign of coming back to a count.
+fn is_plain(register: Register, chain: [Run], runs: [Run], is_kept: [Bool]) -> Bool {
+  proved require are_on(register, chain), are_on(register, runs), is_kept.size == runs.size
+
+  if is_kept.first() != true or is_kept.last() != true { return false }
+
+  var agreeing = 0
+  for at, run in runs {
+    if is_kept[at] { continue }
+    agrees = at > 0 and not is_kept[at - 1] and can_follow(register, runs[at - 1], run)
+    agreeing = if agrees { agreeing + 1 } else { 1 }
+    if agreeing >= min_agreeing or (run.count > 1 and run.value != 0) { return false }
+  }
+
+  var standstills = Set<Int>()
+  for at, run in chain {
+    if run.count < min_agreeing and 0 < at < chain.size - 1 { continue }
+    if standstills.has(run.value) { return false }
+    standstills.add(run.value)
+  }
+
+  impossible_steps(register, chain) <= 1
+}
+
+fn is_disputed(is_kept: [Bool], findings: [Finding]) -> Bool {
+  proved require findings.size == is_kept.size
+
+  for at, finding in findings {
+    if finding is not :nothing and is_kept[at] == (finding is :foreign) { return true }
+  }
+
+  false
+}
+
+fn without_foreign(
+  register: Register,
+  runs: [Run],
+  findings: [Finding],
+  recorded: Recorded,
+) -> List<Run> {
+  proved require findings.size == runs.size, are_on(register, runs), are_in_order(runs)
+  claim is_chain_of(register, runs, end_of(runs), recorded, result)
+
+  var kept = List<Run>()
+  for at, run in runs {
+    invariant if recorded.first {
+      if at == 0 { kept.is_empty() } else { begins_like(kept, runs) }
+    }
+
+    invariant if recorded.final and at == runs.size { ends_like(kept, runs) }
+
+    if findings[at] is not :foreign or recorded.covers(at, runs.size) { add_run(edit kept, run) }
+  }
+
+  kept
+}
+
+// Counts that come near each other can be mixed up, so a revision has to explain more: it needs
+// fewer impossible steps, or as few and more readings. One standstill throughout explains them all.
+fn is_better(register: Register, revised: [Run], chain: [Run]) -> Bool {
+  proved require are_on(register, revised), are_on(register, chain)
+
+  (after, before) = (impossible_steps(register, revised), impossible_steps(register, chain))
+  if after != before { return after < before }
+  revised.size == 1 or readings_in(revised) > readings_in(chain)
+}
+
+fn impossible_steps(register: Register, chain: [Run]) -> Int {
+  proved require are_on(register, chain)
+
+  var total = 0
+  for at in 1..chain.size {
+    if not can_follow(register, chain[at - 1], chain[at]) { total += 1 }
+  }
+
+  total
 }
 
 fn is_clean(register: Register, readings: [Int], marks: [u8]) -> Bool {
@@ -177,6 +336,7 @@ fn find_runs(register: Register, readings: [Int], marks: [u8]) -> List<Run> {
   claim cover_ends(register, result, readings)
 
   var runs = List<Run>(), unmarked = 0
+  runs.reserve(readings.size)
   for column, value in readings {
     if register.can_show(value) { add_run(edit runs, Run(value, column, unmarked)) }
     if marks[column] == 0 { unmarked += 1 }
@@ -313,6 +473,7 @@ fn best_chain(register: Register, runs: [Run], recorded: Recorded) -> List<Run> 
   }
 
   var best = List<Run>(), next: Int? = open.last()?.end
+  best.reserve(runs.size)
   while next is some(at) {
     invariant if next is some(end) {
       0 <= end < runs.size and every run in best { runs[end].last < run.first }
@@ -375,6 +536,7 @@ fn without_strays(register: Register, readings: [Int], chain: [Run]) -> List<Run
   claim begins_like(result, chain) and ends_like(result, chain)
 
   var kept = List<Run>()
+  kept.reserve(chain.size)
   for at, run in chain {
     if kept.last() is some(last)
         and chain.get(at + 1) is some(next)
@@ -421,6 +583,7 @@ fn without_dead_zeros(register: Register, chain: [Run], recorded: Recorded) -> L
   claim if recorded.final { ends_like(result, chain) }
 
   var kept = List<Run>()
+  kept.reserve(chain.size)
   for at, run in chain {
     is_dead = run.value == 0 and match chain.get(at + 1) {
       some(next) => not can_follow(register, run, next)
@@ -447,6 +610,7 @@ fn without_detours(register: Register, chain: [Run]) -> List<Run> {
 
   var kept = List<Run>()
   var departures = List<Size>()  // The kept runs that the register jumped away from.
+  kept.reserve(chain.size)
   for at, run in chain {
     invariant are_departures(departures, kept.size)
 

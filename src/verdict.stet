@@ -86,7 +86,13 @@ pub spec fn is_possible_step(
   difference(register, readings[from], readings[to]) <= half_hours * register.max_usage
 }
 
-pub fn can_step(register: Register, readings: [Int], marks: [u8], from: Int, to: Int) -> Bool {
+pub inline fn can_step(
+  register: Register,
+  readings: [Int],
+  marks: [u8],
+  from: Int,
+  to: Int,
+) -> Bool {
   proved require 0 <= from < to < readings.size, marks.size == readings.size
   proved require register.can_show(readings[from]), register.can_show(readings[to])
   claim result == is_possible_step(register, readings, marks, from, to)
