@@ -26,7 +26,7 @@ Rows are written as in README.md.
 
 ## Other rules
 - The maximum load is in the register's own units per half hour, so no reading is multiplied or rounded.
-- Apart from a stopped meter's, a drop between trusted readings is one rollover whenever its load is possible. So a meter that's replaced near the top of its dial can pass for one that rolled over. So can a replacement, a lone bad reading or a dead meter's zeros after a gap that's long enough for most of a turn at full load. A second turn within one gap is never counted.
+- Apart from a stopped meter's, a drop between trusted readings is one rollover whenever its load is possible. So a meter that's replaced near the top of its dial can pass for one that rolled over. So can a replacement, a lone bad reading or a dead meter's zeros after a gap whose unmarked half hours are enough for most of a turn at full load. A second turn within one gap is never counted.
 - Usage across a reset, or outside the trusted readings, is projected from the usual day.
 - A standstill and then a leap up is a stuck register if the load since the standstill began is possible, and the rise is spread. So after a month's standstill, two equal nonsense readings at the end of a row may be billed at up to full load.
 - A few lone readings that agree are billed, so two nonsense values can set a silent row's usage. The report shows it as a row with nothing `measured`.
@@ -51,8 +51,8 @@ Rows are written as in README.md.
 - Counts that come near each other can be mixed up. So a vote is ignored if following it would leave more impossible steps, or as many and no more trusted readings, unless it leaves just one standstill.
 - The usual usage is the mean of what's measured at that half hour on that kind of day, by any of the row's meters. Failing that, it's from other days off (for a day off), then any day, and then the row's overall mean.
 - A share of a gap that would be over the maximum goes to the gap's other half hours, in proportion.
-- Marking a projected half hour changes no other, even by rounding.
-- Marks don't change the usual day. So a 0 that's measured in a power cut lowers it, and so do a gap's marked half hours where the row's overall mean is used.
+- Unless it decides a drop, marking a projected half hour changes no other, even by rounding.
+- Marks only change the usual day by deciding a drop. So a 0 that's measured in a power cut lowers it, and so do a gap's marked half hours where the row's overall mean is used.
 - A rise has all of its half hours to happen in, marked or not. The marked ones share only what the others can't hold, so `100 - 250` with column 0 marked gives `50s 100s`.
 - The rules above apply to each of a row's meters by itself, with its recorded readings at its ends.
 - A recorded first reading of 0 doesn't vouch for zeros that are sent after it, and a recorded reading of all nines doesn't vouch for a faulty meter's other nines. An impossible step to or from a recorded reading makes a meter faulty, like any other.
@@ -61,7 +61,8 @@ Rows are written as in README.md.
 - A mistyped record is billed if the meter could have reached it, as over a gap or a standstill. One that's only a little out may cost a sent reading or two beside it, and then isn't a reset.
 - A replacement with no record is guessed from the readings. These are billed too high, and each has a `reset` to check:
   - another meter's readings over a replacement, or for more than a week;
-  - another meter's whose count is within one maximum of this one's, or nearer than what's used meanwhile;
-  - several other meters in turn, if outages make time for both the first jump and the last.
+  - another meter's whose count is within one maximum of this one's, or nearer than what's used meanwhile, unless this one stands still;
+  - another meter's that gained more than a possible step back;
+  - several other meters in turn, if outages, noise or standstills make time for both the first jump and the last.
 
-  One is billed too low, with no `reset`: a meter that's replaced at a count so low that the new one passes it within a week, during a gap. That's taken as a detour, since the other guess can overbill by far more.
+  One is billed too low, with no `reset`: a new meter that passes the old one's count within a week, during a gap in which it gains at least as much as it had before. That's taken as a detour, since the other guess can overbill by far more.
