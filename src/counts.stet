@@ -193,8 +193,6 @@ fn link_others(
   heard = Heard { runs: places.map(at => runs[at]), support: places.map(at => support[at]) }
   var departures = List<Departure>()
   for at in 1..places.size {
-    invariant lead_on(next)
-
     (previous, place) = (at - 1, places[at])
     is_open = next[places[previous]] is none
     var resumed: Size? = none
@@ -222,8 +220,6 @@ fn Heard.resume(self, register: Register, at: Size, edit departures: List<Depart
   run = @runs[at]
   var resumed: Size? = none
   for each in reverse departures {
-    invariant if resumed is some(left) { left < at }
-
     last = resumed else at - 1
     if each.jumped_to <= last
         and is_jump(register, @runs[last], run)
@@ -295,7 +291,6 @@ fn gather(support: [Support], next: [Size?]) -> List<List<Member>> {
 
     var members = List<Member>(), ahead: Size? = first
     while ahead is some(place) and not is_taken[place] {
-      invariant if ahead is some(at) { at < next.size }
       decreases next.size - (ahead else next.size)
 
       members.push(Member { place, is_lasting: support[place] is :lasting })

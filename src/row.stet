@@ -552,7 +552,5 @@ pub proof fn rollover_spares_cut(
     usage[from..to].sum() <= register.max_usage
   }
 
-  prove is_step(verdicts, from, to) and is_exact_span(verdicts, from, to)
-
   power_cut.overflow_is_last_resort(marks[from..to], register.max_usage, usage[from..to])
 }

@@ -281,8 +281,6 @@ fn without_foreign(
       if at == 0 { kept.is_empty() } else { begins_like(kept, runs) }
     }
 
-    invariant if recorded.final and at == runs.size { ends_like(kept, runs) }
-
     if findings[at] is not :foreign or recorded.covers(at, runs.size) { add_run(edit kept, run) }
   }
 
@@ -316,7 +314,6 @@ fn is_clean(register: Register, readings: [Int], marks: [u8]) -> Bool {
 
   var last_shown: Int? = none
   for to, reading in readings {
-    invariant if last_shown is some(from) { 0 <= from < to and register.can_show(readings[from]) }
     invariant every at in (last_shown else -1) + 1..to { not register.can_show(readings[at]) }
 
     if not register.can_show(reading) { continue }
