@@ -1,10 +1,7 @@
 # Notes
 
 ## Open questions
-Rows are written as in README.md.
-- **Is an empty house billed for readings that gained more than their possible step back?** The rule on gains says that they're no detour, but rule 16 says that the house is billed nothing, and it wins. So `500*700 0..280+20 -*11 500*700` is billed 0. That takes a standstill at one value on both sides, each with more readings than the interruption, which has under a day's.
-- **Should rule 16 hold at a count that a new meter could show?** The rules for zeros, nines and a possible leap followed by such a count were to stay, so it doesn't. A kWh meter's `5*700 7000..7003 5*785` is billed 6,998, with a `reset`.
-- **How far may a count move while it's away, and still outvote another?** On a small dial, nearly any value is a possible step after a few days, so a detour and a later new meter would pass for one count, and the step between them would be billed. So a count wins no vote if most of its gain is one step while it's away, unless that step is close (see below). The other choice is to allow any possible step.
+There are none.
 
 ## Rules that always hold
 1. My usage between two trusted readings of one meter, recorded or sent, with no reset between them, adds up to exactly their difference, allowing for rollover on its own dial.
@@ -22,7 +19,7 @@ Rows are written as in README.md.
 13. No difference between two meters' readings is billed across a recorded exchange, and the reading in its cell is never used.
 14. Nothing is projected into a half hour that's marked as a power cut.
 15. A row with no half hour marked gets the same answer as in a batch with no marks.
-16. If my house is empty, and its register jumps away for a few hours and comes back, I'm billed nothing, even if that recurs. The rules below for zeros, nines, and a possible leap followed by what a new meter could show come first.
+16. If my house is empty, and its register jumps away for up to 12 hours and comes back, I'm billed nothing, even if that recurs. The rules below for zeros, nines, and a possible leap followed by what a new meter could show come first, but the rule on gains doesn't.
 
 ## Other rules
 - The maximum load is in the register's own units per half hour, so no reading is multiplied or rounded.
@@ -36,16 +33,17 @@ Rows are written as in README.md.
 - A lone reading with a reset on one side, and three or more nonsense readings on the other, is rejected with them. Nonsense nearer than that to a good reading is trusted if the meter could have sent it.
 - Zeros are rejected as a dead meter's if the next trusted reading isn't a possible step from them, or if they follow a reset and end the row. A new meter that stays at 0 to the end of the batch is therefore projected, and not measured. Four true readings outweigh the zeros around them.
 - Other repeats are measured as no usage, unless the register then has to catch up, or is reset. That includes a standstill that a reset begins, a row of nothing but zeros, and zeros that a count near 0, or a gap, leads on from. Nonsense among repeats doesn't end the standstill.
-- One rise of up to twice the maximum costs a reading, and is spread over two half hours. A steeper one that lasts is a reset.
+- One rise that's over the maximum costs a reading and is spread, if two half hours can hold it together with the rise before or after it. Otherwise it's a reset, if it lasts.
 - A reading that lies on the way isn't rejected to make time for a rollover. So a meter that sticks just as it rolls over may be taken as reset, and so may one that sends zeros and then counts on from near 0.
 - A stopped meter's standstill is the readings of one value that would be the last ones trusted before a reset, however few. The first keeps its verdict, and so do missing and rejected readings among them. Its half hours teach the usual day nothing.
 - A drop after a standstill is judged from the last repeat, because making time for a rollover could bill most of a dial.
 - Rejected nines are a gap like any other, so a long spell of them over a replacement can pass for a rollover. Nines in a faulty row are rejected, and not stopped, even if a reset ends them.
 - Each verdict keeps its number in C, so a new one goes last.
 - If a register jumps away by more than the maximum and resumes its old count within a week, all that it sent in between is rejected, and the days on each side are trusted, even if they stand still. It may have rolled over meanwhile, unless the value that it jumped to was within reach too, which is taken as two replacements. If it's replaced before it comes back, what it sent is billed, between two resets.
-- An outage may make time for one of those two jumps. It's still a detour if that jump passes over the count at the other end. But after such a rise, a drop to what a new meter could show is a replacement.
-- If the step back to the old count is possible, and smaller than what the readings since the jump gained by possible steps, they're no detour. A stuck register's catch-up counts as a possible step in both.
+- An outage may make time for one of those two jumps. It's still a detour if that jump passes over the count at the other end. But after such a rise, a drop to what a new meter could show is a replacement, even in an empty house.
+- If the step back to the old count is possible, and smaller than what the readings since the jump gained by possible steps, they're no detour. A stuck register's catch-up counts as a possible step in both. An empty house wins over this rule, if it stands at one value on both sides, each with more readings than the interruption, which has under a day's.
 - Where two rising counts take turns, and each comes back within a week, the one with more readings in the batch is the meter's, and all of the other's are rejected. In a tie, or if either has a recorded reading, the rules for detours decide, and they favor the one that comes first. A count that appears just once, between two spells of another, is a detour.
+- A count wins no vote if most of its gain is one step while it's away, unless that step is close.
 - A standstill is never outvoted. It outvotes a count that has fewer readings and no record, and never stays for more than 12 hours.
 - Two readings, or one value that's shown for less than a day, only continue a count if they're close to it: within one maximum or a hundredth of the dial. A lone reading only does between two of the count's spells, or at an end of the batch.
 - Counts that come near each other can be mixed up. So a vote is ignored if following it would leave more impossible steps, or as many and no more trusted readings, unless it leaves just one standstill.
