@@ -1,64 +1,36 @@
 import random
-
-data Repaired { usage: List<Int>, verdicts: List<Verdict>, flags: List<Flag> }
-
-// The first column is midnight on a Monday.
-fn slot_at(column: Int) -> Slot {
-  day = column / 48 % 7
-  Slot {
-    day: if day == 5 { :saturday } else if day == 6 { :sunday } else { :weekday },
-    half_hour: column % 48,
-  }
-}
-
-fn repaired(readings: [Int], digits: Int = 4) -> Repaired {
-  repaired_on(Register(digits, 100), readings)
-}
-
-// The columns in cut are marked as a power cut.
-fn repaired_on(register: Register, readings: [Int], cut: [Int] = []) -> Repaired {
-  var usage = copy readings, marks = List.filled(readings.size, u8(0))
-  for column in cut { marks[column] = 1 }
-  slots = List.filled_by(readings.size, column => slot_at(column))
-  (verdicts, flags) = repair(register, slots, marks, edit usage)
-  Repaired { usage, verdicts, flags }
-}
+import ./notation { house, kwh, parse, repaired, repaired_list, slot_at }
+import ./register { Meter }
 
 test "clean readings become their differences, across a rollover" {
-  expect repaired([9970, 9990, 15, 15]) == Repaired {
-    usage: [20, 25, 0, 0],
-    verdicts: [:normal, :normal, :rollover, :normal],
-    flags: [:measured, :measured, :measured, :closing],
-  }
+  row = repaired("9970 9990 15 15")
+  expect row.bill() == "20 25 0"
+  expect row.judged() == "normal*2 rollover normal"
 }
 
 test "nonsense is bridged like a missed reading" {
-  expect repaired([100, 110, 7777, -1, 170, 180]) == Repaired {
-    usage: [10, 20, 20, 20, 10, 0],
-    verdicts: [:normal, :normal, :rejected, :missing, :normal, :normal],
-    flags: [:measured, :spread, :spread, :spread, :measured, :closing],
-  }
+  row = repaired("100 110 7777 - 170 180")
+  expect row.bill() == "10 20s 20s 20s 10"
+  expect row.judged() == "normal*2 rejected - normal*2"
 }
 
 test "a reset is charged the usual amount, and not its jump" {
-  expect repaired([5000, 5010, 5020, 3, 33, 63]) == Repaired {
-    usage: [10, 10, 20, 30, 30, 0],
-    verdicts: [:normal, :normal, :normal, :reset, :normal, :normal],
-    flags: [:measured, :measured, :projected, :measured, :measured, :closing],
-  }
+  row = repaired("5000 5010 5020 3 33 63")
+  expect row.bill() == "10 10 20p 30 30"
+  expect row.judged() == "normal*3 reset normal*2"
 }
 
 test "the ends are projected, even from a gap alone" {
-  row = repaired([-1, 100, -1, 140, -1])
+  row = repaired("- 100 - 140 -")
   expect row.usage == [20, 20, 20, 20, 0]
   expect row.flags == [:projected, :spread, :spread, :projected, :closing]
 }
 
 test "with fewer than two readings, nothing is known" {
-  row = repaired([-1, each(-1, 500), -1])
+  row = repaired(each("- - -", "- 500 -"))
   expect row.usage == [0, 0, 0] and row.flags == [:unknown, :unknown, :closing]
-  expect repaired([500]).flags == [:closing]
-  expect repaired([]).flags == []
+  expect repaired("500").flags == [:closing]
+  expect repaired("").flags == []
 }
 
 test "a lost Friday to Sunday is rebuilt exactly from a household that keeps its habits" {
@@ -71,132 +43,108 @@ test "a lost Friday to Sunday is rebuilt exactly from a household that keeps its
   for at, amount in habits { readings.push((readings[at] + amount) % 10_000) }
   readings[11 * 48 + 1..14 * 48].fill(-1)
 
-  row = repaired(readings)
+  row = repaired_list(readings)
   expect row.usage == habits + [0]
   expect row.flags.count(flag => flag is :spread) == 3 * 48
 }
 
 test "a spike doesn't hide that a register was stuck" {
-  standstill = List.filled(20, 5030) + [9999] + List.filled(3, 5030)
-  row = repaired([5000, 5010, 5020][..] + standstill + [5510, 5520, 5530])
-  expect row.usage == [10, 10, 10][..] + List.filled(24, 20) + [10, 10, 0]
+  row = repaired("5000 5010 5020 5030*20 9999 5030*3 5510 5520 5530")
+  expect row.usage == parse("10 10 10 20*24 10 10 0")
   expect row.flags[3..27].all(flag => flag is :spread)
 }
 
 test "a repeat among nonsense shows that a register was still stuck" {
-  noise = List.filled_by(15, at => 3000 - at)
-  standstill = List.filled(10, 5000) + noise + [5000]
-  row = repaired([4970, 4980, 4990][..] + standstill + [5520, 5530, 5540, 5550, 5560])
+  row = repaired("4970 4980 4990 5000*10 3000..2986 5000 5520..5560+10")
   expect row.flags[3..29].all(flag => flag is :spread)
 }
 
 test "a meter that sends zeros between its hourly readings is billed for those readings" {
-  row = repaired(List.filled_by(49, at => if at % 2 == 0 { 0 } else { 5000 + 10 * at }))
-  expect row.usage == List.filled(48, 10) + [0]
+  row = repaired_list(List.filled_by(49, at => if at % 2 == 0 { 0 } else { 5000 + 10 * at }))
+  expect row.usage == parse("10*48 0")
 }
 
 test "a spike among a dead meter's zeros doesn't get its whole count billed" {
-  zeros = List.filled(60, 0)
-  row = repaired(zeros + [7777] + zeros + [5000, 5010, 5020])
-  expect row.usage == List.filled(123, 10) + [0]
+  row = repaired("0*60 7777 0*60 5000 5010 5020")
+  expect row.usage == parse("10*123 0")
 }
-
-fn steady(from: Int) -> List<Int> { List.filled_by(10, at => from + 10 * at) }
 
 test "another meter's count isn't billed because a gap makes time for the jump" {
-  gap = List.filled(50, -1)
-  between = each(gap + steady(9000), steady(1000) + gap)
-  expect repaired(steady(5000) + between + steady(5700)).usage == List.filled(79, 10) + [0]
-}
-
-// Writes out the usage as the demo does, without the closing 0.
-fn Repaired.bill(self) -> Text {
-  List.filled_by(@usage.size - 1, at => "{@usage[at]}{mark(@flags[at])}").join(" ")
-}
-
-fn Repaired.judged(self) -> Text { @verdicts.map(verdict => verdict.name).join(" ") }
-
-table mark(flag: Flag) -> Str {
-  :measured or :closing => ""
-  :spread               => "s"
-  :projected            => "p"
-  :unknown              => "?"
+  between = each("-*50 9000..9090+10", "1000..1090+10 -*50")
+  expect repaired("5000..5090+10 {between} 5700..5790+10").usage == parse("10*79 0")
 }
 
 test "a meter that stops and is then replaced has its outage projected" {
-  row = repaired([4870, 4910, 4950, 4950, 4950, 4950, 4950, 10, 50, 90])
+  row = repaired("4870 4910 4950 4950 4950 4950 4950 10 50 90")
   expect row.bill() == "40 40 40p 40p 40p 40p 40p 40 40"
-  expect row.judged() == "normal normal normal stopped stopped stopped stopped reset normal normal"
+  expect row.judged() == "normal*3 stopped*4 reset normal*2"
 }
 
 test "a meter that sticks as it rolls over has its outage projected" {
-  row = repaired([9870, 9910, 9950, 9950, 9950, 9950, 110, 150, 190])
+  row = repaired("9870 9910 9950 9950 9950 9950 110 150 190")
   expect row.bill() == "40 40 40p 40p 40p 40p 40 40"
-  expect row.judged() == "normal normal normal stopped stopped stopped reset normal normal"
+  expect row.judged() == "normal*3 stopped*3 reset normal*2"
 }
 
 test "a gap or a spike doesn't hide that a meter stopped" {
-  row = repaired([4870, 4910, 4950, 4950, -1, 4950, 7777, 4950, 10, 50, 90])
+  row = repaired("4870 4910 4950 4950 - 4950 7777 4950 10 50 90")
   expect row.bill() == "40 40 40p 40p 40p 40p 40p 40p 40 40"
-  expect row.judged()
-    == "normal normal normal stopped missing stopped rejected stopped reset normal normal"
+  expect row.judged() == "normal*3 stopped - stopped rejected stopped reset normal*2"
 }
 
 test "a standstill is measured if the register moves again before the reset" {
-  row = repaired([4870, 4870, 4870, 4930, 4990, 10, 70, 130])
+  row = repaired("4870 4870 4870 4930 4990 10 70 130")
   expect row.bill() == "0 0 60 60 40p 60 60"
-  expect row.judged() == "normal normal normal normal normal reset normal normal"
+  expect row.judged() == "normal*5 reset normal*2"
 }
 
 test "of the standstills on both sides of a reset, only the later is measured" {
-  row = repaired([5000, 5000, 5000, 5000, 3, 3, 3, 3])
+  row = repaired("5000 5000 5000 5000 3 3 3 3")
   expect row.bill() == "0p 0p 0p 0p 0 0 0"
-  expect row.judged() == "normal stopped stopped stopped reset normal normal normal"
+  expect row.judged() == "normal stopped*3 reset normal*3"
 }
 
 test "a zero after a stopped meter is the new one's first reading if that could count on from it" {
-  row = repaired([4870, 4910, 4950, 4950, 4950, 0, -1, 80, 120, 160])
+  row = repaired("4870 4910 4950 4950 4950 0 - 80 120 160")
   expect row.bill() == "40 40 40p 40p 40p 40s 40s 40 40"
 }
 
 test "a register that catches up wasn't stopped, even if a reset follows" {
-  row = repaired([4900, 4950, 4950, 4950, 4950, 5150, 5200, 5250, 10, 60, 110])
+  row = repaired("4900 4950 4950 4950 4950 5150 5200 5250 10 60 110")
   expect row.bill() == "50 50s 50s 50s 50s 50 50 50p 50 50"
   expect row.verdicts[2..5] == [:rejected; 3] and not row.verdicts.has(:stopped)
 }
 
 test "a filler of all nines at the end of a row isn't a new meter" {
-  row = repaired([100, 110, 120, 130, 9999, 9999, 9999, 9999])
+  row = repaired("100 110 120 130 9999 9999 9999 9999")
   expect row.bill() == "10 10 10 10p 10p 10p 10p"
-  expect row.judged() == "normal normal normal normal rejected rejected rejected rejected"
+  expect row.judged() == "normal*4 rejected*4"
 }
 
 test "a filler of all nines doesn't outweigh sparse true readings" {
-  nines = List.filled(3, 9999)
-  row = repaired([1000][..] + nines + [1200] + nines + [1400] + nines + [1600])
+  row = repaired("1000 9999*3 1200 9999*3 1400 9999*3 1600")
   expect row.bill() == List.filled(12, "50s").join(" ")
-  expect row.judged() == "normal rejected rejected rejected ".repeat(3) + "normal"
+  expect row.judged() == "normal rejected*3 normal rejected*3 normal rejected*3 normal"
 }
 
 test "a true reading of all nines is trusted only in a row with no impossible step" {
-  clean = repaired([9959, 9979, 9999, 9999, 19])
+  clean = repaired("9959 9979 9999 9999 19")
   expect clean.bill() == "20 20 0 20"
-  expect clean.judged() == "normal normal normal normal rollover"
+  expect clean.judged() == "normal*4 rollover"
 
-  faulty = repaired([9959, 9979, 9999, 19, 39, 7777, 79, 99])
+  faulty = repaired("9959 9979 9999 19 39 7777 79 99")
   expect faulty.bill() == "20 20s 20s 20 20s 20s 20"
-  expect faulty.judged() == "normal normal rejected rollover normal rejected normal normal"
+  expect faulty.judged() == "normal*2 rejected rollover normal rejected normal*2"
 }
 
 test "nines can make time for a rollover, as a gap of that length does" {
-  outage = List.filled(60, each(9999, -1))
-  row = repaired([5000, 5010, 5020][..] + outage + [10, 20, 30])
+  row = repaired("5000 5010 5020 {each("9999", "-")}*60 10 20 30")
   expect row.verdicts[63] is :rollover and row.usage.sum() == 5030
 }
 
 // The tests below damage the readings of a meter whose usage is known. Its dial is too large to go
 // around in a gap, or for noise to pass for its count.
-const large_dial = 15
+const large_dial = Meter { digits: 15, max_usage: 100 }
 
 // Returns the readings of a meter that runs at about half of its maximum load.
 fn counting(from: Int, count: Int, edit rng: random.Rng) -> List<Int> {
@@ -211,7 +159,7 @@ fn Outage.reading(self, edit rng: random.Rng) -> Int {
   match self {
     :silence => -1
     :zeros => 0
-    :noise => rng.below(10.pow(large_dial))
+    :noise => rng.below(10.pow(large_dial.digits))
   }
 }
 
@@ -230,7 +178,7 @@ test "a stuck register's usage is spread over its whole standstill, whatever int
     for at in end - 1 - rng.below(12)..end { readings[at] = outage.reading(edit rng) }
   }
 
-  row = repaired(readings, large_dial)
+  row = repaired_list(readings, large_dial)
   expect row.usage.sum() == used
   expect row.flags[10..290].all(flag => flag is :spread)
 }
@@ -252,13 +200,13 @@ test "a stopped meter is billed its usual usage until it's replaced, whatever in
     for at in end - 1 - rng.below(12)..end { readings[at] = outage.reading(edit rng) }
   }
 
-  row = repaired(readings, large_dial)
+  row = repaired_list(readings, large_dial)
   expect row.usage == List.filled(299, usual) + [0]
   expect row.flags[stops..replaced].all(flag => flag is :projected)
   expect row.verdicts[stops] is :normal and row.verdicts[replaced] is :reset
 
   // Repeats that a burst of nonsense cuts off may be rejected with it, and then stay so.
-  for at, is_chosen in trust.choose(Register(large_dial, 100), readings, [0; 300]) {
+  for at, is_chosen in trust.choose(large_dial.register(), readings, [0; 300]) {
     is_repeat = at > stops and readings[at] == readings[stops]
     expect (row.verdicts[at] is :stopped) == (is_repeat and is_chosen)
   }
@@ -287,7 +235,7 @@ test "a dead meter's zeros are never trusted, whatever comes between them" (
     }
   }
 
-  row = repaired(readings, large_dial)
+  row = repaired_list(readings, large_dial)
   for at, verdict in row.verdicts {
     expect verdict == if readings[at] == truth[at] { :normal } else { :rejected }
   }
@@ -324,90 +272,66 @@ test "a register that resumes its count is billed what it used, however the deto
   away.damage(edit readings[10..leaves], edit rng)
   back.damage(edit readings[leaves + rng.below(returns - leaves)..returns], edit rng)
 
-  row = repaired(readings, large_dial)
+  row = repaired_list(readings, large_dial)
   expect row.usage.sum() == truth[299] - truth[0] and not row.verdicts.has(:reset)
 }
 
-const four_digits = Register(4, 100)
-const kwh = Register(5, 12)
-
-fn number(text: Str) -> Int { text.to_int() else panic("{text} isn't a number") }
-
-// Reads a row such as "5*700 - 10..19 0..80+40". That's 700 readings of 5, a missing one, readings
-// that rise by 1, and readings that rise by 40.
-fn parse(line: Text) -> List<Int> {
-  line.words().list().flat_map(word => {
-    if word.cut_text("..") is (first, some(rest)) {
-      (last, rise) = rest.cut('+')
-      (from, step) = (number(first), number(rise else "1"))
-      return List.filled_by((number(last) - from) / step + 1, at => from + at * step)
-    }
-
-    (value, times) = word.cut('*')
-    List.filled(number(times else "1"), if value == "-" { -1 } else { number(value) })
-  })
-}
-
-fn Repaired.columns(self, verdict: Verdict) -> List<Int> {
-  List.filled_by(@verdicts.size, at => at).filter(at => @verdicts[at] == verdict)
-}
-
 test "a meter that comes back from a power cut reset is charged nothing for the cut" {
-  readings = parse("5000 5020 5040 -*143 0 20 40")
-  row = repaired_on(four_digits, readings, parse("2..145"))
+  line = "5000 5020 5040 -*143 0 20 40"
+  row = repaired(line, cut: "2..145")
   expect row.bill() == "20 20 {"0p ".repeat(144)}20 20" and row.columns(:reset) == [146]
 
-  unmarked = repaired(readings)
+  unmarked = repaired(line)
   expect unmarked.usage.sum() == 5040 and unmarked.columns(:rollover) == [146]
 }
 
 test "a reading that's a little low after a power cut isn't a turn of the dial" {
-  row = repaired_on(four_digits, parse("5000 5020 5040 -*143 5039 5059 5079"), parse("2..145"))
+  row = repaired("5000 5020 5040 -*143 5039 5059 5079", cut: "2..145")
   expect row.usage.sum() == 79 and row.usage[2..146].sum() == 0
   expect row.columns(:rejected).size == 1 and not row.verdicts.has(:rollover)
 }
 
 test "a drop has only its unmarked half hours, or one if all are marked" {
-  readings = parse("9560 9580 9600 - - - - 0 20 40")
-  enough = repaired_on(four_digits, readings, [2])
+  line = "9560 9580 9600 - - - - 0 20 40"
+  enough = repaired(line, cut: "2")
   expect enough.bill() == "20 20 0s 100s 100s 100s 100s 20 20" and enough.columns(:rollover) == [7]
 
-  too_few = repaired_on(four_digits, readings, [2, 3])
+  too_few = repaired(line, cut: "2 3")
   expect too_few.bill() == "20 20 0p 0p 20p 20p 20p 20 20" and too_few.columns(:reset) == [7]
 
-  all_marked = repaired_on(four_digits, parse("9940 9960 9980 - 20 40 60"), [2, 3])
+  all_marked = repaired("9940 9960 9980 - 20 40 60", cut: "2 3")
   expect all_marked.bill() == "20 20 20s 20s 20 20" and all_marked.columns(:rollover) == [4]
 }
 
 test "a rise has all of its half hours, marked or not" {
-  expect repaired_on(four_digits, parse("100 - 250"), [0]).bill() == "50s 100s"
-  expect repaired_on(four_digits, parse("100 - 250"), [0, 1]).bill() == "75s 75s"
+  expect repaired("100 - 250", cut: "0").bill() == "50s 100s"
+  expect repaired("100 - 250", cut: "0 1").bill() == "75s 75s"
 }
 
 test "a drop that a power cut leaves no time for gets a row's nines rejected" {
-  row = repaired_on(four_digits, parse("9979 9999 19..59+20 -*143 0 20 40"), parse("4..147"))
+  row = repaired("9979 9999 19..59+20 -*143 0 20 40", cut: "4..147")
   expect row.verdicts[1] is :rejected
 }
 
 test "a turn of the dial isn't a detour because it passes the old count in a gap or a standstill" {
-  row = repaired(parse("9000..9840+40 9840*4 40..9800+40 {each("-*2", "9800*2")} 9920 9960"))
-  expect row.usage == List.filled(274, 40) + [0]
+  row = repaired("9000..9840+40 9840*4 40..9800+40 {each("-*2", "9800*2")} 9920 9960")
+  expect row.usage == parse("40*274 0")
   expect row.columns(:stopped) == parse("22..25") and row.columns(:reset) == [26]
   expect not row.verdicts[..271].has(:rejected) and row.verdicts[273..] == [:normal; 2]
 
-  expect repaired(parse("9000..9840+40 0*4 40..9800+40 -*2 9920 9960")).usage.sum() == 10_840
+  expect repaired("9000..9840+40 0*4 40..9800+40 -*2 9920 9960").usage.sum() == 10_840
 }
 
 test "readings are no detour if they gained more than a possible step back" {
-  more = repaired(parse("460 480 500 0..280+20 -*11 520 540 560"))
+  more = repaired("460 480 500 0..280+20 -*11 520 540 560")
   expect more.usage.sum() == 620 and more.columns(:reset) == [3]
 
-  as_much = repaired(parse("460 480 500 0..260+20 -*12 520 540 560"))
+  as_much = repaired("460 480 500 0..260+20 -*12 520 540 560")
   expect as_much.usage.sum() == 100 and as_much.columns(:rejected) == parse("3..16")
 }
 
 test "a reset among a detour's readings gains nothing" {
-  row = repaired(parse("4900..4990+10 1000..1090+10 4000..4090+10 -*20 5400..5490+10"))
+  row = repaired("4900..4990+10 1000..1090+10 4000..4090+10 -*20 5400..5490+10")
   expect row.usage.sum() == 590 and row.columns(:rejected) == parse("10..29")
 }
 
@@ -436,7 +360,7 @@ test "a meter is billed for all that it counts after a reset, whatever hides it 
   }
 
   readings[from..end].fill(sent)
-  row = repaired(readings)
+  row = repaired_list(readings)
   expect row.usage.sum() == usual * (readings.size - 1)
 
   sticks_at_next_rollover = lapse is :sticks and readings[end] < sent
@@ -444,59 +368,50 @@ test "a meter is billed for all that it counts after a reset, whatever hides it 
     == if sticks_at_next_rollover { [reset_at, end][..] } else { [reset_at][..] }
 }
 
-// Checks a row's total, that just these columns are rejected, and that all the others are normal.
-fn Repaired.expect_bill(self, total: Int, rejected: [Int]) {
-  expect @usage.sum() == total
-  expect @columns(:rejected) == rejected
-  expect @verdicts.all(verdict => verdict is :normal | :rollover | :rejected | :missing)
-}
-
 test "a burst of nonsense beside a standstill is rejected, and the days on each side are trusted" {
-  repaired_on(kwh, parse("20000*700 27000 27001 27002 55555 20000*785"))
-    .expect_bill(0, parse("700..703"))
-  repaired_on(kwh, parse("19300..19999 20000*336 23000 23001 23002 55555 20000*449"))
+  repaired("20000*700 27000 27001 27002 55555 20000*785", kwh).expect_bill(0, parse("700..703"))
+  repaired("19300..19999 20000*336 23000 23001 23002 55555 20000*449", kwh)
     .expect_bill(700, parse("1036..1039"))
-  repaired_on(kwh, parse("20000*700 55555 70000..70009 20000..20777"))
-    .expect_bill(777, parse("700..710"))
-  repaired_on(Register(4, 12), parse("1379*700 9411 9423 1451 1701 2953 3664 5912 898 1379*781"))
+  repaired("20000*700 55555 70000..70009 20000..20777", kwh).expect_bill(777, parse("700..710"))
+  repaired("1379*700 9411 9423 1451 1701 2953 3664 5912 898 1379*781", Meter { ..kwh, digits: 4 })
     .expect_bill(0, parse("700..707"))
 }
 
 test "an empty house isn't billed for another meter's readings that come twice" {
   other = each(23_000, 70_000)
   twice = "20000*300 {other}..{other + 3} 20000*800 {other + 800}..{other + 803} 20000*381"
-  repaired_on(kwh, parse(twice)).expect_bill(0, parse("300..303 1104..1107"))
+  repaired(twice, kwh).expect_bill(0, parse("300..303 1104..1107"))
 
   away = "19700..19999 20000*100 23000..23003 20000*600 23600..23603 20000*100 20001..20381"
-  repaired_on(kwh, parse(away)).expect_bill(681, parse("400..403 1004..1007"))
+  repaired(away, kwh).expect_bill(681, parse("400..403 1004..1007"))
 }
 
 test "one reading at the end shows that an empty house didn't roll over to zeros" {
-  repaired(parse("8728*400 2948 -*11 0*5 8728")).expect_bill(0, parse("400 412..416"))
+  repaired("8728*400 2948 -*11 0*5 8728").expect_bill(0, parse("400 412..416"))
 }
 
 test "an empty house is billed nothing for readings that gained more than their step back" {
-  repaired(parse("500*700 0..280+20 -*11 500*700")).expect_bill(0, parse("700..714"))
-  expect repaired(parse("500*700 0..280+20 -*11 500 520 540")).columns(:reset) == [700]
+  repaired("500*700 0..280+20 -*11 500*700").expect_bill(0, parse("700..714"))
+  expect repaired("500*700 0..280+20 -*11 500 520 540").columns(:reset) == [700]
 }
 
 test "a leap that ends in nonsense is no replacement, even at a count that a new meter could show" {
-  repaired_on(kwh, parse("5*700 7000..7002 55555 5*785")).expect_bill(0, parse("700..703"))
+  repaired("5*700 7000..7002 55555 5*785", kwh).expect_bill(0, parse("700..703"))
 }
 
 test "a possible leap and then what a new meter could show is a replacement, even at the old count" {
-  row = repaired_on(kwh, parse("5*700 7000..7003 5*785"))
+  row = repaired("5*700 7000..7003 5*785", kwh)
   expect row.usage.sum() == 6998 and row.columns(:reset) == [704]
 }
 
 test "zeros or nines aren't an empty house's count to come back to" {
   filler = each(0, 99_999)
-  row = repaired_on(kwh, parse("{filler}*700 70000..70009 {filler}*779"))
+  row = repaired("{filler}*700 70000..70009 {filler}*779", kwh)
   expect row.columns(:normal) == parse("700..709")
 }
 
 test "a filler that comes twice isn't an empty house, however few true readings are between" {
-  row = repaired_on(kwh, parse("20000..20099 77777*200 20300..20303 77777*200 20504..20603"))
+  row = repaired("20000..20099 77777*200 20300..20303 77777*200 20504..20603", kwh)
   row.expect_bill(603, parse("100..299 304..503"))
 }
 
@@ -546,7 +461,7 @@ test "an empty house is billed nothing, whatever it sends for a few hours, and h
   seed: u32,
 ) {
   var rng = random.new(seed)
-  register = each(kwh, four_digits)
+  meter = each(kwh, house)
 
   // No new meter could show this count after 12 hours.
   count = 3000 + rng.below(6000)
@@ -557,12 +472,12 @@ test "an empty house is billed nothing, whatever it sends for a few hours, and h
   for at in 0..=bursts.size {
     readings.grow_by(if at == longest { 400 } else { 1 + rng.below(2.pow(rng.below(10))) }, count)
     if bursts.get(at) is some(burst) {
-      readings += nonsense(register, burst, count, register.max_usage, edit rng)
+      readings += nonsense(meter.register(), burst, count, meter.max_usage, edit rng)
     }
   }
 
   truth = List.filled(readings.size, count)
-  repaired_on(register, readings).expect_bill(0, false_columns(readings, truth))
+  repaired_list(readings, meter).expect_bill(0, false_columns(readings, truth))
 }
 
 // How many half hours a household takes to use a kWh.
@@ -578,7 +493,7 @@ test "a house is billed what it used around bursts of nonsense, however little t
     sent = if at == 0 {
       List<Int>()
     } else {
-      nonsense(kwh, bursts[at - 1], truth[truth.size - 1], 1000, edit rng)
+      nonsense(kwh.register(), bursts[at - 1], truth[truth.size - 1], 1000, edit rng)
     }
 
     pace = paces[rng.below(paces.size)]
@@ -590,7 +505,7 @@ test "a house is billed what it used around bursts of nonsense, however little t
   }
 
   used = truth[truth.size - 1] - truth[0]
-  repaired_on(kwh, readings).expect_bill(used, false_columns(readings, truth))
+  repaired_list(readings, kwh).expect_bill(used, false_columns(readings, truth))
 }
 
 // Returns a month in which the readings from 23:00 to 01:00 each night are another register's.
@@ -602,49 +517,47 @@ test "a month that begins and ends in a nightly fault is billed from its own met
   (truth, used) = each((parse("20000..21488"), 1488), (parse("20000*1489"), 0))
   readings = with_nightly_fault(truth)
   expect false_columns(readings, truth).size == 156
-  repaired_on(kwh, readings).expect_bill(used, false_columns(readings, truth))
+  repaired_list(readings, kwh).expect_bill(used, false_columns(readings, truth))
 }
 
 test "of two rising counts that take turns, the one with more readings is the meter's" {
-  row = repaired(parse("7000..7004 100..480+20 7005..7009 600..980+20 7010..7014"))
+  row = repaired("7000..7004 100..480+20 7005..7009 600..980+20 7010..7014")
   row.expect_bill(1080, parse("0..4 25..29 50..54"))
   expect row.flags[..5] == [:projected; 5] and row.flags[49..54] == [:projected; 5]
 
-  repaired(parse("100..480+20 7005..7009 600..980+20 7010..7014"))
-    .expect_bill(980, parse("20..24 45..49"))
-  repaired(parse("7000..7004 100..480+20 7005 520..900+20 7006..7010"))
+  repaired("100..480+20 7005..7009 600..980+20 7010..7014").expect_bill(980, parse("20..24 45..49"))
+  repaired("7000..7004 100..480+20 7005 520..900+20 7006..7010")
     .expect_bill(1000, parse("0..4 25 46..50"))
 }
 
 test "a count that appears once between two spells of another is a detour, even with a spike in it" {
   between = each("100..480+20", "100..280+20 3333 320..480+20")
-  repaired(parse("7000..7004 {between} 7005..7009")).expect_bill(9, parse("5..24"))
+  repaired("7000..7004 {between} 7005..7009").expect_bill(9, parse("5..24"))
 }
 
 test "the first of two counts keeps a tie, and loses by one reading" {
-  repaired(parse("7000..7009 100..380+20 7010..7019 600..880+20 7020..7029"))
+  repaired("7000..7009 100..380+20 7010..7019 600..880+20 7020..7029")
     .expect_bill(29, parse("10..24 35..49"))
-  repaired(parse("7000..7009 100..380+20 7010..7019 600..900+20 7020..7029"))
+  repaired("7000..7009 100..380+20 7010..7019 600..900+20 7020..7029")
     .expect_bill(1200, parse("0..9 25..34 51..60"))
 }
 
 test "a count with a recorded reading isn't outvoted, and nor is a standstill" {
   readings = parse("7000..7004 100..480+20 7005..7009 600..980+20 7010..7014")
   recorded = each(Recorded { first: true }, Recorded { final: true })
-  expect assess(four_digits, readings, recorded, [0; 55])
+  expect assess(house.register(), readings, recorded, [0; 55])
     == readings.map(reading => if reading >= 7000 { Verdict.normal } else { :rejected })
 
-  repaired(parse("7000*5 100..480+20 7000*5 600..980+20 7000*5"))
-    .expect_bill(0, parse("5..24 30..49"))
+  repaired("7000*5 100..480+20 7000*5 600..980+20 7000*5").expect_bill(0, parse("5..24 30..49"))
 }
 
 test "a spike or a filler within an old meter's reach isn't its count coming back" {
-  row = repaired(parse("3000..5000+20 0..980+20 {each("5010 -*3", "6000*4")} 1080..1500+20"))
+  row = repaired("3000..5000+20 0..980+20 {each("5010 -*3", "6000*4")} 1080..1500+20")
   expect row.usage.sum() == 3520 and row.columns(:reset) == [101]
 }
 
 test "a new meter isn't a detour's count coming back, just because that could have reached it" {
-  row = repaired(parse("3300..3399 7000..7009 3410..3459 1..400"))
+  row = repaired("3300..3399 7000..7009 3410..3459 1..400")
   expect row.usage.sum() == 559 and row.columns(:rejected) == parse("100..109")
 }
 
@@ -661,7 +574,7 @@ test "a house is billed from its own meter wherever its batch begins and ends in
     if (at + phase) % period < length { other + at / other_pace } else { truth[at] }
   })
 
-  row = repaired_on(kwh, readings)
+  row = repaired_list(readings, kwh)
   expect row.columns(:rejected) == false_columns(readings, truth) and not row.verdicts.has(:reset)
 
   trusted = row.columns(:normal)
