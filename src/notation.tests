@@ -13,7 +13,8 @@ import ./calendar { Slot }
 import ./exchange { Exchange, ExchangeVerdicts }
 import ./register { Meter }
 import ./row { Flag }
-import ./verdict { Verdict, no_reading }
+import ./trust
+import ./verdict { Recorded, Verdict, no_reading }
 
 pub const house = Meter { digits: 4, max_usage: 100 }
 pub const kwh = Meter { digits: 5, max_usage: 12 }
@@ -86,6 +87,16 @@ pub fn Repaired.expect_bill(self, total: Int, rejected: [Int]) {
   expect @verdicts.all(verdict => verdict is :normal | :rollover | :rejected | :missing)
 }
 
+// Writes a T for each of a house's readings that trust.choose picks, and a dot for each other.
+pub fn chosen(line: Str, recorded: Recorded = Recorded {}) -> Text {
+  readings = parse(line)
+  trust.choose(house.register(), readings, unmarked(readings.size), recorded)
+    .map(is_trusted => if is_trusted { "T" } else { "." })
+    .join("")
+}
+
+pub fn unmarked(size: Size) -> List<u8> { List.filled(size, u8(0)) }
+
 // Reads a list of columns, or a row that has no exchange.
 pub fn parse(line: Str) -> List<Int> { line.words().list().flat_map(word => parse_word(word)) }
 
@@ -131,7 +142,7 @@ pub fn slot_at(column: Int) -> Slot {
 }
 
 fn repair_row(meter: Meter, readings: [Int], exchanges: [Exchange], cut: [Int]) -> Repaired {
-  var usage = copy readings, marks = List.filled(readings.size, u8(0))
+  var usage = copy readings, marks = unmarked(readings.size)
   for column in cut { marks[column] = 1 }
   slots = List.filled_by(readings.size, column => slot_at(column))
   (verdicts, flags, record_verdicts) =

@@ -1,77 +1,69 @@
 import random
+import ./notation { chosen, unmarked }
 
 const four_digits = Register(4, 100)
 
-fn unmarked(size: Size) -> List<u8> { List.filled(size, u8(0)) }
-
-// Draws a T for each trusted reading, and a dot for each other.
-fn drawn(readings: [Int], recorded: Recorded = Recorded {}) -> Text {
-  choose(four_digits, readings, unmarked(readings.size), recorded)
-    .map(is_trusted => if is_trusted { "T" } else { "." })
-    .join("")
-}
-
 test "readings that the dial can't show are passed over" {
-  expect drawn([100, -1, 100, 10_000, 130]) == "T.T.T"
-  expect drawn([-1, -1]) == ".."
-  expect drawn([]) == ""
+  expect chosen("100 - 100 10000 130") == "T.T.T"
+  expect chosen("- -") == ".."
+  expect chosen("") == ""
 }
 
 test "a spike or a dip is rejected wherever it is" {
-  expect drawn([7000, 110, 120, 130]) == ".TTT"
-  expect drawn([100, 7000, 120, 130]) == "T.TT"
-  expect drawn([100, 110, 3, 130]) == "TT.T"
-  expect drawn([100, 110, 120, 115]) == "TTT."
-  expect drawn([100, 7000, 120, 3000, 140]) == "T.T.T"
+  expect chosen("7000 110 120 130") == ".TTT"
+  expect chosen("100 7000 120 130") == "T.TT"
+  expect chosen("100 110 3 130") == "TT.T"
+  expect chosen("100 110 120 115") == "TTT."
+  expect chosen("100 7000 120 3000 140") == "T.T.T"
 }
 
 test "a spike that's possible on the way up is found out by what follows" {
-  expect drawn([100, 110, 190, 130, 140]) == "TT.TT"
+  expect chosen("100 110 190 130 140") == "TT.TT"
 }
 
 test "a rollover is kept through a gap or a spike" {
-  expect drawn([9990, -1, 10]) == "T.T"
-  expect drawn([9980, 9990, 5555, 10]) == "TT.T"
+  expect chosen("9990 - 10") == "T.T"
+  expect chosen("9980 9990 5555 10") == "TT.T"
 }
 
 test "a reset needs three readings on each side" {
-  expect drawn([5000, 5010, 5020, 0, 10, 20]) == "TTTTTT"
-  expect drawn([5000, 5010, 5020, 8000, 8010, 8020]) == "TTTTTT"
-  expect drawn([5000, 5010, 5020, 0, 10]) == "TTT.."
-  expect drawn([5010, 5020, 0, 10, 20]) == "..TTT"
+  expect chosen("5000 5010 5020 0 10 20") == "TTTTTT"
+  expect chosen("5000 5010 5020 8000 8010 8020") == "TTTTTT"
+  expect chosen("5000 5010 5020 0 10") == "TTT.."
+  expect chosen("5010 5020 0 10 20") == "..TTT"
 }
 
 test "no reading is rejected to make time for a rollover" {
-  expect drawn([9830, 9840, 9850, 5, 15, 25, 35]) == "TTTTTTT"
-  expect drawn([9800, 9800, 9800, 9800, 5, 15, 25]) == "TTTTTTT"
+  expect chosen("9830 9840 9850 5 15 25 35") == "TTTTTTT"
+  expect chosen("9800 9800 9800 9800 5 15 25") == "TTTTTTT"
 }
 
 test "a rise that's a little too steep costs a reading, and isn't a reset" {
-  expect drawn([90, 100, 110, 260, 270, 280]) == "TTT.TT"
+  expect chosen("90 100 110 260 270 280") == "TTT.TT"
 }
 
 test "a value that's repeated for days is nonsense if the register comes back" {
-  outage = List.filled(500, each(0, 9999, 1234))
-  expect drawn([5000, 5010, 5020] + outage + [6000, 6010, 6020]) == "TTT{".".repeat(500)}TTT"
+  outage = "{each(0, 9999, 1234)}*500"
+  expect chosen("5000 5010 5020 {outage} 6000 6010 6020") == "TTT{".".repeat(500)}TTT"
 }
 
 test "zeros at either end are a dead meter" {
-  expect drawn([0, 0, 0, 0, 300, 310, 320, 0, 0, 0, 0]) == "....TTT...."
+  expect chosen("0 0 0 0 300 310 320 0 0 0 0") == "....TTT...."
 }
 
 test "it takes four agreeing readings to outweigh the zeros around them" {
-  expect drawn([0, 5000, 0, 5010, 0, 5020, 0]) == "T.T.T.T"
-  expect drawn([0, 5000, 0, 5010, 0, 5020, 0, 5030, 0]) == ".T.T.T.T."
+  expect chosen("0 5000 0 5010 0 5020 0") == "T.T.T.T"
+  expect chosen("0 5000 0 5010 0 5020 0 5030 0") == ".T.T.T.T."
 }
 
 test "zeros aren't a new meter if a rollover leaps from them" {
-  expect drawn(rising(9600, 5) + List.filled(10, 0) + rising(200, 5)) == "TTTTT..........TTTTT"
+  expect chosen("9600..9604 0*10 200..204") == "TTTTT..........TTTTT"
 }
 
 test "repeats are stale only if the register then has to catch up" {
-  expect drawn([100, 110, 110, 110, 110, 400, 410]) == "TT...TT"
-  expect drawn([100, 110, 110, 110, 110, 200, -1]) == "TTTTTT."
-  expect drawn([100, 110, 110, 110, 110, 400]) == "TTTTT."
+  expect chosen("100 110 110 110 110 400 410") == "TT...TT"
+  expect chosen("100 110 110 110 110 200 -") == "TTTTTT."
+  expect chosen("100 110 110 110 110 400") == "TTTTT."
 }
 
 // Noise that happens to lie on the register's path may be trusted, but that leaves the total alone.
@@ -79,124 +71,115 @@ test "a week of noise adds neither a reset nor a turn of the dial" {
   var rng = random.new(each(0..100))
   noise = List.filled_by(336, _ => rng.below(10_000))
   readings = List.filled_by(10, at => 5000 + at) + noise + List.filled_by(10, at => 6000 + at)
-  marks = drawn(readings)
-  expect marks.starts_with("T".repeat(10)) and marks.ends_with("T".repeat(10))
+  picture = chosen(readings.map(reading => "{reading}").join(" "))
+  expect picture.starts_with("T".repeat(10)) and picture.ends_with("T".repeat(10))
 
   var from = 0
   for to in 1..readings.size {
-    if marks[to] != 'T' { continue }
+    if picture[to] != 'T' { continue }
     expect 0 <= readings[to] - readings[from] <= 100 * (to - from)
     from = to
   }
 }
 
-fn rising(from: Int, count: Size) -> List<Int> { List.filled_by(count, at => from + at) }
-
 test "noise around a replacement isn't billed, though a value is within reach of one meter" {
-  (before, noise, after) = (rising(5000, 10), List.filled_by(20, at => 3000 - at), rising(0, 10))
-  expect drawn(before + [8500] + noise + after) == "TTTTTTTTTT.....................TTTTTTTTTT"
-  expect drawn(before + noise + [6500] + after) == "TTTTTTTTTT.....................TTTTTTTTTT"
+  (before, noise, after) = ("5000..5009", "3000..2981", "0..9")
+  expect chosen("{before} 8500 {noise} {after}") == "TTTTTTTTTT.....................TTTTTTTTTT"
+  expect chosen("{before} {noise} 6500 {after}") == "TTTTTTTTTT.....................TTTTTTTTTT"
 }
 
 test "a lone reading beside a reset is kept through a gap or a spike" {
-  (before, after) = (rising(5000, 5), rising(50, 5))
-  expect drawn(before + [1, -1, -1, -1] + after) == "TTTTTT...TTTTT"
-  expect drawn(before + [1, 3000, 2000] + after) == "TTTTTT..TTTTT"
+  (before, after) = ("5000..5004", "50..54")
+  expect chosen("{before} 1 - - - {after}") == "TTTTTT...TTTTT"
+  expect chosen("{before} 1 3000 2000 {after}") == "TTTTTT..TTTTT"
 }
 
 test "a repeated reading beside a reset is kept through a burst of nonsense" {
-  expect drawn(rising(5000, 5) + [1, 1, 3000, 2000, 1000] + rising(50, 5)) == "TTTTTTT...TTTTT"
+  expect chosen("5000..5004 1 1 3000 2000 1000 50..54") == "TTTTTTT...TTTTT"
 }
 
 test "a lone reading beside a reset isn't rejected to make time for a rollover" {
-  noise = List.filled_by(20, at => 3000 - at)
-  expect drawn(rising(9800, 10) + [5] + noise + rising(50, 10))
-    == "TTTTTTTTTTT....................TTTTTTTTTT"
+  noise = "3000..2981"
+  expect chosen("9800..9809 5 {noise} 50..59") == "TTTTTTTTTTT....................TTTTTTTTTT"
 }
 
 test "other meters' readings are rejected once the register comes back" {
-  strays = rising(each(200, 9000), 10) + rising(each(100, 3000), 10)
-  expect drawn(rising(5000, 10) + strays + rising(5030, 10))
-    == "TTTTTTTTTT....................TTTTTTTTTT"
+  strays = "{each("200..209", "9000..9009")} {each("100..109", "3000..3009")}"
+  expect chosen("5000..5009 {strays} 5030..5039") == "TTTTTTTTTT....................TTTTTTTTTT"
 }
 
 test "a register may roll over during a detour" {
-  expect drawn(rising(9980, 10) + rising(each(5000, 9000), 20) + rising(10, 10))
+  expect chosen("9980..9989 {each("5000..5019", "9000..9019")} 10..19")
     == "TTTTTTTTTT....................TTTTTTTTTT"
 }
 
-test "two replacements aren't a detour" {
-  expect drawn(rising(9000, 10) + rising(0, 20) + rising(0, 10)) == "T".repeat(40)
-}
+test "two replacements aren't a detour" { expect chosen("9000..9009 0..19 0..9") == "T".repeat(40) }
 
 test "a detour within a detour ends with it" {
-  strays = rising(4000, 10) + rising(2000, 15)
-  expect drawn(rising(5000, 10) + strays + rising(5030, 10))
-    == "TTTTTTTTTT.........................TTTTTTTTTT"
+  strays = "4000..4009 2000..2014"
+  expect chosen("5000..5009 {strays} 5030..5039") == "TTTTTTTTTT.........................TTTTTTTTTT"
 }
 
 test "a replacement isn't a return to the count that a rollover passed in a gap" {
-  gap = List.filled(20, -1)
-  expect drawn(rising(9900, 10) + gap + rising(500, 10) + rising(3, 10)).count("T") == 30
+  expect chosen("9900..9909 -*20 500..509 3..12").count("T") == 30
 }
 
 test "a reset and a gap aren't a detour unless the gap passes over the other count" {
-  gap = List.filled(20, -1)
-  stepped_back = rising(5000, 10) + gap + rising(5500, 10) + rising(5502, 10)
-  overtaken = rising(5000, 5) + rising(4990, 20) + rising(5010, 5) + gap + rising(5500, 10)
-  expect drawn(stepped_back).count("T") == 30
-  expect drawn(overtaken).count("T") == 40
+  stepped_back = "5000..5009 -*20 5500..5509 5502..5511"
+  overtaken = "5000..5004 4990..5009 5010..5014 -*20 5500..5509"
+  expect chosen(stepped_back).count("T") == 30
+  expect chosen(overtaken).count("T") == 40
 }
 
 test "a detour lasts at most a week" {
-  expect drawn(rising(5000, 10) + rising(0, 335) + rising(6000, 10)).count("T") == 20
-  expect drawn(rising(5000, 10) + rising(0, 336) + rising(6000, 10)).count("T") == 356
+  expect chosen("5000..5009 0..334 6000..6009").count("T") == 20
+  expect chosen("5000..5009 0..335 6000..6009").count("T") == 356
 }
 
 const fitted = Recorded { first: true }
 const removed = Recorded { final: true }
 
 test "a recorded reading needs no others to agree, but those across a reset from it still do" {
-  expect drawn([5000, 5010, 5020, each(0, 2000, 9999)], removed) == "TTTT"
-  expect drawn([each(0, 2000, 9999), 5000, 5010, 5020], fitted) == "TTTT"
-  expect drawn([100, 120, 7000], removed) == "..T"
-  expect drawn([7000, 100, 120], fitted) == "T.."
-  expect drawn([7000, 100], Recorded { first: true, final: true }) == "TT"
+  expect chosen("5000 5010 5020 {each(0, 2000, 9999)}", removed) == "TTTT"
+  expect chosen("{each(0, 2000, 9999)} 5000 5010 5020", fitted) == "TTTT"
+  expect chosen("100 120 7000", removed) == "..T"
+  expect chosen("7000 100 120", fitted) == "T.."
+  expect chosen("7000 100", Recorded { first: true, final: true }) == "TT"
 }
 
 test "a recorded reading that the dial can't show vouches for nothing" {
-  expect drawn([100, 110, 120, 7000, each(-1, 12_345)], removed) == "TTT.."
-  expect drawn([each(-1, 12_345), 7000, 100, 110, 120], fitted) == "..TTT"
+  expect chosen("100 110 120 7000 {each("-", "12345")}", removed) == "TTT.."
+  expect chosen("{each("-", "12345")} 7000 100 110 120", fitted) == "..TTT"
 }
 
 test "a final reading alone finds out a spike, a stuck register or a detour" {
-  expect drawn([100, 110, 120, 190, 130], removed) == "TTT.T"
-  expect drawn([100, 110, 110, 110, 110, 400], removed) == "TT...T"
-  expect drawn(rising(5000, 3) + rising(7000, 20) + [5070], removed) == "TTT....................T"
+  expect chosen("100 110 120 190 130", removed) == "TTT.T"
+  expect chosen("100 110 110 110 110 400", removed) == "TT...T"
+  expect chosen("5000..5002 7000..7019 5070", removed) == "TTT....................T"
 }
 
 test "a recorded reading is kept beyond any burst of nonsense" {
-  noise = List.filled_by(100, at => 3000 - at)
-  expect drawn(rising(5000, 5) + noise + [5100], removed) == "TTTTT{".".repeat(100)}T"
-  expect drawn([5000][..] + noise + rising(5100, 5), fitted) == "T{".".repeat(100)}TTTTT"
+  noise = "3000..2901"
+  expect chosen("5000..5004 {noise} 5100", removed) == "TTTTT{".".repeat(100)}T"
+  expect chosen("5000 {noise} 5100..5104", fitted) == "T{".".repeat(100)}TTTTT"
 }
 
 test "three readings that agree with a record are kept beyond any burst of nonsense" {
-  noise = List.filled_by(100, at => 3000 - at)
+  noise = "3000..2901"
   dots = ".".repeat(100)
-  expect drawn(List.filled(3, 5000) + noise + [5000], removed) == "TTT{dots}T"
-  expect drawn([5000][..] + noise + rising(5100, 3), fitted) == "T{dots}TTT"
-  expect drawn(rising(5000, 2) + noise + [5100], removed) == "..{dots}T"
+  expect chosen("5000*3 {noise} 5000", removed) == "TTT{dots}T"
+  expect chosen("5000 {noise} 5100..5102", fitted) == "T{dots}TTT"
+  expect chosen("5000..5001 {noise} 5100", removed) == "..{dots}T"
 }
 
 test "a first reading of 0 can begin a detour, and doesn't vouch for a dead meter's zeros" {
-  expect drawn([0][..] + rising(7000, 20) + rising(50, 3), fitted) == "T....................TTT"
-  expect drawn([0, 0, 0, 0][..] + rising(each(300, 5000), 3), fitted) == "T...TTT"
+  expect chosen("0 7000..7019 50..52", fitted) == "T....................TTT"
+  expect chosen("0 0 0 0 {each("300..302", "5000..5002")}", fitted) == "T...TTT"
 }
 
 test "a final reading confirms zeros, but not a filler of nines" {
-  expect drawn([5000, 5010, 5020, 0, 0, 0], removed) == "TTTTTT"
-  expect drawn([5000, 5010, 5020, 9999, 9999, 9999], removed) == "TTT..T"
+  expect chosen("5000 5010 5020 0 0 0", removed) == "TTTTTT"
+  expect chosen("5000 5010 5020 9999 9999 9999", removed) == "TTT..T"
 }
 
 type Usage = Int where 0 <= it <= 12
