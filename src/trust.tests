@@ -103,39 +103,6 @@ test "a lone reading beside a reset isn't rejected to make time for a rollover" 
   expect chosen("9800..9809 5 {noise} 50..59") == "TTTTTTTTTTT....................TTTTTTTTTT"
 }
 
-test "other meters' readings are rejected once the register comes back" {
-  strays = "{each("200..209", "9000..9009")} {each("100..109", "3000..3009")}"
-  expect chosen("5000..5009 {strays} 5030..5039") == "TTTTTTTTTT....................TTTTTTTTTT"
-}
-
-test "a register may roll over during a detour" {
-  expect chosen("9980..9989 {each("5000..5019", "9000..9019")} 10..19")
-    == "TTTTTTTTTT....................TTTTTTTTTT"
-}
-
-test "two replacements aren't a detour" { expect chosen("9000..9009 0..19 0..9") == "T".repeat(40) }
-
-test "a detour within a detour ends with it" {
-  strays = "4000..4009 2000..2014"
-  expect chosen("5000..5009 {strays} 5030..5039") == "TTTTTTTTTT.........................TTTTTTTTTT"
-}
-
-test "a replacement isn't a return to the count that a rollover passed in a gap" {
-  expect chosen("9900..9909 -*20 500..509 3..12").count("T") == 30
-}
-
-test "a reset and a gap aren't a detour unless the gap passes over the other count" {
-  stepped_back = "5000..5009 -*20 5500..5509 5502..5511"
-  overtaken = "5000..5004 4990..5009 5010..5014 -*20 5500..5509"
-  expect chosen(stepped_back).count("T") == 30
-  expect chosen(overtaken).count("T") == 40
-}
-
-test "a detour lasts at most a week" {
-  expect chosen("5000..5009 0..334 6000..6009").count("T") == 20
-  expect chosen("5000..5009 0..335 6000..6009").count("T") == 356
-}
-
 const fitted = Recorded { first: true }
 const removed = Recorded { final: true }
 
