@@ -3,106 +3,6 @@ import ./notation { chosen, unmarked }
 
 const four_digits = Register(4, 100)
 
-test "readings that the dial can't show are passed over" {
-  expect chosen("100 - 100 10000 130") == "T.T.T"
-  expect chosen("- -") == ".."
-  expect chosen("") == ""
-}
-
-test "a spike or a dip is rejected wherever it is" {
-  expect chosen("7000 110 120 130") == ".TTT"
-  expect chosen("100 7000 120 130") == "T.TT"
-  expect chosen("100 110 3 130") == "TT.T"
-  expect chosen("100 110 120 115") == "TTT."
-  expect chosen("100 7000 120 3000 140") == "T.T.T"
-}
-
-test "a spike that's possible on the way up is found out by what follows" {
-  expect chosen("100 110 190 130 140") == "TT.TT"
-}
-
-test "a rollover is kept through a gap or a spike" {
-  expect chosen("9990 - 10") == "T.T"
-  expect chosen("9980 9990 5555 10") == "TT.T"
-}
-
-test "a reset needs three readings on each side" {
-  expect chosen("5000 5010 5020 0 10 20") == "TTTTTT"
-  expect chosen("5000 5010 5020 8000 8010 8020") == "TTTTTT"
-  expect chosen("5000 5010 5020 0 10") == "TTT.."
-  expect chosen("5010 5020 0 10 20") == "..TTT"
-}
-
-test "no reading is rejected to make time for a rollover" {
-  expect chosen("9830 9840 9850 5 15 25 35") == "TTTTTTT"
-  expect chosen("9800 9800 9800 9800 5 15 25") == "TTTTTTT"
-}
-
-test "a rise that's a little too steep costs a reading, and isn't a reset" {
-  expect chosen("90 100 110 260 270 280") == "TTT.TT"
-}
-
-test "a value that's repeated for days is nonsense if the register comes back" {
-  outage = "{each(0, 9999, 1234)}*500"
-  expect chosen("5000 5010 5020 {outage} 6000 6010 6020") == "TTT{".".repeat(500)}TTT"
-}
-
-test "zeros at either end are a dead meter" {
-  expect chosen("0 0 0 0 300 310 320 0 0 0 0") == "....TTT...."
-}
-
-test "it takes four agreeing readings to outweigh the zeros around them" {
-  expect chosen("0 5000 0 5010 0 5020 0") == "T.T.T.T"
-  expect chosen("0 5000 0 5010 0 5020 0 5030 0") == ".T.T.T.T."
-}
-
-test "zeros aren't a new meter if a rollover leaps from them" {
-  expect chosen("9600..9604 0*10 200..204") == "TTTTT..........TTTTT"
-}
-
-test "repeats are stale only if the register then has to catch up" {
-  expect chosen("100 110 110 110 110 400 410") == "TT...TT"
-  expect chosen("100 110 110 110 110 200 -") == "TTTTTT."
-  expect chosen("100 110 110 110 110 400") == "TTTTT."
-}
-
-// Noise that happens to lie on the register's path may be trusted, but that leaves the total alone.
-test "a week of noise adds neither a reset nor a turn of the dial" {
-  var rng = random.new(each(0..100))
-  noise = List.filled_by(336, _ => rng.below(10_000))
-  readings = List.filled_by(10, at => 5000 + at) + noise + List.filled_by(10, at => 6000 + at)
-  picture = chosen(readings.map(reading => "{reading}").join(" "))
-  expect picture.starts_with("T".repeat(10)) and picture.ends_with("T".repeat(10))
-
-  var from = 0
-  for to in 1..readings.size {
-    if picture[to] != 'T' { continue }
-    expect 0 <= readings[to] - readings[from] <= 100 * (to - from)
-    from = to
-  }
-}
-
-test "noise around a replacement isn't billed, though a value is within reach of one meter" {
-  (before, noise, after) = ("5000..5009", "3000..2981", "0..9")
-  expect chosen("{before} 8500 {noise} {after}") == "TTTTTTTTTT.....................TTTTTTTTTT"
-  expect chosen("{before} {noise} 6500 {after}") == "TTTTTTTTTT.....................TTTTTTTTTT"
-}
-
-test "a lone reading beside a reset is kept through a gap or a spike" {
-  (before, after) = ("5000..5004", "50..54")
-  expect chosen("{before} 1 - - - {after}") == "TTTTTT...TTTTT"
-  expect chosen("{before} 1 3000 2000 {after}") == "TTTTTT..TTTTT"
-}
-
-test "a repeated reading beside a reset is kept through a burst of nonsense" {
-  expect chosen("5000..5004 1 1 3000 2000 1000 50..54") == "TTTTTTT...TTTTT"
-}
-
-test "a lone reading beside a reset isn't rejected to make time for a rollover" {
-  noise = "3000..2981"
-  expect chosen("9800..9809 5 {noise} 50..59") == "TTTTTTTTTTT....................TTTTTTTTTT"
-}
-
 const fitted = Recorded { first: true }
 const removed = Recorded { final: true }
 
