@@ -9,14 +9,8 @@ fn weekdays(count: Size) -> List<Slot> {
   List.filled_by(count, column => slot(:weekday, column % 48))
 }
 
-test "each row is judged by its own meter" {
-  drop = [9980, 9985, 9990, 40, 45, 50]
-  var cells = drop[..] + drop + drop
-  meters = [house, Meter { ..house, max_usage: 10 }, Meter { ..house, digits: 5 }]
-  report = repair(meters, weekdays(6), edit cells)
-  expect cells == [5, 5, 50, 5, 5, 0, 5, 5, 5, 5, 5, 0, 5, 5, 5, 5, 5, 0]
-  expect [3, 9, 15].map(at => report.verdicts[at]) == [:rollover, :reset, :reset]
-  expect [2, 8, 14].map(at => report.flags[at]) == [:measured, :projected, :projected]
+fn record(row: Int, column: Int, final_reading: Int = -1, first_reading: Int = -1) -> Exchange {
+  Exchange { row, column, final_reading, first_reading, new_meter: house }
 }
 
 test "a bad batch is refused untouched, and the problem says where" {
@@ -42,77 +36,6 @@ test "of several problems, the first is named" {
   expect repair([house, no_digits], slots, edit cells) fails :wrong_size
   expect repair([house, no_digits, no_digits], slots, edit cells) fails :bad_meter(1)
   expect repair([house; 3], slots, edit cells) fails :bad_slot(2)
-}
-
-test "an estimate follows the day and the half hour that the caller gave" {
-  day = each(Day.all)
-  slots = Day.all.map(each => slot(each, 47)) + [slot(day, 0), slot(day, 47), slot(day, 0)]
-  var cells = [0, 10, 30, 60, 100, 199, -1]
-  _ = repair([house], slots, edit cells)
-  expect cells == [10, 20, 30, 40, 99, 10 * (Int(day) + 1), 0]
-}
-
-test "a batch may be empty" {
-  var cells = List<Int>()
-  expect repair([], weekdays(3), edit cells).flags == []
-  expect repair([house], [], edit cells).flags == []
-}
-
-test "the largest register can turn almost fully in a gap" {
-  top = 999_999_999_999_999_999
-  var cells = [-1, 0, top, -1, -1, top - 1]
-  _ = repair([Meter { digits: 18, max_usage: Int.max_value() }], weekdays(6), edit cells)
-  expect cells == [top / 2 + 1, top, top / 3, top / 3, top / 3, 0]
-}
-
-test "a later batch may reject the reading that ended a bill, and the README's way makes that good" {
-  readings = [100, 110, 120, 120, 120, 120, 400, 410]
-  var first = copy readings[..5], second = copy readings[..]
-  earlier = repair([house], weekdays(5), edit first).verdicts
-  later = repair([house], weekdays(8), edit second).verdicts
-  expect earlier[4] is :normal and later[4] is :rejected
-  expect first.sum() + second[4..].sum() == 170
-
-  agreed = later[..5].find_last_where(verdict => verdict.is_trusted()) else panic("120 is trusted")
-  expect earlier[agreed].is_trusted()
-  expect first.sum() + (second[agreed..].sum() - first[agreed..].sum()) == 410 - 100
-}
-
-test "a later batch may find that the reading which ended a bill was a stopped meter's" {
-  readings = [100, 110, 120, 120, 120, 120, 3, 13, 23]
-  var first = copy readings[..5], second = copy readings[..]
-  earlier = repair([house], weekdays(5), edit first).verdicts
-  later = repair([house], weekdays(9), edit second).verdicts
-  expect earlier[4].is_trusted() and not later[4].is_trusted()
-  expect earlier[2].is_trusted() and later[2].is_trusted()
-  expect first.sum() + (second[2..].sum() - first[2..].sum()) == 80
-}
-
-fn record(row: Int, column: Int, final_reading: Int = -1, first_reading: Int = -1) -> Exchange {
-  Exchange { row, column, final_reading, first_reading, new_meter: house }
-}
-
-test "a replacement in a gap is billed from its record, and guessed without one" {
-  readings = [9700, 9720, 9740, -1, -1, -1, -1, 40, 60]
-  var cells = readings[..] + readings
-  report = repair_with_exchanges([house; 2], weekdays(9), [record(1, 5, 9800, 0)], edit cells)
-  expect cells[..9] == [20, 20, 60, 60, 60, 60, 60, 20, 0]
-  expect cells[9..] == [20, 20, 20, 20, 20, 20, 20, 20, 0]
-
-  flags = [Flag.measured; 2][..] + [Flag.spread; 5] + [:measured, :closing]
-  opening = [Verdict.normal; 3][..] + [Verdict.missing; 4]
-  expect report.flags == flags + flags
-  expect report.verdicts == opening + [:rollover, :normal] + opening + [:normal, :normal]
-  expect report.exchanges == [ExchangeVerdicts { final_reading: :normal, first_reading: :normal }]
-}
-
-test "each record goes to its own row, and its verdicts come back in the list's order" {
-  var cells = [9980, 9990, 10].repeat(4)
-  exchanges = [record(0, 2, 5, -1), record(2, 0, 12_345, 100), record(2, 1, 7000, 3), record(3, 2)]
-  report = repair_with_exchanges([house; 4], weekdays(3), exchanges, edit cells)
-  expect cells == [10, 15, 0, 10, 20, 0, 7, 7, 0, 10, 10, 0]
-  expect report.exchanges.map(judged => "{judged.final_reading.name}/{judged.first_reading.name}")
-    == ["rollover/missing", "rejected/normal", "reset/normal", "missing/missing"]
 }
 
 test "a batch with a bad record is refused untouched, and the first is named after other problems" {
@@ -148,6 +71,99 @@ test "a later row's record may have an earlier column" {
   expect report.exchanges.size == 2
 }
 
+test "marks that don't number the same as the cells are refused untouched, before other problems" {
+  readings = List.filled_by(12, at => 100 + at)
+  var cells = copy readings
+  marks = List.filled(each(0, 6, 11, 13), u8(0))
+  meters = [house, each(house, Meter { ..house, digits: 0 })]
+  expect repair_with_power_cuts(meters, weekdays(6), [], marks, edit cells) fails :wrong_size
+  expect cells == readings
+}
+
+test "a batch may be empty" {
+  var cells = List<Int>()
+  expect repair([], weekdays(3), edit cells).flags == []
+  expect repair([house], [], edit cells).flags == []
+}
+
+test "an empty batch takes no marks" {
+  var cells = List<Int>()
+  expect repair_with_power_cuts([], weekdays(3), [], [], edit cells).flags == []
+  expect repair_with_power_cuts([house], [], [], [], edit cells).flags == []
+  expect repair_with_power_cuts([house], [], [], [0], edit cells) fails :wrong_size
+}
+
+test "each row is judged by its own meter" {
+  drop = [9980, 9985, 9990, 40, 45, 50]
+  var cells = drop[..] + drop + drop
+  meters = [house, Meter { ..house, max_usage: 10 }, Meter { ..house, digits: 5 }]
+  report = repair(meters, weekdays(6), edit cells)
+  expect cells == [5, 5, 50, 5, 5, 0, 5, 5, 5, 5, 5, 0, 5, 5, 5, 5, 5, 0]
+  expect [3, 9, 15].map(at => report.verdicts[at]) == [:rollover, :reset, :reset]
+  expect [2, 8, 14].map(at => report.flags[at]) == [:measured, :projected, :projected]
+}
+
+test "an estimate follows the day and the half hour that the caller gave" {
+  day = each(Day.all)
+  slots = Day.all.map(each => slot(each, 47)) + [slot(day, 0), slot(day, 47), slot(day, 0)]
+  var cells = [0, 10, 30, 60, 100, 199, -1]
+  _ = repair([house], slots, edit cells)
+  expect cells == [10, 20, 30, 40, 99, 10 * (Int(day) + 1), 0]
+}
+
+test "the largest register can turn almost fully in a gap" {
+  top = 999_999_999_999_999_999
+  var cells = [-1, 0, top, -1, -1, top - 1]
+  _ = repair([Meter { digits: 18, max_usage: Int.max_value() }], weekdays(6), edit cells)
+  expect cells == [top / 2 + 1, top, top / 3, top / 3, top / 3, 0]
+}
+
+test "a later batch may reject the reading that ended a bill, and the README's way makes that good" {
+  readings = [100, 110, 120, 120, 120, 120, 400, 410]
+  var first = copy readings[..5], second = copy readings[..]
+  earlier = repair([house], weekdays(5), edit first).verdicts
+  later = repair([house], weekdays(8), edit second).verdicts
+  expect earlier[4] is :normal and later[4] is :rejected
+  expect first.sum() + second[4..].sum() == 170
+
+  agreed = later[..5].find_last_where(verdict => verdict.is_trusted()) else panic("120 is trusted")
+  expect earlier[agreed].is_trusted()
+  expect first.sum() + (second[agreed..].sum() - first[agreed..].sum()) == 410 - 100
+}
+
+test "a later batch may find that the reading which ended a bill was a stopped meter's" {
+  readings = [100, 110, 120, 120, 120, 120, 3, 13, 23]
+  var first = copy readings[..5], second = copy readings[..]
+  earlier = repair([house], weekdays(5), edit first).verdicts
+  later = repair([house], weekdays(9), edit second).verdicts
+  expect earlier[4].is_trusted() and not later[4].is_trusted()
+  expect earlier[2].is_trusted() and later[2].is_trusted()
+  expect first.sum() + (second[2..].sum() - first[2..].sum()) == 80
+}
+
+test "a replacement in a gap is billed from its record, and guessed without one" {
+  readings = [9700, 9720, 9740, -1, -1, -1, -1, 40, 60]
+  var cells = readings[..] + readings
+  report = repair_with_exchanges([house; 2], weekdays(9), [record(1, 5, 9800, 0)], edit cells)
+  expect cells[..9] == [20, 20, 60, 60, 60, 60, 60, 20, 0]
+  expect cells[9..] == [20, 20, 20, 20, 20, 20, 20, 20, 0]
+
+  flags = [Flag.measured; 2][..] + [Flag.spread; 5] + [:measured, :closing]
+  opening = [Verdict.normal; 3][..] + [Verdict.missing; 4]
+  expect report.flags == flags + flags
+  expect report.verdicts == opening + [:rollover, :normal] + opening + [:normal, :normal]
+  expect report.exchanges == [ExchangeVerdicts { final_reading: :normal, first_reading: :normal }]
+}
+
+test "each record goes to its own row, and its verdicts come back in the list's order" {
+  var cells = [9980, 9990, 10].repeat(4)
+  exchanges = [record(0, 2, 5, -1), record(2, 0, 12_345, 100), record(2, 1, 7000, 3), record(3, 2)]
+  report = repair_with_exchanges([house; 4], weekdays(3), exchanges, edit cells)
+  expect cells == [10, 15, 0, 10, 20, 0, 7, 7, 0, 10, 10, 0]
+  expect report.exchanges.map(judged => "{judged.final_reading.name}/{judged.first_reading.name}")
+    == ["rollover/missing", "rejected/normal", "reset/normal", "missing/missing"]
+}
+
 test "each row has its own marks, and any byte but 0 is one" {
   var cells = [100, 120, -1, -1, -1, 200, 220].repeat(2)
   var unmarked = copy cells
@@ -165,22 +181,6 @@ test "a mark in the last column does nothing, to its own row or the next" {
   var cells = [100, -1, 140, -1, 100, 120, 100, 120, -1]
   _ = repair_with_power_cuts([house; 3], weekdays(3), [], [0, 0, 1, 0, 0, 1, 0, 0, 1], edit cells)
   expect cells == [20, 20, 0].repeat(3)
-}
-
-test "marks that don't number the same as the cells are refused untouched, before other problems" {
-  readings = List.filled_by(12, at => 100 + at)
-  var cells = copy readings
-  marks = List.filled(each(0, 6, 11, 13), u8(0))
-  meters = [house, each(house, Meter { ..house, digits: 0 })]
-  expect repair_with_power_cuts(meters, weekdays(6), [], marks, edit cells) fails :wrong_size
-  expect cells == readings
-}
-
-test "an empty batch takes no marks" {
-  var cells = List<Int>()
-  expect repair_with_power_cuts([], weekdays(3), [], [], edit cells).flags == []
-  expect repair_with_power_cuts([house], [], [], [], edit cells).flags == []
-  expect repair_with_power_cuts([house], [], [], [0], edit cells) fails :wrong_size
 }
 
 type Episode = working | flat_out | idle | silent | stuck | noisy | sending(Int) | nines | replaced

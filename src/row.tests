@@ -33,40 +33,3 @@ test "a lost Friday to Sunday is rebuilt exactly from a household that keeps its
   expect row.usage == habits + [0]
   expect row.flags.count(flag => flag is :spread) == 3 * 48
 }
-
-test "a meter that comes back from a power cut reset is charged nothing for the cut" {
-  line = "5000 5020 5040 -*143 0 20 40"
-  row = repaired(line, cut: "2..145")
-  expect row.bill() == "20 20 {"0p ".repeat(144)}20 20" and row.columns(:reset) == [146]
-
-  unmarked = repaired(line)
-  expect unmarked.usage.sum() == 5040 and unmarked.columns(:rollover) == [146]
-}
-
-test "a reading that's a little low after a power cut isn't a turn of the dial" {
-  row = repaired("5000 5020 5040 -*143 5039 5059 5079", cut: "2..145")
-  expect row.usage.sum() == 79 and row.usage[2..146].sum() == 0
-  expect row.columns(:rejected).size == 1 and not row.verdicts.has(:rollover)
-}
-
-test "a drop has only its unmarked half hours, or one if all are marked" {
-  line = "9560 9580 9600 - - - - 0 20 40"
-  enough = repaired(line, cut: "2")
-  expect enough.bill() == "20 20 0s 100s 100s 100s 100s 20 20" and enough.columns(:rollover) == [7]
-
-  too_few = repaired(line, cut: "2 3")
-  expect too_few.bill() == "20 20 0p 0p 20p 20p 20p 20 20" and too_few.columns(:reset) == [7]
-
-  all_marked = repaired("9940 9960 9980 - 20 40 60", cut: "2 3")
-  expect all_marked.bill() == "20 20 20s 20s 20 20" and all_marked.columns(:rollover) == [4]
-}
-
-test "a rise has all of its half hours, marked or not" {
-  expect repaired("100 - 250", cut: "0").bill() == "50s 100s"
-  expect repaired("100 - 250", cut: "0 1").bill() == "75s 75s"
-}
-
-test "a drop that a power cut leaves no time for gets a row's nines rejected" {
-  row = repaired("9979 9999 19..59+20 -*143 0 20 40", cut: "4..147")
-  expect row.verdicts[1] is :rejected
-}

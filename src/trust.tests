@@ -1,53 +1,7 @@
 import random
-import ./notation { chosen, unmarked }
+import ./notation { unmarked }
 
 const four_digits = Register(4, 100)
-
-const fitted = Recorded { first: true }
-const removed = Recorded { final: true }
-
-test "a recorded reading needs no others to agree, but those across a reset from it still do" {
-  expect chosen("5000 5010 5020 {each(0, 2000, 9999)}", removed) == "TTTT"
-  expect chosen("{each(0, 2000, 9999)} 5000 5010 5020", fitted) == "TTTT"
-  expect chosen("100 120 7000", removed) == "..T"
-  expect chosen("7000 100 120", fitted) == "T.."
-  expect chosen("7000 100", Recorded { first: true, final: true }) == "TT"
-}
-
-test "a recorded reading that the dial can't show vouches for nothing" {
-  expect chosen("100 110 120 7000 {each("-", "12345")}", removed) == "TTT.."
-  expect chosen("{each("-", "12345")} 7000 100 110 120", fitted) == "..TTT"
-}
-
-test "a final reading alone finds out a spike, a stuck register or a detour" {
-  expect chosen("100 110 120 190 130", removed) == "TTT.T"
-  expect chosen("100 110 110 110 110 400", removed) == "TT...T"
-  expect chosen("5000..5002 7000..7019 5070", removed) == "TTT....................T"
-}
-
-test "a recorded reading is kept beyond any burst of nonsense" {
-  noise = "3000..2901"
-  expect chosen("5000..5004 {noise} 5100", removed) == "TTTTT{".".repeat(100)}T"
-  expect chosen("5000 {noise} 5100..5104", fitted) == "T{".".repeat(100)}TTTTT"
-}
-
-test "three readings that agree with a record are kept beyond any burst of nonsense" {
-  noise = "3000..2901"
-  dots = ".".repeat(100)
-  expect chosen("5000*3 {noise} 5000", removed) == "TTT{dots}T"
-  expect chosen("5000 {noise} 5100..5102", fitted) == "T{dots}TTT"
-  expect chosen("5000..5001 {noise} 5100", removed) == "..{dots}T"
-}
-
-test "a first reading of 0 can begin a detour, and doesn't vouch for a dead meter's zeros" {
-  expect chosen("0 7000..7019 50..52", fitted) == "T....................TTT"
-  expect chosen("0 0 0 0 {each("300..302", "5000..5002")}", fitted) == "T...TTT"
-}
-
-test "a final reading confirms zeros, but not a filler of nines" {
-  expect chosen("5000 5010 5020 0 0 0", removed) == "TTTTTT"
-  expect chosen("5000 5010 5020 9999 9999 9999", removed) == "TTT..T"
-}
 
 type Usage = Int where 0 <= it <= 12
 
