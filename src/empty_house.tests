@@ -23,6 +23,14 @@ test "an empty house isn't billed for another meter's readings that come twice" 
   repaired(away, kwh).expect_bill(681, parse("400..403 1004..1007"))
 }
 
+test "a few readings that are 1 low don't get a holiday charged" {
+  repaired("19300..19999 20000*400 19999*3 20000*386", kwh).expect_bill(700, parse("1100..1102"))
+}
+
+test "one reading at the end shows that an empty house's register wasn't catching up" {
+  repaired("20000*1486 27000 27000 20000", kwh).expect_bill(0, parse("1486 1487"))
+}
+
 test "one reading at the end shows that an empty house didn't roll over to zeros" {
   repaired("8728*400 2948 -*11 0*5 8728").expect_bill(0, parse("400 412..416"))
 }

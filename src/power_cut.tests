@@ -119,6 +119,16 @@ test "a drop has only its unmarked half hours, or one if all are marked" {
   expect all_marked.bill() == "20 20 20s 20s 20 20" and all_marked.columns(:rollover) == [4]
 }
 
+test "a drop in a wholly marked gap is a rollover up to one maximum, and a reset beyond it" {
+  within = repaired("9860 9880 9900 - - - 0 20 40", cut: "2..5")
+  expect within.bill() == "20 20 25s 25s 25s 25s 20 20"
+  expect within.judged() == "normal*3 -*3 rollover normal*2"
+
+  beyond = repaired("9860 9880 9900 - - - 1 21 41", cut: "2..5")
+  expect beyond.bill() == "20 20 0p 0p 0p 0p 20 20"
+  expect beyond.judged() == "normal*3 -*3 reset normal*2"
+}
+
 test "each meter's drop is judged by its own half hours' marks" {
   line = "9810 9830 9850 - [20/9850] - 20 40 60"
   expect repaired(line).judged() == "normal*3 - [rollover/normal] - rollover normal*2"

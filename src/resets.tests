@@ -33,3 +33,14 @@ test "a reset is charged the usual amount, and not its jump" {
 test "a rise that's a little too steep costs a reading, and isn't a reset" {
   expect chosen("90 100 110 260 270 280") == "TTT.TT"
 }
+
+test "a steep rise is a reset if two half hours can't hold it and either neighbor" {
+  held = repaired("100 180 260 371 451 531")
+  expect held.bill() == "80 80 96s 95s 80" and held.judged() == "normal*3 rejected normal*2"
+
+  expect repaired("100 190 280 391 471 551").bill() == "90 90 96s 95s 80"
+  expect repaired("100 180 260 371 461 551").bill() == "80 96s 95s 90 90"
+
+  too_much = repaired("100 190 280 391 481 571")
+  expect too_much.bill() == "90 90 90p 90 90" and too_much.judged() == "normal*3 reset normal*2"
+}
