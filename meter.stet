@@ -181,7 +181,7 @@ fn repair_rows(
     pending = exchanges[report.exchanges.size..]
     own = pending[..pending.find_where(record => record.row > at) else pending.size]
     own_marks = if marks is some(all) { all[start..start + width] } else { unmarked[..] }
-    (verdicts, flags, recorded) = exchange.repair(
+    (verdicts, flags, record_verdicts) = exchange.repair(
       meter.register(),
       own,
       checked_slots,
@@ -190,7 +190,7 @@ fn repair_rows(
     )
     report.verdicts.append(verdicts)
     report.flags.append(flags)
-    report.exchanges.append(recorded)
+    report.exchanges.append(record_verdicts)
   }
 
   report

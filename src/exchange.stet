@@ -24,7 +24,7 @@ pub data Exchange {
 pub data ExchangeVerdicts { final_reading: Verdict, first_reading: Verdict }
 
 // Says that these could be the exchanges of one row.
-pub spec fn fit_row(exchanges: [Exchange], width: Int) -> Bool {
+pub spec fn are_valid_for_row(exchanges: [Exchange], width: Int) -> Bool {
   every at, exchange in exchanges {
     0 <= exchange.column < width
       and exchange.new_meter.is_valid()
@@ -38,7 +38,7 @@ data Stint { register: Register, from: Size, to: Size, first_reading: Int?, fina
 
 // Returns the stint that follows the first `at` exchanges.
 fn stint_at(given: Register, exchanges: [Exchange], width: Size, at: Int) -> Stint {
-  proved require fit_row(exchanges, width), 0 <= at <= exchanges.size
+  proved require are_valid_for_row(exchanges, width), 0 <= at <= exchanges.size
 
   // Other claims rely on this meaning.
   claim if at == 0 {
@@ -68,7 +68,7 @@ fn stint_at(given: Register, exchanges: [Exchange], width: Size, at: Int) -> Sti
 }
 
 // Says that the stints follow one another across the row, with an exchange between each two.
-spec fn fill_row(stints: [Stint], width: Int) -> Bool {
+spec fn lie_end_to_end(stints: [Stint], width: Int) -> Bool {
   stints.size > 0 and every at, stint in stints {
     (stint.first_reading is none) == (at == 0)
       and (stint.final_reading is none) == (at == stints.size - 1)
@@ -106,14 +106,14 @@ spec fn Stint.verdicts(
   self,
   at: Int,
   verdicts: [Verdict],
-  recorded: [ExchangeVerdicts],
+  record_verdicts: [ExchangeVerdicts],
 ) -> [Verdict] {
   require @to <= verdicts.size
 
   with_ends(
     verdicts[@from..@to],
-    recorded.get(at - 1)?.first_reading,
-    recorded.get(at)?.final_reading,
+    record_verdicts.get(at - 1)?.first_reading,
+    record_verdicts.get(at)?.final_reading,
   )
 }
 
@@ -134,8 +134,8 @@ spec fn Stint.is_converted(
     and row.is_converted(
       @register,
       with_ends(readings[@from..@to], @first_reading, @final_reading),
-      @recorded(),
       marks[@from..end],
+      @recorded(),
       own_verdicts,
       row_has_evidence,
       if is_removed { usage[@from..@to] + [0] } else { usage[@from..@to] },
@@ -150,8 +150,8 @@ spec fn Stint.is_assessed(self, readings: [Int], marks: [u8], own_verdicts: [Ver
     and row.is_assessed(
       @register,
       with_ends(readings[@from..@to], @first_reading, @final_reading),
-      @recorded(),
       marks[@from..end],
+      @recorded(),
       own_verdicts,
     )
 }
@@ -165,19 +165,21 @@ pub spec fn is_repaired(
   usage: [Int],
   verdicts: [Verdict],
   flags: [Flag],
-  recorded: [ExchangeVerdicts],
+  record_verdicts: [ExchangeVerdicts],
 ) -> Bool {
   if exchanges.is_empty() {
     return row.is_repaired(given, readings, marks, usage, verdicts, flags)
   }
 
   width = readings.size
-  if not (fit_row(exchanges, width) and width <= Size.largest() and verdicts.size == width) {
+  if not (are_valid_for_row(exchanges, width)
+      and width <= Size.largest()
+      and verdicts.size == width) {
     return false
   }
 
   row_has_evidence = any at in 0..=exchanges.size {
-    own = stint_at(given, exchanges, width, at).verdicts(at, verdicts, recorded)
+    own = stint_at(given, exchanges, width, at).verdicts(at, verdicts, record_verdicts)
     row.has_evidence(own, own.size)
   }
 
@@ -187,7 +189,7 @@ pub spec fn is_repaired(
   }
     and every at in 0..=exchanges.size {
       stint = stint_at(given, exchanges, width, at)
-      own = stint.verdicts(at, verdicts, recorded)
+      own = stint.verdicts(at, verdicts, record_verdicts)
       stint.is_assessed(readings, marks, own)
         and stint.is_converted(readings, marks, own, row_has_evidence, usage, flags)
     }
@@ -202,7 +204,7 @@ pub fn repair(
   edit cells: [Int],
 ) -> (List<Verdict>, List<Flag>, List<ExchangeVerdicts>) {
   require cells.size == slots.size, marks.size == slots.size
-  proved require fit_row(exchanges, cells.size)
+  proved require are_valid_for_row(exchanges, cells.size)
   claim result.0.size == cells.size
     and result.1.size == cells.size
     and result.2.size == exchanges.size
@@ -218,9 +220,12 @@ pub fn repair(
   (by_meter, pattern) = assess(stints, slots, marks, cells)
   verdicts = cell_verdicts(stints, by_meter, cells)
   flags = convert(stints, slots, marks, by_meter, pattern, edit cells)
-  recorded = exchange_verdicts(by_meter)
-  prove every at, stint in stints { stint.verdicts(at, verdicts, recorded) == by_meter[at] }
-  (verdicts, flags, recorded)
+  record_verdicts = exchange_verdicts(by_meter)
+  prove every at, stint in stints {
+    stint.verdicts(at, verdicts, record_verdicts) == by_meter[at]
+  }
+
+  (verdicts, flags, record_verdicts)
 }
 
 spec fn are_assessed(
@@ -244,7 +249,9 @@ fn assess(
   marks: [u8],
   cells: [Int],
 ) -> (List<List<Verdict>>, Pattern) {
-  proved require fill_row(stints, cells.size), cells.size == slots.size, marks.size == slots.size
+  proved require lie_end_to_end(stints, cells.size),
+    cells.size == slots.size,
+    marks.size == slots.size
   claim are_assessed(stints, cells, marks, result.0)
   claim result.1.is_empty() == not have_evidence(result.0)
 
@@ -255,7 +262,7 @@ fn assess(
     readings = stint.readings(cells)
     own_slots = slots[stint.from..stint.from + readings.size]
     own_marks = marks[stint.from..stint.from + readings.size]
-    verdicts = row.assess(stint.register, readings, stint.recorded(), own_marks)
+    verdicts = row.assess(stint.register, readings, own_marks, stint.recorded())
     row.learn(stint.register, own_slots, readings, verdicts, edit pattern)
     by_meter.push(verdicts)
   }
@@ -282,7 +289,7 @@ spec fn Stint.is_reported(
 }
 
 fn cell_verdicts(stints: [Stint], by_meter: [List<Verdict>], cells: [Int]) -> List<Verdict> {
-  proved require fill_row(stints, cells.size), by_meter.size == stints.size
+  proved require lie_end_to_end(stints, cells.size), by_meter.size == stints.size
   proved require every at, stint in stints { stint.to - stint.from <= by_meter[at].size }
   claim result.size == cells.size
   claim every at, stint in stints { stint.is_reported(by_meter[at], cells, result) }
@@ -323,7 +330,9 @@ fn convert(
 ) -> List<Flag> {
   spec row_has_evidence = have_evidence(by_meter)
 
-  proved require fill_row(stints, cells.size), cells.size == slots.size, marks.size == slots.size
+  proved require lie_end_to_end(stints, cells.size),
+    cells.size == slots.size,
+    marks.size == slots.size
   proved require are_assessed(stints, cells, marks, by_meter),
     pattern.is_empty() == not row_has_evidence
   claim result.size == cells.size
@@ -361,8 +370,8 @@ fn convert(
     prove row.is_converted(
       stint.register,
       with_ends((old cells)[stint.from..stint.to], stint.first_reading, stint.final_reading),
-      stint.recorded(),
       own_marks,
+      stint.recorded(),
       by_meter[at],
       row_has_evidence,
       usage,

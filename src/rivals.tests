@@ -31,7 +31,7 @@ test "a count that appears once between two spells of another is a detour, even 
 test "a count with a recorded reading isn't outvoted, and nor is a standstill" {
   readings = parse("7000..7004 100..480+20 7005..7009 600..980+20 7010..7014")
   recorded = each(Recorded { first: true }, Recorded { final: true })
-  expect assess(house.register(), readings, recorded, [0; 55])
+  expect assess(house.register(), readings, [0; 55], recorded)
     == readings.map(reading => if reading >= 7000 { Verdict.normal } else { :rejected })
 
   repaired("7000*5 100..480+20 7000*5 600..980+20 7000*5").expect_bill(0, parse("5..24 30..49"))

@@ -6,7 +6,7 @@ import ./power_cut
 import ./register { MaxUsage, Register }
 import ./trust
 import ./verdict {
-  Recorded, Verdict, difference, explains_jumps, is_span, is_step, judge, marks_missing,
+  Recorded, Verdict, difference, explains_jumps, is_span, is_step, judge, names_missing,
   only_repeats_are_stopped, stands_until_removal, stands_until_reset, trusts_no_stopped_repeat,
   trusts_no_unconfirmed_repeat,
 }
@@ -43,7 +43,7 @@ pub spec fn adds_up(
 
 // Says that a half hour is called measured just when one register gave trusted readings at its
 // ends.
-pub spec fn marks_estimates(verdicts: [Verdict], flags: [Flag]) -> Bool {
+pub spec fn names_measured_and_closing(verdicts: [Verdict], flags: [Flag]) -> Bool {
   every at, flag in flags {
     (flag is :measured) == (is_span(verdicts, at, at + 1) and verdicts[at + 1] is not :reset)
       and (flag is :closing) == (at == verdicts.size - 1)
@@ -187,12 +187,12 @@ pub spec fn trusts_recorded(
 pub spec fn is_assessed(
   register: Register,
   readings: [Int],
-  recorded: Recorded,
   marks: [u8],
+  recorded: Recorded,
   verdicts: [Verdict],
 ) -> Bool {
   explains_jumps(register, readings, marks, verdicts)
-    and marks_missing(readings, verdicts)
+    and names_missing(readings, verdicts)
     and not verdicts.has(:superseded)
     and only_repeats_are_stopped(readings, recorded, verdicts)
     and trusts_no_stopped_repeat(readings, verdicts)
@@ -212,8 +212,8 @@ pub spec fn is_assessed(
 pub spec fn is_converted(
   register: Register,
   readings: [Int],
-  recorded: Recorded,
   marks: [u8],
+  recorded: Recorded,
   verdicts: [Verdict],
   row_has_evidence: Bool,
   usage: [Int],
@@ -223,7 +223,7 @@ pub spec fn is_converted(
     and flags.size == readings.size
     and adds_up(register, readings, verdicts, usage)
     and every amount in usage { 0 <= amount <= register.max_usage }
-    and marks_estimates(verdicts, flags)
+    and names_measured_and_closing(verdicts, flags)
     and names_estimates(verdicts, flags, row_has_evidence)
     and doubts_standstills(readings, verdicts, flags)
     and doubts_unconfirmed_standstill(readings, recorded, verdicts, flags)
@@ -242,12 +242,12 @@ pub spec fn is_repaired(
   flags: [Flag],
 ) -> Bool {
   row_has_evidence = has_evidence(verdicts, verdicts.size)
-  is_assessed(register, readings, Recorded {}, marks, verdicts)
+  is_assessed(register, readings, marks, Recorded {}, verdicts)
     and is_converted(
       register,
       readings,
-      Recorded {},
       marks,
+      Recorded {},
       verdicts,
       row_has_evidence,
       usage,
@@ -265,7 +265,7 @@ pub fn repair(
   require cells.size == slots.size, marks.size == slots.size
   claim is_repaired(register, old cells, marks, cells, result.0, result.1)
 
-  verdicts = assess(register, cells, Recorded {}, marks)
+  verdicts = assess(register, cells, marks, Recorded {})
   var pattern = Pattern()
   learn(register, slots, cells, verdicts, edit pattern)
   flags = convert(register, slots, marks, verdicts, pattern, edit cells)
@@ -275,15 +275,15 @@ pub fn repair(
 pub fn assess(
   register: Register,
   readings: [Int],
-  recorded: Recorded,
   marks: [u8],
+  recorded: Recorded,
 ) -> List<Verdict> {
   require marks.size == readings.size
-  claim is_assessed(register, readings, recorded, marks, result)
+  claim is_assessed(register, readings, marks, recorded, result)
 
   trusted = trust.choose(register, readings, marks, recorded)
   verdicts = judge(register, readings, marks, trusted, recorded)
-  proof gaps_are_not_resets(register, readings, recorded, marks, verdicts)
+  proof gaps_are_not_resets(register, readings, marks, recorded, verdicts)
   verdicts
 }
 
@@ -349,7 +349,7 @@ pub fn convert(
   proved require if has_evidence(verdicts, verdicts.size) { not pattern.is_empty() }
   claim adds_up(register, old cells, verdicts, cells)
   claim every amount in cells { 0 <= amount <= register.max_usage }
-  claim result.size == cells.size and marks_estimates(verdicts, result)
+  claim result.size == cells.size and names_measured_and_closing(verdicts, result)
   claim names_estimates(verdicts, result, not pattern.is_empty()) and blanks_are_zero(cells, result)
   claim projects_around_cuts(marks, cells, result)
   claim spreads_around_cuts(register, marks, verdicts, cells)
@@ -366,7 +366,7 @@ pub fn convert(
     invariant adds_up(register, old cells, verdicts, cells[..from])
     invariant every at in from..cells.size { cells[at] == (old cells)[at] }
     invariant every amount in cells[..from] { 0 <= amount <= register.max_usage }
-    invariant flags.size == from and marks_estimates(verdicts, flags)
+    invariant flags.size == from and names_measured_and_closing(verdicts, flags)
     invariant names_estimates(verdicts, flags, not pattern.is_empty())
       and blanks_are_zero(cells, flags)
     invariant spreads_around_cuts(register, marks, verdicts, cells[..from])
@@ -449,8 +449,8 @@ fn fill(
 proof fn gaps_are_not_resets(
   register: Register,
   readings: [Int],
-  recorded: Recorded,
   marks: [u8],
+  recorded: Recorded,
   verdicts: [Verdict],
 ) {
   require explains_jumps(register, readings, marks, verdicts),

@@ -213,7 +213,7 @@ pub spec fn trusts_no_unconfirmed_repeat(
 }
 
 // Says that a reading is called missing just when it didn't arrive.
-pub spec fn marks_missing(readings: [Int], verdicts: [Verdict]) -> Bool {
+pub spec fn names_missing(readings: [Int], verdicts: [Verdict]) -> Bool {
   verdicts.size == readings.size
     and every at, verdict in verdicts { (verdict is :missing) == (readings[at] == no_reading) }
 }
@@ -227,7 +227,7 @@ pub fn judge(
 ) -> List<Verdict> {
   require marks.size == readings.size, trusted.size == readings.size
   claim explains_jumps(register, readings, marks, result)
-  claim marks_missing(readings, result) and not result.has(:superseded)
+  claim names_missing(readings, result) and not result.has(:superseded)
   claim only_repeats_are_stopped(readings, recorded, result)
   claim trusts_no_stopped_repeat(readings, result)
   claim trusts_no_unconfirmed_repeat(readings, recorded, result)
@@ -259,7 +259,7 @@ pub fn judge(
     }
 
     // A standstill that a reset ends isn't evidence of usage.
-    if verdict is :reset { mark_stopped(edit verdicts[still_since + 1..]) }
+    if verdict is :reset { set_stopped(edit verdicts[still_since + 1..]) }
     if last_trusted is none or reading != readings[still_since] { still_since = to }
     verdicts.push(verdict)
     last_trusted = to
@@ -267,13 +267,13 @@ pub fn judge(
 
   // Nor is one that an exchange ends, unless the final reading confirms it.
   if recorded.final and last_trusted is some(last) and last < readings.size - 1 {
-    mark_stopped(edit verdicts[still_since + 1..])
+    set_stopped(edit verdicts[still_since + 1..])
   }
 
   verdicts
 }
 
-fn mark_stopped(edit repeats: [Verdict]) {
+fn set_stopped(edit repeats: [Verdict]) {
   claim every at, repeat in repeats {
     repeat == if (old repeats)[at].is_trusted() { :stopped } else { (old repeats)[at] }
   }
