@@ -95,6 +95,19 @@ fn Stint.readings(self, cells: [Int]) -> List<Int> {
   readings
 }
 
+// Returns the part of a row's slots or marks that goes with the meter's readings.
+fn Stint.part_of<T>(self, items: [T]) -> [T] {
+  proved require @end() <= items.size
+
+  if @final_reading is none { items[@from..@to] } else { items[@from..=@to] }
+}
+
+// Returns the column after the meter's last reading. A final reading is in the next stint's first
+// column.
+spec fn Stint.end(self) -> Int {
+  if @final_reading is none { @to } else { @to + 1 }
+}
+
 // Puts first in place of the first item, and final after the last.
 spec fn with_ends<T: Exact>(items: [T], first: T?, final: T?) -> [T] {
   begun = if first is some(item) and items.size > 0 { items.with_item_at(0, item) } else { items }
@@ -128,13 +141,12 @@ spec fn Stint.is_converted(
   flags: [Flag],
 ) -> Bool {
   is_removed = @final_reading is not none
-  end = if is_removed { @to + 1 } else { @to }
   @to <= min(readings.size, min(usage.size, flags.size))
-    and end <= marks.size
+    and @end() <= marks.size
     and row.is_converted(
       @register,
       with_ends(readings[@from..@to], @first_reading, @final_reading),
-      marks[@from..end],
+      marks[@from..@end()],
       @recorded(),
       own_verdicts,
       row_has_evidence,
@@ -144,13 +156,12 @@ spec fn Stint.is_converted(
 }
 
 spec fn Stint.is_assessed(self, readings: [Int], marks: [u8], own_verdicts: [Verdict]) -> Bool {
-  end = if @final_reading is none { @to } else { @to + 1 }
   @to <= readings.size
-    and end <= marks.size
+    and @end() <= marks.size
     and row.is_assessed(
       @register,
       with_ends(readings[@from..@to], @first_reading, @final_reading),
-      marks[@from..end],
+      marks[@from..@end()],
       @recorded(),
       own_verdicts,
     )
@@ -260,10 +271,8 @@ fn assess(
     invariant at == stints.size or pattern.half_hours_seen() <= stints[at].from
 
     readings = stint.readings(cells)
-    own_slots = slots[stint.from..stint.from + readings.size]
-    own_marks = marks[stint.from..stint.from + readings.size]
-    verdicts = row.assess(stint.register, readings, own_marks, stint.recorded())
-    row.learn(stint.register, own_slots, readings, verdicts, edit pattern)
+    verdicts = row.assess(stint.register, readings, stint.part_of(marks), stint.recorded())
+    row.learn(stint.register, stint.part_of(slots), readings, verdicts, edit pattern)
     by_meter.push(verdicts)
   }
 
@@ -351,8 +360,8 @@ fn convert(
 
     prove cells[stint.from..stint.to] == (old cells)[stint.from..stint.to]
     var usage = stint.readings(cells)
-    own_slots = slots[stint.from..stint.from + usage.size]
-    own_marks = marks[stint.from..stint.from + usage.size]
+    own_slots = stint.part_of(slots)
+    own_marks = stint.part_of(marks)
     own_flags = row.convert(stint.register, own_slots, own_marks, by_meter[at], pattern, edit usage)
 
     // This leaves out a final reading's closing 0, since that half hour is the next meter's.
