@@ -45,18 +45,10 @@ pub type Problem =
 // another, a row for each meter and a column for each slot. The last column only closes the half
 // hour before it, so it becomes 0.
 export fn repair(meters: [Meter], slots: [Slot], edit cells: [Int]) -> Report fails Problem {
-  spec size_fits = cells.size == meters.size * slots.size
+  spec refusal = first_problem(meters, slots, [], none, cells.size)
 
-  claim succeeds
-    == (size_fits and first_bad_meter(meters) is none and first_bad_slot(slots) is none)
-  claim never fails :bad_exchange(_)
-  claim if fails :wrong_size { not size_fits }
-  claim if fails :bad_meter(at) { size_fits and first_bad_meter(meters) == at }
-  claim if fails :bad_slot(at) {
-    size_fits and first_bad_meter(meters) is none and first_bad_slot(slots) == at
-  }
-
-  claim if fails { cells == old cells }
+  claim succeeds == (refusal is none)
+  claim if fails problem { refusal == problem and cells == old cells }
   claim if succeeds {
     rows_are_repaired(meters, slots.size, [], none, old cells, cells, result)
   }
@@ -72,25 +64,10 @@ export fn repair_with_exchanges(
   exchanges: [Exchange],
   edit cells: [Int],
 ) -> Report fails Problem {
-  spec size_fits = cells.size == meters.size * slots.size
-  spec matrix_is_good =
-    size_fits and first_bad_meter(meters) is none and first_bad_slot(slots) is none
+  spec refusal = first_problem(meters, slots, exchanges, none, cells.size)
 
-  claim succeeds == (matrix_is_good and are_good(exchanges, meters.size, slots.size))
-  claim if fails :wrong_size { not size_fits }
-  claim if fails :bad_meter(at) { size_fits and first_bad_meter(meters) == at }
-  claim if fails :bad_slot(at) {
-    size_fits and first_bad_meter(meters) is none and first_bad_slot(slots) == at
-  }
-
-  claim if fails :bad_exchange(at) {
-    matrix_is_good
-      and 0 <= at < exchanges.size
-      and are_good(exchanges[..at], meters.size, slots.size)
-      and not are_good(exchanges[..=at], meters.size, slots.size)
-  }
-
-  claim if fails { cells == old cells }
+  claim succeeds == (refusal is none)
+  claim if fails problem { refusal == problem and cells == old cells }
   claim if succeeds {
     result.exchanges.size == exchanges.size
       and rows_are_repaired(meters, slots.size, exchanges, none, old cells, cells, result)
@@ -110,25 +87,10 @@ export fn repair_with_power_cuts(
   marks: [u8],
   edit cells: [Int],
 ) -> Report fails Problem {
-  spec size_fits = cells.size == meters.size * slots.size and marks.size == cells.size
-  spec matrix_is_good =
-    size_fits and first_bad_meter(meters) is none and first_bad_slot(slots) is none
+  spec refusal = first_problem(meters, slots, exchanges, marks, cells.size)
 
-  claim succeeds == (matrix_is_good and are_good(exchanges, meters.size, slots.size))
-  claim if fails :wrong_size { not size_fits }
-  claim if fails :bad_meter(at) { size_fits and first_bad_meter(meters) == at }
-  claim if fails :bad_slot(at) {
-    size_fits and first_bad_meter(meters) is none and first_bad_slot(slots) == at
-  }
-
-  claim if fails :bad_exchange(at) {
-    matrix_is_good
-      and 0 <= at < exchanges.size
-      and are_good(exchanges[..at], meters.size, slots.size)
-      and not are_good(exchanges[..=at], meters.size, slots.size)
-  }
-
-  claim if fails { cells == old cells }
+  claim succeeds == (refusal is none)
+  claim if fails problem { refusal == problem and cells == old cells }
   claim if succeeds {
     result.exchanges.size == exchanges.size
       and rows_are_repaired(meters, slots.size, exchanges, marks, old cells, cells, result)
@@ -198,11 +160,7 @@ fn repair_rows(
 
 fn find_bad_exchange(exchanges: [Exchange], rows: Size, width: Size) -> Int? {
   claim (result is none) == are_good(exchanges, rows, width)
-  claim if result is some(at) {
-    0 <= at < exchanges.size
-      and are_good(exchanges[..at], rows, width)
-      and not are_good(exchanges[..=at], rows, width)
-  }
+  claim result == first_bad_exchange(exchanges, rows, width)
 
   for at, record in exchanges {
     invariant are_good(exchanges[..at], rows, width)
@@ -227,6 +185,22 @@ fn Slot.checked(self) -> calendar.Slot {
   calendar.Slot { day: Day.all[@day], half_hour: @half_hour }
 }
 
+// Says why a batch is refused, if it is. A call that takes no marks has none.
+spec fn first_problem(
+  meters: [Meter],
+  slots: [Slot],
+  exchanges: [Exchange],
+  marks: [u8]?,
+  cell_count: Int,
+) -> Problem? {
+  if cell_count != meters.size * slots.size { return :wrong_size }
+  if marks is some(all) and all.size != cell_count { return :wrong_size }
+  if first_bad_meter(meters) is some(at) { return :bad_meter(at) }
+  if first_bad_slot(slots) is some(at) { return :bad_slot(at) }
+  if first_bad_exchange(exchanges, meters.size, slots.size) is some(at) { return :bad_exchange(at) }
+  none
+}
+
 spec fn is_in_range(meter: Meter) -> Bool { 1 <= meter.digits <= 18 and meter.max_usage >= 1 }
 
 spec fn first_bad_meter(meters: [Meter]) -> Int? {
@@ -235,6 +209,10 @@ spec fn first_bad_meter(meters: [Meter]) -> Int? {
 
 spec fn first_bad_slot(slots: [Slot]) -> Int? {
   slots.find_where(slot => not (slot.day < 4 and 0 <= slot.half_hour < 48))
+}
+
+spec fn first_bad_exchange(exchanges: [Exchange], rows: Int, width: Int) -> Int? {
+  range_list(0, exchanges.size).find_where(at => not are_good(exchanges[..=at], rows, width))
 }
 
 spec fn are_good(exchanges: [Exchange], rows: Int, width: Int) -> Bool {
