@@ -3,9 +3,9 @@
 
 import ./calendar { half_hours_per_day }
 import ./register { Register }
+import ./runs { Run, are_on, readings_in }
 import ./steps {
-  Run, are_on, can_follow, is_jump, is_on_way, is_replacement, is_reset, max_detour, outruns_step,
-  readings_in, resumes,
+  can_follow, is_jump, is_on_way, is_replacement, is_reset, max_detour, outruns_step, resumes,
 }
 import ./verdict { Recorded }
 

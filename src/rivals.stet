@@ -5,7 +5,8 @@
 
 import ./counts { Member, is_close, is_count }
 import ./register { Register }
-import ./steps { Run, are_on, is_on_way, max_credited_repeats }
+import ./runs { Run, are_on }
+import ./steps { is_on_way, max_credited_repeats }
 import ./verdict { Recorded }
 
 // What the counts say of a run.

@@ -1,45 +1,14 @@
-// Runs of equal readings, and the steps that a register can take from one to another.
+// The steps that a register can take from one run to another.
 
 import ./calendar { half_hours_per_day }
 import ./register { Register }
+import ./runs { Run, are_on }
 
 // After longer than this, a second replacement could too easily pass for the first meter's return.
 pub const max_detour = 7 * half_hours_per_day
 
 // A chain earns credit for no more of a run's readings than this.
 pub const max_credited_repeats = 3
-
-// Readings of one value, from the column first to the column last. They're weighed together, since
-// a faulty meter can repeat itself any number of times.
-pub data Run {
-  value: Int,
-  first: Size,
-  last: Size,
-  count: Int,
-  // How many of the half hours before each of those columns aren't marked as a power cut.
-  unmarked_to_first: Size,
-  unmarked_to_last: Size,
-} where 1 <= count <= last - first + 1
-
-// Returns a run of one reading.
-pub fn Run.new(value: Int, column: Size, unmarked: Size) -> Run {
-  Run {
-    value,
-    first: column,
-    last: column,
-    count: 1,
-    unmarked_to_first: unmarked,
-    unmarked_to_last: unmarked,
-  }
-}
-
-pub spec fn Run.is_on(self, register: Register) -> Bool { register.can_show(@value) }
-
-pub spec fn are_on(register: Register, runs: [Run]) -> Bool {
-  every run in runs { run.is_on(register) }
-}
-
-pub fn readings_in(runs: [Run]) -> i128 { runs.sum(run => i128(run.count)) }
 
 // This is can_step for runs, which may be too far apart to count the marks between them each time.
 pub fn can_follow(register: Register, from: Run, to: Run) -> Bool {

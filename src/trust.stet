@@ -4,15 +4,17 @@
 // and pays for each fault that it has to assume between them. The best chain wins, so a reading is
 // judged by what follows it as well as by what came before.
 
-import ./calendar { half_hours_per_day }
 import ./counts { min_agreeing }
 import ./register { Register }
-import ./verdict { Recorded, can_step, is_possible_step, no_reading }
 import ./rivals { Finding }
-import ./steps {
-  Run, are_on, can_follow, can_rise, is_between, is_jump, is_reset, max_credited_repeats,
-  max_detour, readings_in, resumes,
+import ./runs {
+  Run, add_run, are_in_order, are_on, are_within, begins_like, end_of, ends_like, find_runs,
+  is_chain_of, readings_in,
 }
+import ./steps {
+  can_follow, can_rise, is_between, is_jump, is_reset, max_credited_repeats, max_detour, resumes,
+}
+import ./verdict { Recorded, can_step, is_possible_step, no_reading }
 
 const reading_credit = 10
 
@@ -42,28 +44,6 @@ const max_skip_cost_to_record = 3 * reading_credit - 1
 // anything.
 const max_open_chains = 32
 const newest_chains = 16
-
-spec fn are_within(register: Register, runs: [Run], width: Int) -> Bool {
-  every run in runs { run.is_on(register) and run.last < width }
-}
-
-spec fn end_of(runs: [Run]) -> Int { (runs.last()?.last else -1) + 1 }
-
-spec fn are_in_order(runs: [Run]) -> Bool {
-  every later in 0..runs.size {
-    every at in 0..later { runs[at].last < runs[later].first }
-  }
-}
-
-spec fn begins_like(chain: [Run], runs: [Run]) -> Bool {
-  runs.is_empty()
-    or (chain.size > 0 and chain[0].first == runs[0].first and chain[0].value == runs[0].value)
-}
-
-spec fn ends_like(chain: [Run], runs: [Run]) -> Bool {
-  end = runs.last() else return true
-  chain.last() is some(run) and run.last == end.last and run.value == end.value
-}
 
 // Says that each reading that the dial can show could follow the last one that it can.
 pub spec fn only_has_gaps(register: Register, readings: [Int], marks: [u8]) -> Bool {
@@ -152,20 +132,6 @@ fn search(register: Register, readings: [Int], marks: [u8], recorded: Recorded) 
   }
 
   trusted
-}
-
-// Says that a chain is made from these runs, and keeps those that are recorded.
-spec fn is_chain_of(
-  register: Register,
-  runs: [Run],
-  width: Int,
-  recorded: Recorded,
-  chain: [Run],
-) -> Bool {
-  are_within(register, chain, width)
-    and are_in_order(chain)
-    and (not recorded.first or begins_like(chain, runs))
-    and (not recorded.final or ends_like(chain, runs))
 }
 
 fn explain(register: Register, readings: [Int], runs: [Run], recorded: Recorded) -> List<Run> {
@@ -327,52 +293,6 @@ fn is_clean(register: Register, readings: [Int], marks: [u8]) -> Bool {
   true
 }
 
-fn find_runs(register: Register, readings: [Int], marks: [u8]) -> List<Run> {
-  proved require marks.size == readings.size
-  claim are_within(register, result, readings.size) and are_in_order(result)
-  claim cover_ends(register, result, readings)
-
-  var runs = List<Run>(), unmarked = 0
-  runs.reserve(readings.size)
-  for column, value in readings {
-    if register.can_show(value) { add_run(edit runs, Run(value, column, unmarked)) }
-    if marks[column] == 0 { unmarked += 1 }
-  }
-
-  runs
-}
-
-// Says that the reading at each end is in the run at that end, if the dial can show it.
-spec fn cover_ends(register: Register, runs: [Run], readings: [Int]) -> Bool {
-  if readings.is_empty() { return true }
-
-  end = readings.size - 1
-  covers_first = runs.first() is some(run) and run.first == 0 and run.value == readings[0]
-  covers_last = runs.last() is some(run) and run.last == end and run.value == readings[end]
-  (covers_first or not register.can_show(readings[0]))
-    and (covers_last or not register.can_show(readings[end]))
-}
-
-// Repeats of one value are one standstill, whatever was passed over between them.
-fn add_run(edit runs: List<Run>, run: Run) {
-  proved require are_in_order(runs), every each in runs { each.last < run.first }
-  claim are_in_order(runs)
-  claim runs.last() is some(last) and last.value == run.value and last.last == run.last
-  claim runs.size == (old runs).size + if (old runs).last()?.value == run.value { 0 } else { 1 }
-  claim runs[..runs.size - 1] == (old runs)[..runs.size - 1]
-
-  if edit runs.last() is some(previous) and previous.value == run.value {
-    previous = Run {
-      ..previous,
-      last: run.last,
-      count: previous.count + run.count,
-      unmarked_to_last: run.unmarked_to_last,
-    }
-  } else {
-    runs.push(run)
-  }
-}
-
 // An idle meter's repeats can pay for one reset, but never for a jump away and another back. Zero
 // is what a dead meter sends, so a run of those counts as one reading.
 fn credit_for(run: Run) -> Int {
@@ -398,7 +318,7 @@ fn link_cost(
   has_record: Bool = false,
 ) -> Int {
   proved require from.is_on(register), to.is_on(register)
-  proved require every run in skipped { run.is_on(register) }
+  proved require are_on(register, skipped)
   claim 0 <= result <= max_skip_cost + reset_cost
 
   // Nonsense goes off the register's path. Skipping a reading that's on it just makes time for a
@@ -430,7 +350,7 @@ spec fn has_best_last(chains: [OpenChain]) -> Bool {
 }
 
 fn best_chain(register: Register, runs: [Run], recorded: Recorded) -> List<Run> {
-  proved require are_in_order(runs), every run in runs { run.is_on(register) }
+  proved require are_in_order(runs), are_on(register, runs)
   claim are_in_order(result) and every run in result { runs.has(run) }
   claim if recorded.first { begins_like(result, runs) }
   claim if recorded.final { ends_like(result, runs) }
@@ -573,7 +493,7 @@ fn has_burst(register: Register, readings: [Int], from: Run, to: Run) -> Bool {
 // reading confirms them. Otherwise they're a dead meter's, and what came next would be billed from
 // zero.
 fn without_dead_zeros(register: Register, chain: [Run], recorded: Recorded) -> List<Run> {
-  proved require are_in_order(chain), every run in chain { run.is_on(register) }
+  proved require are_in_order(chain), are_on(register, chain)
   claim are_in_order(result) and are_within(register, result, end_of(chain))
   claim recorded.first or every run in result { chain.has(run) }
   claim if recorded.first { begins_like(result, chain) }
@@ -601,7 +521,7 @@ fn without_dead_zeros(register: Register, chain: [Run], recorded: Recorded) -> L
 // A register that jumps away and then resumes its old count was never reset. What came between is
 // nonsense, however well it agrees with itself, as when a channel carries another meter's readings.
 fn without_detours(register: Register, chain: [Run]) -> List<Run> {
-  proved require are_in_order(chain), every run in chain { run.is_on(register) }
+  proved require are_in_order(chain), are_on(register, chain)
   claim are_in_order(result) and are_within(register, result, end_of(chain))
   claim begins_like(result, chain) and ends_like(result, chain)
 
