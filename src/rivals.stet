@@ -6,7 +6,8 @@
 import ./counts { Member, is_close, is_count }
 import ./register { Register }
 import ./runs { Run, are_on }
-import ./steps { is_on_way, max_credited_repeats }
+import ./search { max_credited_repeats }
+import ./steps { is_on_way }
 import ./verdict { Recorded }
 
 // What the counts say of a run.

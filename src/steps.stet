@@ -7,9 +7,6 @@ import ./runs { Run, are_on }
 // After longer than this, a second replacement could too easily pass for the first meter's return.
 pub const max_detour = 7 * half_hours_per_day
 
-// A chain earns credit for no more of a run's readings than this.
-pub const max_credited_repeats = 3
-
 // This is can_step for runs, which may be too far apart to count the marks between them each time.
 pub fn can_follow(register: Register, from: Run, to: Run) -> Bool {
   proved require from.is_on(register), to.is_on(register)
