@@ -71,7 +71,7 @@ fn Count.beats(self, rival: Count, left: Member, back: Member) -> Bool {
 }
 
 // Returns a finding for each run.
-pub fn review(register: Register, runs: [Run], recorded: Recorded) -> List<Finding> {
+pub fn weigh(register: Register, runs: [Run], recorded: Recorded) -> List<Finding> {
   proved require are_on(register, runs)
   claim result.size == runs.size
 

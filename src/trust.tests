@@ -14,7 +14,7 @@ test "the search agrees with the shortcut for a row that only has gaps" (
     readings.push(if has_arrived { total } else { -1 })
   }
 
-  expect is_clean(register, readings, unmarked(readings.size))
+  expect all_steps_are_possible(register, readings, unmarked(readings.size))
   expect choose_by_search(register, readings, unmarked(readings.size), recorded)
     == steps.map(step => step.1)
 }
