@@ -1,11 +1,12 @@
 // Removes from the search's best chain what its scores can't tell from true readings.
 
+import ./detours { Departure, find_resumed, leave_before }
 import ./register { Register }
 import ./runs {
   Run, add_run, are_in_order, are_on, are_within, begins_like, end_of, ends_like, is_chain_of,
 }
 import ./search { cost_per_skipped_run, reading_credit }
-import ./steps { can_follow, is_between, is_jump, is_reset, max_detour, resumes }
+import ./steps { can_follow, is_between, is_jump, is_reset }
 import ./verdict { Recorded }
 
 pub fn clean(
@@ -117,37 +118,26 @@ fn without_detours(register: Register, chain: [Run]) -> List<Run> {
   claim are_in_order(result) and are_within(register, result, end_of(chain))
   claim begins_like(result, chain) and ends_like(result, chain)
 
-  var kept = List<Run>()
-  var departures = List<Size>()  // The kept runs that the register jumped away from.
+  var kept = List<Run>(), departures = List<Departure>()
   kept.reserve(chain.size)
   for at, run in chain {
-    invariant are_departures(departures, kept.size)
+    invariant leave_before(departures, kept.size)
+    invariant if at == 0 { kept.is_empty() } else { begins_like(kept, chain) }
 
-    // Detours may be nested, so the end of one can be the end of another too.
-    while kept.last() is some(last) and is_jump(register, last, run) {
-      invariant if at == 0 { kept.is_empty() } else { begins_like(kept, chain) }
-      invariant are_departures(departures, kept.size)
-      decreases departures.size
+    if kept.last() is some(last) and is_jump(register, last, run) {
+      if find_resumed(register, kept, run, edit departures, _ => true) is some(resumed) {
+        kept.truncate(resumed + 1)
+        departures.retain(each => each.left < resumed)
+      }
 
-      departures.retain(left => run.first - kept[left].last <= max_detour)
-      resumed = departures.find_last_where(
-        left => resumes(register, kept[left], kept[left + 1..], run)
-      ) else break
-      kept.truncate(departures[resumed] + 1)
-      departures.truncate(resumed)
+      left = kept.size - 1
+      if is_jump(register, kept[left], run) {
+        departures.push(Departure { left, jumped_to: left + 1 })
+      }
     }
-
-    if kept.last() is some(left) and is_jump(register, left, run) { departures.push(kept.size - 1) }
 
     add_run(edit kept, run)
   }
 
   kept
-}
-
-// Says that these are places among run_count runs, in order, each with a run after it.
-spec fn are_departures(departures: [Size], run_count: Int) -> Bool {
-  every at, left in departures {
-    left + 1 < run_count and every before in 0..at { departures[before] < left }
-  }
 }

@@ -2,11 +2,10 @@
 // followed through whatever interrupts it for up to a week.
 
 import ./calendar { half_hours_per_day }
+import ./detours { Departure, find_resumed, is_replacement, leave_before, max_detour, outruns_step }
 import ./register { Register }
 import ./runs { Run, are_on, readings_in }
-import ./steps {
-  can_follow, is_jump, is_on_way, is_replacement, is_reset, max_detour, outruns_step, resumes,
-}
+import ./steps { can_follow, is_jump, is_on_way, is_reset }
 import ./verdict { Recorded }
 
 // Fewer readings than this can agree by chance.
@@ -165,9 +164,6 @@ fn is_interruption(register: Register, runs: [Run], before: i128, after: i128) -
 // The runs that are neither nonsense nor lone.
 data Heard { runs: List<Run>, support: List<Support> } where support.size == runs.size
 
-// A jump between two heard runs, which a later one may take back.
-data Departure { left: Size, jumped_to: Size }
-
 // Links each other run to the count that it resumes, or else to the run before if it can follow
 // that.
 fn link_others(
@@ -197,7 +193,6 @@ fn link_others(
     is_open = next[places[previous]] is none
     var resumed: Size? = none
     if is_jump(register, heard.runs[previous], heard.runs[at]) {
-      departures.retain(each => heard.runs[at].first - heard.runs[each.left].last <= max_detour)
       if not is_return[place] { resumed = heard.resume(register, at, edit departures) }
       if is_open { departures.push(Departure { left: previous, jumped_to: at }) }
     }
@@ -212,25 +207,20 @@ fn link_others(
 // Returns the earlier run whose count this one resumes, and brings the departures up to date.
 fn Heard.resume(self, register: Register, at: Size, edit departures: List<Departure>) -> Size? {
   proved require are_on(register, @runs), at < @runs.size
-  proved require every each in departures { each.left < at }
-  claim every each in departures { each.left < at }
+  proved require leave_before(departures, at)
+  claim leave_before(departures, at)
   claim if result is some(left) { left < at }
 
-  // Detours may be nested, so the end of one can be the end of another too.
   run = @runs[at]
-  var resumed: Size? = none
-  for each in reverse departures {
-    last = resumed else at - 1
-    if each.jumped_to <= last
-        and is_jump(register, @runs[last], run)
-        and @may_join(register, each.left, at)
-        and resumes(register, @runs[each.left], @runs[each.jumped_to..=last], run) {
-      resumed = each.left
-    }
-  }
+  left = try find_resumed(
+    register,
+    @runs[..at],
+    run,
+    edit departures,
+    from => @may_join(register, from, at),
+  )
 
   // A count that's resumed far ahead may have been taken over, and can still be resumed again.
-  left = try resumed
   for edit each in departures {
     if each.left == left { each.jumped_to = at }
   }
