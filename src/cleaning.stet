@@ -66,7 +66,7 @@ fn is_stray(register: Register, readings: [Int], last: Run, run: Run, next: Run)
   proved require last.is_on(register), run.is_on(register), next.is_on(register)
   proved require last.last < run.first <= run.last < next.first <= readings.size
 
-  if run.count > 1 { return false }
+  if run.times_shown > 1 { return false }
   is_cut_off = (has_burst(register, readings, run, next) and is_reset(register, last, run))
     or (has_burst(register, readings, last, run) and is_reset(register, run, next))
 

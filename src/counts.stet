@@ -26,6 +26,9 @@ type Support =
   | brief
   | lasting
 
+// The runs that one register showed, in order.
+pub type Count = List<Member>
+
 // A run of a count, and its place in the list of all runs.
 pub data Member { place: Size, is_lasting: Bool }
 
@@ -36,14 +39,14 @@ spec fn lead_on(next: [Size?]) -> Bool {
   }
 }
 
-pub spec fn is_count(members: [Member], run_count: Int) -> Bool {
-  members.size > 0 and every member in members { member.place < run_count }
+pub spec fn is_within(count: [Member], total_runs: Int) -> Bool {
+  count.size > 0 and every member in count { member.place < total_runs }
 }
 
-// Returns each count's members, in order. Nonsense and spikes are in none.
-pub fn find(register: Register, runs: [Run], recorded: Recorded) -> List<List<Member>> {
+// Returns the counts in the order that they begin. Nonsense and spikes are in none.
+pub fn find(register: Register, runs: [Run], recorded: Recorded) -> List<Count> {
   proved require are_on(register, runs)
-  claim every members in result { is_count(members, runs.size) }
+  claim every count in result { is_within(count, runs.size) }
 
   var support = find_support(register, runs, recorded)
   var next = link_standstills(register, runs)
@@ -78,7 +81,7 @@ fn find_support(register: Register, runs: [Run], recorded: Recorded) -> List<Sup
   // Noise can begin or end with a reading that's a possible step by chance.
   List.filled_by(runs.size, at => {
     is_beside_lone = by_spell.get(at - 1) == :lone or by_spell.get(at + 1) == :lone
-    if not is_beside_lone or runs[at].count > 1 or recorded.covers(at, runs.size) {
+    if not is_beside_lone or runs[at].times_shown > 1 or recorded.covers(at, runs.size) {
       return by_spell[at]
     }
 
@@ -114,7 +117,7 @@ fn link_standstills(register: Register, runs: [Run]) -> List<Size?> {
   for run in runs {
     invariant every _, places in standstills { places.is_empty() }
 
-    if run.count >= min_agreeing and run.value != 0 { standstills[run.value] = [] }
+    if run.times_shown >= min_agreeing and run.value != 0 { standstills[run.value] = [] }
   }
 
   for at, run in runs {
@@ -127,11 +130,11 @@ fn link_standstills(register: Register, runs: [Run]) -> List<Size?> {
 
   var next: List<Size?> = List.filled(runs.size, none)
   for _, places in standstills {
-    total = places.sum(place => i128(runs[place].count))
+    total = places.sum(place => i128(runs[place].times_shown))
     var before: i128 = 0
     for at in 1..places.size {
       (from, to) = (places[at - 1], places[at])
-      before += runs[from].count
+      before += runs[from].times_shown
       if to > from + 1 and is_interruption(register, runs[from..=to], before, total - before) {
         next[from] = to
       }
@@ -271,24 +274,24 @@ fn join(
 }
 
 // If two counts lead to one run, the earlier count gets it.
-fn gather(support: [Support], next: [Size?]) -> List<List<Member>> {
+fn gather(support: [Support], next: [Size?]) -> List<Count> {
   proved require next.size == support.size, lead_on(next)
-  claim every members in result { is_count(members, next.size) }
+  claim every count in result { is_within(count, next.size) }
 
-  var counts = List<List<Member>>(), is_taken = List.filled(next.size, false)
+  var counts = List<Count>(), is_taken = List.filled(next.size, false)
   for first, each in support {
     if each is :nonsense | :lone { continue }
 
-    var members = List<Member>(), ahead: Size? = first
+    var count: Count = [], ahead: Size? = first
     while ahead is some(place) and not is_taken[place] {
       decreases next.size - (ahead else next.size)
 
-      members.push(Member { place, is_lasting: support[place] is :lasting })
+      count.push(Member { place, is_lasting: support[place] is :lasting })
       is_taken[place] = true
       ahead = next[place]
     }
 
-    if not members.is_empty() { counts.push(members) }
+    if not count.is_empty() { counts.push(count) }
   }
 
   counts

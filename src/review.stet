@@ -49,12 +49,12 @@ fn needs_review(register: Register, chain: [Run], runs: [Run], is_kept: [Bool]) 
     if is_kept[at] { continue }
     agrees = at > 0 and not is_kept[at - 1] and can_follow(register, runs[at - 1], run)
     agreeing = if agrees { agreeing + 1 } else { 1 }
-    if agreeing >= min_agreeing or (run.count > 1 and run.value != 0) { return true }
+    if agreeing >= min_agreeing or (run.times_shown > 1 and run.value != 0) { return true }
   }
 
   var standstills = Set<Int>()
   for at, run in chain {
-    if run.count < min_agreeing and 0 < at < chain.size - 1 { continue }
+    if run.times_shown < min_agreeing and 0 < at < chain.size - 1 { continue }
     if standstills.has(run.value) { return true }
     standstills.add(run.value)
   }

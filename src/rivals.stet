@@ -3,7 +3,7 @@
 // Every repeat is counted here, so an empty house has its full weight. So does a filler, but the
 // count that goes on around it gives it away.
 
-import ./counts { Member, is_close, is_count }
+import ./counts { Count, Member, is_close, is_within }
 import ./register { Register }
 import ./runs { Run, are_on }
 import ./search { max_credited_repeats }
@@ -18,7 +18,8 @@ pub type Finding =
   // The meter's count leaves off or resumes here.
   | borders_detour
 
-data Count {
+// What speaks for and against a count, and whether it has lost to another.
+data Contender {
   // The places of its first and last runs.
   first: Size,
   last: Size,
@@ -32,31 +33,31 @@ data Count {
   has_lost: Bool = false,
 }
 
-fn Count.new(register: Register, runs: [Run], recorded: Recorded, members: [Member]) -> Count {
-  proved require are_on(register, runs), is_count(members, runs.size)
+fn Contender.new(register: Register, runs: [Run], recorded: Recorded, count: Count) -> Contender {
+  proved require are_on(register, runs), is_within(count, runs.size)
 
   var gain: i128 = 0, most_away = 0
-  for at in 1..members.size {
-    (from, to) = (members[at - 1].place, members[at].place)
+  for at in 1..count.size {
+    (from, to) = (count[at - 1].place, count[at].place)
     step = register.distance(runs[from].value, runs[to].value)
     gain += step
     if to > from + 1 { most_away = max(most_away, step) }
   }
 
-  (first, last) = (members[0].place, members[members.size - 1].place)
-  Count {
+  (first, last) = (count[0].place, count[count.size - 1].place)
+  Contender {
     first,
     last,
-    readings: members.sum(member => i128(runs[member.place].count)),
+    readings: count.sum(member => i128(runs[member.place].times_shown)),
     rises: gain > 0,
     is_far_fetched: most_away > gain / 2 and not is_close(register, most_away),
-    is_brief: members.all(member => not member.is_lasting),
+    is_brief: count.all(member => not member.is_lasting),
     is_recorded: recorded.covers(first, runs.size) or recorded.covers(last, runs.size),
   }
 }
 
 // Says whether a count is the meter's, and a rival between two of its members isn't.
-fn Count.beats(self, rival: Count, left: Member, back: Member) -> Bool {
+fn Contender.beats(self, rival: Contender, left: Member, back: Member) -> Bool {
   has_more = @readings > rival.readings
   take_turns = rival.first < left.place or rival.last > back.place
   if take_turns and @rises and rival.rises {
@@ -75,16 +76,16 @@ pub fn weigh(register: Register, runs: [Run], recorded: Recorded) -> List<Findin
   proved require are_on(register, runs)
   claim result.size == runs.size
 
-  members = counts.find(register, runs, recorded)
-  var all = members.map(own => Count(register, runs, recorded, own))
-  owners = find_owners(members, runs.size)
+  found = counts.find(register, runs, recorded)
+  var all = found.map(count => Contender(register, runs, recorded, count))
+  owners = find_owners(found, runs.size)
 
   // The largest go first, since a count that has lost can't beat another.
   var findings = List.filled(runs.size, Finding.nothing)
   for id in reverse List.filled_by(all.size, at => at).sorted_by(at => all[at].readings) {
     if all[id].has_lost { continue }
-    for at in 1..members[id].size {
-      (left, back) = (members[id][at - 1], members[id][at])
+    for at in 1..found[id].size {
+      (left, back) = (found[id][at - 1], found[id][at])
       (from, to) = (left.place, back.place)
       if to > from + 1 and contest(runs, owners, id, left, back, edit all) {
         reject_between(register, runs[from..=to], edit findings[from..=to])
@@ -106,13 +107,13 @@ spec fn are_below(owners: [Size?], limit: Int) -> Bool {
 }
 
 // Says which count each run is in, if any.
-fn find_owners(members: [List<Member>], run_count: Size) -> List<Size?> {
-  proved require every own in members { is_count(own, run_count) }
-  claim result.size == run_count and are_below(result, members.size)
+fn find_owners(found: [Count], total_runs: Size) -> List<Size?> {
+  proved require every count in found { is_within(count, total_runs) }
+  claim result.size == total_runs and are_below(result, found.size)
 
-  var owners: List<Size?> = List.filled(run_count, none)
-  for id, own in members {
-    for member in own { owners[member.place] = id }
+  var owners: List<Size?> = List.filled(total_runs, none)
+  for id, count in found {
+    for member in count { owners[member.place] = id }
   }
 
   owners
@@ -126,23 +127,24 @@ fn contest(
   id: Size,
   left: Member,
   back: Member,
-  edit all: [Count],
+  edit all: [Contender],
 ) -> Bool {
   proved require left.place < back.place < runs.size, owners.size == runs.size
   proved require id < all.size, are_below(owners, all.size)
 
-  (count, from, to) = (all[id], runs[left.place], runs[back.place])
+  (contender, from, to) = (all[id], runs[left.place], runs[back.place])
   is_idle = from.value == to.value
   if is_idle and from.value == 0 { return false }  // Zeros have their own rules.
 
   // The search deals with mere noise, unless it gives what's beside that too little credit.
-  var is_needed = is_idle or max(from.count, to.count) > max_credited_repeats, has_won = true
+  var is_needed = is_idle or max(from.times_shown, to.times_shown) > max_credited_repeats
+  var has_won = true
   for owner in owners[left.place + 1..back.place] {
     edit rival = all[owner else continue]
-    if count.beats(rival, left, back) { rival.has_lost = true }
+    if contender.beats(rival, left, back) { rival.has_lost = true }
 
     // A standstill holds even against a rival that may be the meter's elsewhere.
-    holds = is_idle and count.first < rival.first and count.readings > rival.readings
+    holds = is_idle and contender.first < rival.first and contender.readings > rival.readings
     if not (rival.has_lost or holds) { has_won = false }
     is_needed = true
   }

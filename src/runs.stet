@@ -9,11 +9,11 @@ pub data Run {
   value: Int,
   first: Size,
   last: Size,
-  count: Int,
+  times_shown: Int,
   // How many of the half hours before each of those columns aren't marked as a power cut.
   unmarked_to_first: Size,
   unmarked_to_last: Size,
-} where 1 <= count <= last - first + 1
+} where 1 <= times_shown <= last - first + 1
 
 // Returns a run of one reading.
 pub fn Run.new(value: Int, column: Size, unmarked: Size) -> Run {
@@ -21,13 +21,13 @@ pub fn Run.new(value: Int, column: Size, unmarked: Size) -> Run {
     value,
     first: column,
     last: column,
-    count: 1,
+    times_shown: 1,
     unmarked_to_first: unmarked,
     unmarked_to_last: unmarked,
   }
 }
 
-pub fn readings_in(runs: [Run]) -> i128 { runs.sum(run => i128(run.count)) }
+pub fn readings_in(runs: [Run]) -> i128 { runs.sum(run => i128(run.times_shown)) }
 
 pub fn find_runs(register: Register, readings: [Int], marks: [u8]) -> List<Run> {
   proved require marks.size == readings.size
@@ -56,7 +56,7 @@ pub fn add_run(edit runs: List<Run>, run: Run) {
     previous = Run {
       ..previous,
       last: run.last,
-      count: previous.count + run.count,
+      times_shown: previous.times_shown + run.times_shown,
       unmarked_to_last: run.unmarked_to_last,
     }
   } else {

@@ -44,7 +44,7 @@ const newest_chains = 16
 // An idle meter's repeats can pay for one reset, but never for a jump away and another back. Zero
 // is what a dead meter sends, so a run of those counts as one reading.
 fn credit_for(run: Run) -> Int {
-  reading_credit * if run.value == 0 { 1 } else { min(run.count, max_credited_repeats) }
+  reading_credit * if run.value == 0 { 1 } else { min(run.times_shown, max_credited_repeats) }
 }
 
 // Returns the cost of trusting two runs and none of those between them.
@@ -76,10 +76,10 @@ fn link_cost(
 // The best chain that ends at the run with this index.
 data OpenChain { end: Size, score: Size }
 
-// Says that each chain ends at a different one of the first run_count runs.
-spec fn are_open(chains: [OpenChain], run_count: Int) -> Bool {
+// Says that each chain ends at a different one of the first total_runs runs.
+spec fn are_open(chains: [OpenChain], total_runs: Int) -> Bool {
   chains.all_distinct(chain => chain.end) and every chain in chains {
-    chain.end < run_count and chain.score <= max_credit * run_count
+    chain.end < total_runs and chain.score <= max_credit * total_runs
   }
 }
 
