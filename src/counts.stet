@@ -26,6 +26,15 @@ type Support =
   | brief
   | lasting
 
+// Says whether a run can begin a count, or interrupt one.
+fn Support.is_heard(self) -> Bool { self is not :nonsense | :lone }
+
+// Says whether a run's spell is more than chance or a filler would give.
+fn Support.is_solid(self) -> Bool { self is :brief | :lasting }
+
+// Says whether a run is weak enough to be taken into a count that passes through its value.
+fn Support.can_be_picked_up(self) -> Bool { self is :lone | :doubtful }
+
 // The runs that one register showed, in order.
 pub type Count = List<Member>
 
@@ -53,7 +62,7 @@ pub fn find(register: Register, runs: [Run], recorded: Recorded) -> List<Count> 
   var is_return = List.filled(runs.size, false)
   for at, each in next {
     if each is some(to) { is_return[to] = true }
-    if (is_return[at] or each is not none) and support[at] is not :brief | :lasting {
+    if (is_return[at] or each is not none) and not support[at].is_solid() {
       support[at] = :repeated
     }
   }
@@ -85,7 +94,7 @@ fn find_support(register: Register, runs: [Run], recorded: Recorded) -> List<Sup
       return by_spell[at]
     }
 
-    if by_spell[at] is :nonsense | :lone { Support.nonsense } else { Support.lone }
+    if by_spell[at].is_heard() { Support.lone } else { Support.nonsense }
   })
 }
 
@@ -156,15 +165,20 @@ fn is_interruption(register: Register, runs: [Run], before: i128, after: i128) -
   has_counted_on = away.size == 1 or not is_reset(register, away[0], away[away.size - 1])
   if has_counted_on and is_replacement(register, left, away, back) { return false }
 
-  // If the register could have counted away or back, one side may be stale readings, or chance.
+  // The register jumped if it neither counted away nor counted its way back. A day's readings on
+  // each side then outweigh anything between them.
   has_jumped = is_jump(register, left, away[0]) and not outruns_step(register, away, back)
   if has_jumped and min(before, after) >= half_hours_per_day { return true }
 
+  // Otherwise the interruption needs fewer readings than a day's, and than the standstill. After a
+  // jump, the longer side speaks for both, since even one reading of the very same value is
+  // unlikely to be chance. With no jump, one side may be stale readings or a count that passes that
+  // value, so the shorter side has to outweigh the interruption too.
   weight = if has_jumped { max(before, after) } else { min(before, after) }
   readings_in(away) < min(weight, half_hours_per_day)
 }
 
-// The runs that are neither nonsense nor lone.
+// The runs whose support is_heard.
 data Heard { runs: List<Run>, support: List<Support> } where support.size == runs.size
 
 // Links each other run to the count that it resumes, or else to the run before if it can follow
@@ -186,7 +200,7 @@ fn link_others(
       earlier < place and every before in 0..at { places[before] < earlier }
     }
 
-    if each is not :nonsense | :lone { places.push(place) }
+    if each.is_heard() { places.push(place) }
   }
 
   heard = Heard { runs: places.map(at => runs[at]), support: places.map(at => support[at]) }
@@ -236,17 +250,19 @@ fn Heard.resume(self, register: Register, at: Size, edit departures: List<Depart
 fn Heard.may_join(self, register: Register, from: Size, to: Size) -> Bool {
   proved require from < to < @runs.size, are_on(register, @runs)
 
-  is_solid = @support[from] is :brief | :lasting and @support[to] is :brief | :lasting
+  are_solid = @support[from].is_solid() and @support[to].is_solid()
   step = register.distance(@runs[from].value, @runs[to].value)
-  (is_solid or is_close(register, step)) and not is_reset(register, @runs[from], @runs[to])
+  (are_solid or is_close(register, step)) and not is_reset(register, @runs[from], @runs[to])
 }
 
-// Says whether a step is so small that nonsense would seldom make it.
+// Says whether a step is so small that nonsense would seldom make it. A random value lands in a
+// given hundredth of the dial once in a hundred times, whatever the dial's size. On a small dial,
+// that can be less than a true count gains in half an hour, so one maximum is always close.
 pub fn is_close(register: Register, step: Int) -> Bool {
   step <= max(register.max_usage, register.dial_size / 100)
 }
 
-// Links two runs, by way of any stray readings between them that their count could have shown.
+// Links two runs, by way of any weak readings between them that their count could have shown.
 fn join(
   register: Register,
   runs: [Run],
@@ -261,7 +277,7 @@ fn join(
 
   var last = from
   for at in from + 1..to {
-    if support[at] is :lone | :doubtful
+    if support[at].can_be_picked_up()
         and is_on_way(register, runs[last], runs[at], runs[to])
         and can_follow(register, runs[last], runs[at])
         and can_follow(register, runs[at], runs[to]) {
@@ -280,7 +296,7 @@ fn gather(support: [Support], next: [Size?]) -> List<Count> {
 
   var counts = List<Count>(), is_taken = List.filled(next.size, false)
   for first, each in support {
-    if each is :nonsense | :lone { continue }
+    if not each.is_heard() { continue }
 
     var count: Count = [], ahead: Size? = first
     while ahead is some(place) and not is_taken[place] {
