@@ -87,7 +87,8 @@ spec fn has_best_last(chains: [OpenChain]) -> Bool {
   chains.last() is some(best) and every chain in chains { chain.score <= best.score }
 }
 
-pub fn best_chain(register: Register, runs: [Run], recorded: Recorded) -> List<Run> {
+// This has one caller, and is a little faster inside it.
+pub inline fn best_chain(register: Register, runs: [Run], recorded: Recorded) -> List<Run> {
   proved require are_in_order(runs), are_on(register, runs)
   claim are_in_order(result) and every run in result { runs.has(run) }
   claim if recorded.first { begins_like(result, runs) }
