@@ -14,6 +14,14 @@ test "after a long gap, a low reading or a dead meter's zeros pass for a rollove
   repaired("5000 5020 5040 -*143 0 0 0").expect_answer(5000, "normal*3 -*143 rollover normal*2")
 }
 
+test "a second turn of the dial in one gap isn't counted" {
+  repaired("0 50 100 -*239 2100 2150").expect_answer(2150, "normal*3 -*239 normal*2")
+}
+
+test "nonsense that the meter could have sent is billed" {
+  repaired("100 110 120 210").expect_answer(110, "normal*4")
+}
+
 test "two lone readings can set a month's bill" {
   row = repaired("100 -*47 4000 -*1440")
   expect row.usage.sum() == 120_900 and not row.flags.has(:measured)
@@ -27,7 +35,9 @@ test "an empty house is billed if its meter is replaced" {
   repaired("100 120 140*100 0 20 40").expect_answer(2080, "normal*3 stopped*99 reset normal*2")
 }
 
-test "an empty house whose meter was fitted at 0 is billed from another meter's readings" {
+test "an empty house at 0 or all nines is billed from another meter's readings" {
+  repaired("99999*700 70000..70009 99999*779", kwh)
+    .expect_answer(1488, "rejected*700 normal*10 rejected*779")
   repaired("[-/0] 0*699 70000..70003 0*785", kwh)
     .expect_answer(1488, "[-/normal] rejected*699 reset normal*3 rejected*785")
 }
@@ -93,6 +103,11 @@ test "other meters' readings are billed if the register could have counted on to
 test "a reset to a count that an earlier gap passed is taken for the end of a detour" {
   repaired("0..1000+20 -*10 1220..5000+20 1100..2000+20")
     .expect_answer(2000, "normal*51 -*10 rejected*190 normal*46")
+}
+
+test "another register outvotes the meter if it has more readings" {
+  repaired("100..180+20 7000..7019 600..680+20 7020..7039 1100..1180+20")
+    .expect_answer(49, "rejected*5 normal*20 rejected*5 normal*20 rejected*5")
 }
 
 test "a filler outvotes true readings that come a few hours at a time" {
