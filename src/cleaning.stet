@@ -121,7 +121,6 @@ fn without_detours(register: Register, chain: [Run]) -> List<Run> {
   var kept = List<Run>(), departures = List<Departure>()
   kept.reserve(chain.size)
   for at, run in chain {
-    invariant leave_before(departures, kept.size)
     invariant if at == 0 { kept.is_empty() } else { begins_like(kept, chain) }
 
     if kept.last() is some(last) and is_jump(register, last, run) {

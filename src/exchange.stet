@@ -306,6 +306,8 @@ fn cell_verdicts(stints: [Stint], by_meter: [List<Verdict>], cells: [Int]) -> Li
   var verdicts = List<Verdict>()
   for at, stint in stints {
     invariant verdicts.size == if at == 0 { 0 } else { stints[at - 1].to }
+
+    // A meter's verdicts never overwrite an earlier one's.
     invariant every done in 0..at { stints[done].is_reported(by_meter[done], cells, verdicts) }
 
     verdicts.extend(by_meter[at][..stint.to - stint.from])

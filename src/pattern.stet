@@ -115,6 +115,7 @@ pub fn Pattern.project(self, slots: [Slot], max_usage: MaxUsage, edit usage: [In
 
   var carry: i128 = parts_per_unit / 2
   for at, slot in slots {
+    // Only a fraction of a unit is carried to the next half hour.
     invariant 0 <= carry < parts_per_unit
 
     due = @usual(slot) + carry
