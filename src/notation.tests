@@ -122,11 +122,17 @@ fn parse_word(word: Str) -> List<Int> {
     (last, stride) = rest.cut('+')
     (from, to) = (number(first), number(last))
     step = number(stride else "1") * if to < from { -1 } else { 1 }
-    return List.filled_by((to - from) / step + 1, at => from + at * step)
+    return List.filled_by(checked_length((to - from) / step + 1), at => from + at * step)
   }
 
   (value, times) = word.cut('*')
-  List.filled(number(times else "1"), number(value))
+  List.filled(checked_length(number(times else "1")), number(value))
+}
+
+// A thorough run damages the tests' rows, and a few more digits could otherwise fill its memory.
+fn checked_length(readings: Int) -> Int {
+  if readings > 2000 { panic("no test has {readings} readings in one word") }
+  readings
 }
 
 fn number(text: Str) -> Int {
